@@ -1,0 +1,23 @@
+# Notes
+
+## Open questions
+- **Should clients sign in?** The spec doesn't say so, and they don't. Anyone who can connect can
+  change a ladder, or take and acknowledge pages under any name, so listen on a private network.
+- **Does "a pager must acknowledge a page it has received" stop it from waiting for another?** Here
+  it doesn't, so an unanswered page can't hide a newer one. The sentence is taken to mean that
+  receiving a page doesn't settle it, and that only someone who was sent a page can acknowledge it.
+- **When does a tier's timeout start?** Here it starts when the page reaches the tier, and not when
+  a pager receives it. Otherwise a page would be stuck at a tier that has no pager.
+- **Is a tier shared by all services?** Here it is. Tiers are numbered from 1, and a pager at tier 2
+  gets every service's pages at tier 2.
+
+## Rules that must always hold
+1. No page is lost. Until it's acknowledged, it's queued, or delivered with a deadline, even if the
+   server crashes.
+2. A page is acknowledged at most once, and whoever tries again is told who was first.
+3. Nobody silences a page that they weren't sent.
+4. If nobody answers within a tier's timeout, the page goes to the next tier, and never sooner. At
+   the top tier it repeats.
+5. A page's tier never goes down.
+6. If my pager disconnects before I acknowledge a page, the page is offered again.
+7. A pager only gets pages for its tier, and the one that has waited longest gets the next.
