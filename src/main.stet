@@ -1,0 +1,36 @@
+// oncall --listen HOST:PORT [--data DIR]
+//
+// Pages responders about alerts, and escalates the pages that nobody acknowledges. README.md
+// describes the protocol.
+import cli
+import net
+import system
+import tasks
+import server/listener
+import server/state_machine
+import ./engine { Engine }
+import ./talk
+
+data Options is cli.Cli {
+  listen: net.Address,  // where pagers and monitoring tools connect
+  data: cli.File?,      // the folder that holds the ladders and pages (data by default)
+}
+
+fn serve(address: net.Address) {
+  has_listened = listener.serve(
+    address.host,
+    address.port,
+    talk.options,
+    port => Console.line("listening on {address.line_with_port(port)}"),
+    connection => talk.handle_connection(edit connection),
+    talk.send_goodbye,
+  )
+  if not has_listened { tasks.quit(1) }
+}
+
+fn main() {
+  system.private_file_modes()  // so that this machine's other users can't read what it saves
+  options = cli.read<Options>("oncall")
+  folder: Path = options.data?.path() else "data"
+  with Engine = state_machine.new() { engine.run(folder, () => serve(options.listen)) }
+}

@@ -1,0 +1,15 @@
+expect parse("LADDER db 90s 5m 1h30m") == :set_ladder("db", [90s, 5m, 90m])
+expect parse("  LADDER   café ") == :show_ladder("café")
+
+test "a ladder has 1 to 32 tiers, of a second or more" {
+  expect parse("LADDER db" + " 1s".repeat(32)) is :set_ladder(_, _)
+  expect parse("LADDER db" + " 1s".repeat(33)) is none
+  expect parse("LADDER db 5m {each("999ms", "0s", "-5m", "5", "soon")}") is none
+}
+
+test "a name is one printable word of up to 64 bytes" {
+  expect parse("LADDER {"x".repeat(64)}") is :show_ladder(_)
+  expect parse("LADDER {each("x".repeat(65), "a\u{1b}[2J", "a\u{2028}b", "")}") is none
+}
+
+test "any bytes can be parsed" (line: List<u8>) { _ = parse(line) }

@@ -1,0 +1,59 @@
+// Handles one connection: it reads each request, carries it out, and sends the reply.
+import error
+import net
+import tasks
+import server/listener
+import ./board { Refusal }
+import ./engine
+import ./protocol { Request }
+
+pub const options: listener.Options = listener.Options {
+  files_per_connection: 0,
+  request_read_timeout: 60s,
+  shutdown_timeout: 4s,
+  limits: tasks.Limits { cpu: :per_slice(10s), memory: 1 << 20 },
+}
+
+pub fn handle_connection(edit connection: listener.Connection) {
+  loop {
+    connection.mark_idle()  // A shutdown doesn't wait for a connection that is between requests.
+    line = connection.read_line(protocol.max_line_size)
+
+    // A bad line closes the connection, since the client may be speaking some other protocol.
+    request = protocol.parse(line) else return connection.send("ERR bad_request\n")
+    reply = respond(request) catch e {
+      match e {
+        Refusal(refusal) => "ERR {refusal}"
+        error.Error(failure) => {
+          Log.line("can't complete a request: {failure}")
+          if not failure.had_no_effect() { return connection.send("ERR uncertain\n") }
+          "ERR unavailable"
+        }
+      }
+    }
+
+    connection.send("{reply}\n")
+  }
+}
+
+fn respond(request: Request) -> Text {
+  match request {
+    :set_ladder(service, ladder) => {
+      engine.set_ladder(service, ladder)
+      "OK"
+    }
+    :show_ladder(service) => {
+      ladder = engine.ladder(service) else return "ERR unknown_service"
+      "OK {protocol.ladder_text(ladder)}"
+    }
+  }
+}
+
+// The listener calls this whenever a connection ends, unless handle_connection returned normally.
+pub fn send_goodbye(socket: net.Conn, reason: listener.EndReason) {
+  match reason {
+    :full => _ = Net.write(socket, "ERR busy\n")
+    :too_long => _ = Net.write(socket, "ERR too_long\n")
+    :draining | :idle | :stopped(_) | :closed | :aborted => {}
+  }
+}

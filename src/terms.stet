@@ -1,0 +1,18 @@
+// The values that clients send, with their limits.
+
+const max_name_size = 64
+pub const max_tiers = 32
+
+// The name of a service or a responder. It's sent to other clients as one word of a line.
+pub type Name = Text where is_name(it)
+
+// A page repeats this often at the top tier, and each repeat is a write to the disk.
+pub type Timeout = Duration where it >= 1s
+
+// A service's escalation ladder, which is the timeout of each tier, starting with tier 1.
+pub type Ladder = List<Timeout> where 1 <= it.size <= max_tiers
+
+fn is_name(text: Str) -> Bool {
+  1 <= text.size <= max_name_size
+    and text.char_list().all(char => not char.is_space() and not char.is_unsafe_to_print())
+}
