@@ -1,5 +1,6 @@
 // The protocol, as clients see it.
-import server/scenarios { power_loss, send_sigterm, set_disk_fault, start, write_bytes }
+import tasks
+import server/scenarios { power_loss, send_sigterm, set_disk_fault, start, wait, write_bytes }
 import ./clients { send, with_server }
 
 with scenarios
@@ -27,6 +28,32 @@ test "a ladder that can't be saved is refused" {
     set_disk_fault(:full)
     expect send("a", "LADDER db 1m") == "ERR unavailable"
     expect send("a", "LADDER db") == "ERR unknown_service"
+  })
+}
+
+// ## Alerts
+
+test "an alert opens a page at tier 1, which outlasts a power failure" {
+  with_server(() => {
+    expect send("monitor", "ALERT db disk full") == "ERR unknown_service"
+    expect send("monitor", "LADDER db 5m 10m") == "OK"
+    expect send("monitor", "ALERT db disk full") == "OK 1"
+    expect send("monitor", "STATUS 1") == "OK queued 1 300"
+    expect send("monitor", "STATUS 2") == "ERR unknown_page"
+
+    power_loss()
+    wait(1m)
+    start([])
+    expect send("later", "STATUS 1") == "OK queued 1 240"
+    expect send("later", "ALERT db still full") == "OK 2"
+  })
+}
+
+test "alerts that arrive together each get their own page" {
+  with_server(() => {
+    expect send("monitor", "LADDER db 5m") == "OK"
+    replies = simulate(only: [], () => tasks.map_index(3, i => send("monitor-{i}", "ALERT db x")))
+    expect replies.sorted() == ["OK 1", "OK 2", "OK 3"]
   })
 }
 

@@ -1,19 +1,50 @@
-// Reads a client's line as a request. README.md describes the protocol.
+// Reads a client's line as a request, and words the replies. README.md describes the protocol.
 import time
-import ./terms { Ladder, Name, Timeout }
+import ./board { Status }
+import ./page { Page }
+import ./terms { Ladder, Name, PageId, Timeout }
 
 pub const max_line_size = 4_096
 
-pub type Request = set_ladder(service: Name, ladder: Ladder) | show_ladder(service: Name)
+pub type Request =
+  | set_ladder(service: Name, ladder: Ladder)
+  | show_ladder(service: Name)
+  | alert(service: Name, message: Text)
+  | status(PageId)
 
 pub fn parse(line: [u8]) -> Request? {
+  (verb, rest) = first_word(line)
+  if verb == "ALERT" { return parse_alert(rest) }
+
   words = (try line.utf8()).words().list()
   match words {
     ["LADDER", service] => :show_ladder(try Name.of(service))
     ["LADDER", service, ..] => :set_ladder(try Name.of(service), try parse_ladder(words[2..]))
+    ["STATUS", id] => :status(try parse_id(id))
     else => none
   }
 }
+
+// Returns the first word, and what follows it.
+fn first_word(text: [u8]) -> ([u8], [u8]) {
+  trimmed = text.trim()
+  end = trimmed.find_where(byte => byte.is_space()) else trimmed.size
+  (trimmed[..end], trimmed[end..].trim())
+}
+
+// An alert is too important to refuse for an odd byte in its message. But the message is shown on a
+// responder's screen, so what isn't safe to print becomes a space.
+fn parse_alert(text: [u8]) -> Request? {
+  (service, raw_message) = first_word(text)
+  var message = ""
+  for char in raw_message.utf8_lossy().chars {
+    message.push_char(if char.is_unsafe_to_print() { ' ' } else { char })
+  }
+
+  :alert(try Name.of(try service.utf8()), message)
+}
+
+fn parse_id(word: Str) -> PageId? { PageId.of(try word.parse_digits(10)) }
 
 fn parse_ladder(words: [Str]) -> Ladder? {
   var timeouts = List<Timeout>()
@@ -23,6 +54,20 @@ fn parse_ladder(words: [Str]) -> Ladder? {
 
 fn parse_timeout(word: Str) -> Timeout? { Timeout.of(try time.parse_duration(word)) }
 
-pub fn ladder_text(ladder: Ladder) -> Text {
-  ladder.map(timeout => time.format_duration(timeout)).join(" ")
+// ## Replies
+
+pub fn ladder_reply(ladder: Ladder) -> Text {
+  "OK " + ladder.map(timeout => time.format_duration(timeout)).join(" ")
+}
+
+pub fn status_reply(status: Status, now: Moment) -> Text {
+  match status {
+    :open(page) => "OK queued {page.tier} {seconds_left(page, now)}"
+    :unknown => "ERR unknown_page"
+  }
+}
+
+// This is rounded up, and is 0 once the deadline has come.
+fn seconds_left(page: Page, now: Moment) -> Int {
+  max(page.deadline() - now, 0s).round_up(1s).seconds()
 }

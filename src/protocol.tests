@@ -1,5 +1,15 @@
 expect parse("LADDER db 90s 5m 1h30m") == :set_ladder("db", [90s, 5m, 90m])
 expect parse("  LADDER   café ") == :show_ladder("café")
+expect parse("ALERT db disk  is full ") == :alert("db", "disk  is full")
+expect parse("ALERT db") == :alert("db", "")
+expect parse("ALERT") is none
+expect parse("STATUS 12") == :status(12)
+expect parse("STATUS {each("0", "-1", "x", "1 2", "9223372036854775808")}") is none
+
+test "an alert's message is made safe to print" {
+  expect parse("ALERT\tdb a\rPAGE 7\u{1b}[2J") == :alert("db", "a PAGE 7 [2J")
+  expect parse(concat(["ALERT db caf", [0xe9]])) == :alert("db", "caf\u{fffd}")
+}
 
 test "a ladder has 1 to 32 tiers, of a second or more" {
   expect parse("LADDER db" + " 1s".repeat(32)) is :set_ladder(_, _)

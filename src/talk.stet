@@ -44,8 +44,10 @@ fn respond(request: Request) -> Text {
     }
     :show_ladder(service) => {
       ladder = engine.ladder(service) else return "ERR unknown_service"
-      "OK {protocol.ladder_text(ladder)}"
+      protocol.ladder_reply(ladder)
     }
+    :alert(service, message) => "OK {engine.open_page(service, message, Clock.now())}"
+    :status(id) => protocol.status_reply(engine.status(id), Clock.now())
   }
 }
 

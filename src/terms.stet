@@ -1,10 +1,15 @@
 // The values that clients send, with their limits.
 
 const max_name_size = 64
-pub const max_tiers = 32
+const max_tiers = 32
 
 // The name of a service or a responder. It's sent to other clients as one word of a line.
 pub type Name = Text where is_name(it)
+
+// Pages are numbered from 1, in the order that they were opened.
+pub type PageId = Int where it >= 1
+
+pub type Tier = Int where 1 <= it <= max_tiers
 
 // A page repeats this often at the top tier, and each repeat is a write to the disk.
 pub type Timeout = Duration where it >= 1s
