@@ -1,5 +1,5 @@
 // What scenes use to start the real main, on a simulated network, disk and clock, and to call it.
-import server/scenarios { write_bytes_until }
+import server/scenarios { close, write_bytes_until }
 import ./main
 
 pub fn with_server(scene: fn()) {
@@ -9,6 +9,29 @@ pub fn with_server(scene: fn()) {
 // Sends a request on the named connection, which stays open. Returns the reply, which is empty if
 // there's none within a second.
 pub fn send(connection: Str, request: Str) -> Text { exchange(connection, "{request}\n", 1s) }
+
+// Sends a request on a connection of its own, as a monitoring tool would.
+pub fn ask(request: Str) -> Text {
+  reply = send("one-off", request)
+  close("one-off")
+  reply
+}
+
+// Returns the next line to arrive on the named connection, or nothing if `timeout` passes first.
+pub fn receive(connection: Str, timeout: Duration = 1s) -> Text {
+  exchange(connection, "", timeout)
+}
+
+// Connects a pager for `responder`, on a connection of that name.
+pub fn connect_pager(responder: Str, tier: Int) {
+  expect send(responder, "PAGER {responder} {tier}") == "OK"
+}
+
+// Connects a pager, and leaves it blocked.
+pub fn block_pager(responder: Str, tier: Int) {
+  connect_pager(responder, tier)
+  expect send(responder, "WAIT") == ""
+}
 
 fn exchange(connection: Str, text: Str, timeout: Duration) -> Text {
   reply = write_bytes_until(connection, text, timeout, sofar => sofar.bytes().ends_with("\n"))

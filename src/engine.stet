@@ -3,30 +3,44 @@
 import bytes { Bytes }
 import error
 import server/state_machine
-import ./board { Board, Refusal, Status }
-import ./terms { Ladder, Name, PageId }
+import ./board { Board, Delivery, Outlook, Refusal, Status }
+import ./page { Holder }
+import ./terms { Ladder, Name, PageId, Tier }
 
 pub type Command =
   | set_ladder(service: Name, ladder: Ladder)
   | open_page(service: Name, message: Text, now: Moment)
+  | deliver(tier: Tier, holder: Holder, now: Moment)
 
 pub Command is Bytes
 
-pub type Answer = done | opened(PageId)
-pub type Query = ladder(service: Name) | status(PageId)
-pub type Finding = ladder(Ladder?) | status(Status)
+pub type Answer = done | opened(PageId) | delivered(Delivery)
+pub type Query = ladder(service: Name) | status(PageId) | outlook(now: Moment)
+pub type Finding = ladder(Ladder?) | status(Status) | outlook(Outlook)
 
 pub shared port Engine = state_machine.Machine<Board, Command, Query, Answer, Refusal, Finding>
 
 // Loads the Board from `folder`, and answers the calls below for as long as `serve` runs.
 pub fn run(folder: Path, serve: concurrent fn() fails error.Error) {
-  state_machine.run(Engine, folder, Board.new, execute: execute, look_up: look_up, serve: serve)
+  config = state_machine.Config<Command> { may_grow: may_grow }
+  state_machine.run(Engine, folder, Board.new, config, execute, look_up, serve, precheck)
+}
+
+// When memory is short, new work is refused, and the pages that are already open carry on.
+fn may_grow(command: Command) -> Bool { command is :set_ladder(_, _) | :open_page(_, _, _) }
+
+// A waiting pager may ask in vain many times, and that needn't be written to the log.
+fn precheck(board: Board, command: Command) {
+  if command is :deliver(tier, _, now) and board.next_on_offer(tier, now) is none {
+    fail Refusal.nothing_queued
+  }
 }
 
 fn execute(edit board: Board, command: Command) -> Answer {
   match command {
     :set_ladder(service, ladder) => board.set_ladder(service, ladder)
     :open_page(service, message, now) => return :opened(board.open_page(service, message, now))
+    :deliver(tier, holder, now) => return :delivered(board.deliver(tier, holder, now))
   }
 
   :done
@@ -36,6 +50,7 @@ fn look_up(board: Board, query: Query) -> Finding {
   match query {
     :ladder(service) => :ladder(board.ladders.get(service))
     :status(id) => :status(board.status(id))
+    :outlook(now) => :outlook(board.outlook(now))
   }
 }
 
@@ -52,6 +67,12 @@ pub fn open_page(service: Name, message: Text, now: Moment) -> PageId {
   id
 }
 
+pub fn deliver(tier: Tier, holder: Holder, now: Moment) -> Delivery {
+  :delivered(delivery) =
+    state_machine.execute(Engine, :deliver(tier, holder, now)) else wrong_answer()
+  delivery
+}
+
 // ## Queries
 
 pub fn ladder(service: Name) -> Ladder? {
@@ -61,5 +82,10 @@ pub fn ladder(service: Name) -> Ladder? {
 
 pub fn status(id: PageId) -> Status {
   :status(found) = state_machine.look_up(Engine, :status(id)) else wrong_answer()
+  found
+}
+
+pub fn outlook(now: Moment) -> Outlook {
+  :outlook(found) = state_machine.look_up(Engine, :outlook(now)) else wrong_answer()
   found
 }

@@ -8,7 +8,9 @@ import system
 import tasks
 import server/listener
 import server/state_machine
+import ./dispatcher
 import ./engine { Engine }
+import ./lobby { Lobby }
 import ./talk
 
 data Options is cli.Cli {
@@ -24,6 +26,7 @@ fn serve(address: net.Address) {
     port => Console.line("listening on {address.line_with_port(port)}"),
     connection => talk.handle_connection(edit connection),
     talk.send_goodbye,
+    background: dispatcher.run,
   )
   if not has_listened { tasks.quit(1) }
 }
@@ -32,5 +35,7 @@ fn main() {
   system.private_file_modes()  // so that this machine's other users can't read what it saves
   options = cli.read<Options>("oncall")
   folder: Path = options.data?.path() else "data"
-  with Engine = state_machine.new() { engine.run(folder, () => serve(options.listen)) }
+  with Engine = state_machine.new(), Lobby = lobby.new() {
+    engine.run(folder, () => serve(options.listen))
+  }
 }

@@ -1,7 +1,9 @@
 // The protocol, as clients see it.
 import tasks
-import server/scenarios { power_loss, send_sigterm, set_disk_fault, start, wait, write_bytes }
-import ./clients { send, with_server }
+import server/scenarios {
+  checkpoint, power_loss, send_sigterm, set_disk_fault, start, wait, write_bytes,
+}
+import ./clients { ask, block_pager, connect_pager, receive, send, with_server }
 
 with scenarios
 
@@ -54,6 +56,71 @@ test "alerts that arrive together each get their own page" {
     expect send("monitor", "LADDER db 5m") == "OK"
     replies = simulate(only: [], () => tasks.map_index(3, i => send("monitor-{i}", "ALERT db x")))
     expect replies.sorted() == ["OK 1", "OK 2", "OK 3"]
+  })
+}
+
+// ## Pagers
+
+test "pagers get their own tier's pages, in the order that they began to wait" {
+  with_server(() => {
+    expect ask("LADDER db 5m 10m") == "OK"
+    block_pager("boss", 2)
+    for responder in ["ann", "bo", "cy"] { block_pager(responder, 1) }
+    wait(1h)
+
+    expect ask("ALERT db disk full") == "OK 1"
+    expect ask("ALERT db") == "OK 2"
+    expect receive("ann") == "PAGE 1 1 300 db disk full"
+    expect receive("bo") == "PAGE 2 1 300 db"
+    expect ask("STATUS 1") == "OK delivered 1 300 ann"
+    expect receive("cy") == "" and receive("boss") == ""
+  })
+}
+
+test "queued pages are delivered oldest first, and a pager can hold several" {
+  with_server(() => {
+    expect ask("LADDER db 5m") == "OK"
+    expect ask("LADDER web 2m") == "OK"
+    expect ask("ALERT db first") == "OK 1"
+    expect ask("ALERT web second") == "OK 2"
+    wait(1m)
+
+    connect_pager("ann", 1)
+    expect send("ann", "WAIT") == "PAGE 1 1 240 db first"
+    expect send("ann", "WAIT") == "PAGE 2 1 60 web second"
+    expect send("ann", "WAIT 30s") == ""
+    expect receive("ann", 30s) == "NONE"
+  })
+}
+
+test "when pagers race for a page, only one gets it" {
+  with_server(() => {
+    expect ask("LADDER db 5m") == "OK"
+    responders = ["ann", "bo", "cy"]
+    for responder in responders { connect_pager(responder, 1) }
+    expect ask("ALERT db down") == "OK 1"
+
+    replies = simulate(only: [], () => tasks.map(responders, responder => send(responder, "WAIT")))
+    expect replies.sorted() == ["", "", "PAGE 1 1 300 db down"]
+  })
+}
+
+test "only a pager can wait, and it keeps its name and tier" {
+  with_server(() => {
+    expect send("ann", "WAIT") == "ERR not_a_pager"
+    connect_pager("ann", 1)
+    expect send("ann", "PAGER bo 2") == "ERR already_a_pager"
+  })
+}
+
+test "a shutdown doesn't wait for a blocked pager" {
+  with_server(() => {
+    block_pager("ann", 1)
+    since = checkpoint()
+    send_sigterm()
+    expect since.exit_codes() == [0]
+    expect checkpoint().at - since.at < 1_500
+    expect receive("ann") == "NONE"
   })
 }
 

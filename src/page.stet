@@ -1,6 +1,9 @@
 // One page that nobody has acknowledged yet, and the rules for changing it.
 import bytes { Bytes }
-import ./terms { Ladder, Name, Tier }
+import ./terms { Ladder, Name, SessionId, Tier }
+
+// The pager that a page is delivered to.
+pub data Holder { responder: Name, session: SessionId }
 
 pub type Page {
   pub readonly service: Name,
@@ -8,7 +11,8 @@ pub type Page {
   // The service's ladder when the page was opened. A later, shorter one can't lower its tier.
   pub readonly ladder: Ladder,
   pub readonly tier: Tier = 1,
-  pub readonly since: Moment,  // When this tier's timeout began.
+  pub readonly since: Moment,           // When this tier's timeout began.
+  pub readonly holder: Holder? = none,  // This is none while the page is queued.
 } where tier <= ladder.size
 
 pub Page is Bytes
@@ -18,3 +22,11 @@ pub fn Page.new(service: Name, message: Text, ladder: Ladder, now: Moment) -> Pa
 }
 
 pub fn Page.deadline(self) -> Moment { @since + @ladder[@tier - 1] }
+
+pub fn Page.is_due(self, now: Moment) -> Bool { now >= @deadline() }
+
+// A page whose deadline has come isn't offered, since the pager would have no time to answer.
+pub fn Page.is_on_offer(self, now: Moment) -> Bool { @holder is none and not @is_due(now) }
+
+// The deadline stays as it is, so pagers that take a page in turn can't put off its escalation.
+pub fn Page.deliver(edit self, holder: Holder) { @holder = holder }

@@ -1,8 +1,8 @@
 // Reads a client's line as a request, and words the replies. README.md describes the protocol.
 import time
-import ./board { Status }
+import ./board { Delivery, Status }
 import ./page { Page }
-import ./terms { Ladder, Name, PageId, Timeout }
+import ./terms { Ladder, Name, PageId, Tier, Timeout }
 
 pub const max_line_size = 4_096
 
@@ -11,6 +11,8 @@ pub type Request =
   | show_ladder(service: Name)
   | alert(service: Name, message: Text)
   | status(PageId)
+  | pager(responder: Name, tier: Tier)
+  | wait(timeout: Duration)
 
 pub fn parse(line: [u8]) -> Request? {
   (verb, rest) = first_word(line)
@@ -21,6 +23,9 @@ pub fn parse(line: [u8]) -> Request? {
     ["LADDER", service] => :show_ladder(try Name.of(service))
     ["LADDER", service, ..] => :set_ladder(try Name.of(service), try parse_ladder(words[2..]))
     ["STATUS", id] => :status(try parse_id(id))
+    ["PAGER", name, tier] => :pager(try Name.of(name), try Tier.of(try tier.parse_digits(10)))
+    ["WAIT"] => :wait(forever)
+    ["WAIT", timeout] => :wait(try parse_timeout(timeout))
     else => none
   }
 }
@@ -62,9 +67,19 @@ pub fn ladder_reply(ladder: Ladder) -> Text {
 
 pub fn status_reply(status: Status, now: Moment) -> Text {
   match status {
-    :open(page) => "OK queued {page.tier} {seconds_left(page, now)}"
+    :open(page) => {
+      place = "{page.tier} {seconds_left(page, now)}"
+      holder = page.holder else return "OK queued {place}"
+      "OK delivered {place} {holder.responder}"
+    }
     :unknown => "ERR unknown_page"
   }
+}
+
+pub fn page_reply(delivery: Delivery, now: Moment) -> Text {
+  page = delivery.page
+  head = "PAGE {delivery.id} {page.tier} {seconds_left(page, now)} {page.service}"
+  if page.message.is_empty() { head } else { "{head} {page.message}" }
 }
 
 // This is rounded up, and is 0 once the deadline has come.

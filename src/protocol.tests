@@ -5,6 +5,10 @@ expect parse("ALERT db") == :alert("db", "")
 expect parse("ALERT") is none
 expect parse("STATUS 12") == :status(12)
 expect parse("STATUS {each("0", "-1", "x", "1 2", "9223372036854775808")}") is none
+expect parse("PAGER ann 32") == :pager("ann", 32)
+expect parse("PAGER ann {each("0", "33", "", "top")}") is none
+expect parse("WAIT") == :wait(forever)
+expect parse("WAIT 30s") == :wait(30s)
 
 test "an alert's message is made safe to print" {
   expect parse("ALERT\tdb a\rPAGE 7\u{1b}[2J") == :alert("db", "a PAGE 7 [2J")

@@ -5,6 +5,7 @@ import tasks
 import server/listener
 import ./board { Refusal }
 import ./engine
+import ./pager { Pager }
 import ./protocol { Request }
 
 pub const options: listener.Options = listener.Options {
@@ -15,15 +16,17 @@ pub const options: listener.Options = listener.Options {
 }
 
 pub fn handle_connection(edit connection: listener.Connection) {
+  var pager: Pager? = none
   loop {
     connection.mark_idle()  // A shutdown doesn't wait for a connection that is between requests.
     line = connection.read_line(protocol.max_line_size)
 
     // A bad line closes the connection, since the client may be speaking some other protocol.
     request = protocol.parse(line) else return connection.send("ERR bad_request\n")
-    reply = respond(request) catch e {
+    reply = respond(edit connection, edit pager, request) catch e {
       match e {
         Refusal(refusal) => "ERR {refusal}"
+        listener.EndReason(reason) => fail reason
         error.Error(failure) => {
           Log.line("can't complete a request: {failure}")
           if not failure.had_no_effect() { return connection.send("ERR uncertain\n") }
@@ -36,7 +39,7 @@ pub fn handle_connection(edit connection: listener.Connection) {
   }
 }
 
-fn respond(request: Request) -> Text {
+fn respond(edit connection: listener.Connection, edit pager: Pager?, request: Request) -> Text {
   match request {
     :set_ladder(service, ladder) => {
       engine.set_ladder(service, ladder)
@@ -48,6 +51,19 @@ fn respond(request: Request) -> Text {
     }
     :alert(service, message) => "OK {engine.open_page(service, message, Clock.now())}"
     :status(id) => protocol.status_reply(engine.status(id), Clock.now())
+    :pager(responder, tier) => {
+      if pager is not none { return "ERR already_a_pager" }
+      pager = Pager(responder, tier)
+
+      // A pager is silent until its responder answers. TCP keepalive drops one that's dead.
+      connection.idle_timeout = forever
+      "OK"
+    }
+    :wait(timeout) => {
+      waiter = pager else return "ERR not_a_pager"
+      delivery = waiter.wait_for_page(edit connection, timeout) else return "NONE"
+      protocol.page_reply(delivery, Clock.now())
+    }
   }
 }
 

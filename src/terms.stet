@@ -9,6 +9,9 @@ pub type Name = Text where is_name(it)
 // Pages are numbered from 1, in the order that they were opened.
 pub type PageId = Int where it >= 1
 
+// Tells one pager's connection from every other, including those from before a restart.
+pub type SessionId = Int
+
 pub type Tier = Int where 1 <= it <= max_tiers
 
 // A page repeats this often at the top tier, and each repeat is a write to the disk.

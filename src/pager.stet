@@ -1,0 +1,50 @@
+// A connection that has said which responder it's for, and at which tier.
+import error
+import server/listener
+import server/waiters
+import ./board { Delivery, Refusal }
+import ./engine
+import ./lobby { Lobby }
+import ./page { Holder }
+import ./terms { Name, Tier }
+
+pub type Pager { holder: Holder, tier: Tier }
+
+pub fn Pager.new(responder: Name, tier: Tier) -> Pager {
+  // The id is saved with each delivery, so a counter would give out the same ones after a restart.
+  Pager { holder: Holder { responder, session: Random.below(Int.max_value()) }, tier }
+}
+
+// What a pager's turn came to. A failure is a value, so that it ends the wait.
+type Turn = delivered(Delivery) | failed(error.Error)
+
+// Waits in its tier's line for a page. Returns none if `timeout` passes or the server is stopping.
+pub fn Pager.wait_for_page(
+  self,
+  edit connection: listener.Connection,
+  timeout: Duration,
+) -> Delivery? {
+  turn = try waiters.wait_in_queue(
+    edit connection,
+    [lobby.key(@tier)],
+    timeout,
+    waiters.WaitOptions {},
+    query => Lobby.answer_waiter(query),
+    _ => @take_turn(),
+  )
+  match turn {
+    :delivered(delivery) => delivery
+    :failed(failure) => fail failure
+  }
+}
+
+fn Pager.take_turn(self) -> Turn? {
+  delivery = engine.deliver(@tier, @holder, Clock.now()) catch e {
+    match e {
+      Refusal(_) => return none  // The page has gone since the dispatcher saw it.
+      error.Error(failure) => return :failed(failure)
+    }
+  }
+
+  :delivered(delivery)
+}
