@@ -12,14 +12,41 @@ const max_open_pages = 10_000
 const max_open_pages_per_service = 1_000
 
 // Why a request was turned down. It changed nothing.
-pub type Refusal = too_many_services | unknown_service | too_many_pages | nothing_queued
+pub type Refusal =
+  | too_many_services
+  | unknown_service
+  | too_many_pages
+  | nothing_queued
+  | unknown_page
+  | not_received
+  | already_acknowledged(by: Name)
 
 pub type Board {
   pub readonly ladders: Map<Name, Ladder> = Map(),
   pub readonly open: Map<PageId, Page> = Map(),
+  pub readonly acknowledged: Map<PageId, Name> = Map(),  // Who acknowledged each of the others.
   pub readonly next_id: PageId = 1,
 }
-  claim every id, _ in @open { id < @next_id }
+  // A page is open or acknowledged, and never both. Its id isn't used again.
+  claim every id, _ in @open { id < @next_id and not @acknowledged.has(id) }
+  claim every id, _ in @acknowledged { id < @next_id }
+
+  // **No page is lost.** A page stays open, with the same alert, until it's acknowledged by someone
+  // who received it.
+  claim every method {
+    every id, was in old @open {
+      if @open.get(id) is some(page) {
+        page.service == was.service and page.message == was.message and page.ladder == was.ladder
+      } else {
+        @acknowledged.get(id) is some(responder) and was.recipients.has(responder)
+      }
+    }
+  }
+
+  // **The first acknowledgment stands.**
+  claim every method {
+    every id, first in old @acknowledged { @acknowledged.get(id) == first }
+  }
 
 pub Board is Bytes
 
@@ -42,6 +69,7 @@ pub fn Board.open_page(edit self, service: Name, message: Text, now: Moment) -> 
       and page.tier == 1
       and page.since == now
       and page.holder is none
+      and page.recipients.is_empty()
   }
 
   ladder = @ladders.get(service) else fail Refusal.unknown_service
@@ -76,6 +104,13 @@ pub fn Board.deliver(edit self, tier: Tier, holder: Holder, now: Moment) -> Deli
       and now < result.page.deadline() == was.deadline()
   }
 
+  // Its responder may now acknowledge it, and nobody else gains that right.
+  claim if succeeds {
+    result.page.recipients.has(holder.responder) and every name in result.page.recipients {
+      name == holder.responder or (old @open)[result.id].recipients.has(name)
+    }
+  }
+
   id = @next_on_offer(tier, now) else fail Refusal.nothing_queued
   @open[id].deliver(holder)
   Delivery { id, page: @open[id] }
@@ -84,6 +119,12 @@ pub fn Board.deliver(edit self, tier: Tier, holder: Holder, now: Moment) -> Deli
 // Returns the page that has been at the tier longest. A repeat starts afresh, so that an old page
 // can't keep a newer one from being delivered.
 pub fn Board.next_on_offer(self, tier: Tier, now: Moment) -> PageId? {
+  claim (result is none)
+    == every _, page in @open { page.tier != tier or not page.is_on_offer(now) }
+  claim if result is some(id) {
+    @open.get(id) is some(page) and page.tier == tier and page.is_on_offer(now)
+  }
+
   var first: (Moment, PageId)? = none
   for id, page in @open {
     if page.tier != tier or not page.is_on_offer(now) { continue }
@@ -94,9 +135,32 @@ pub fn Board.next_on_offer(self, tier: Tier, now: Moment) -> PageId? {
   (try first).1
 }
 
-pub type Status = open(Page) | unknown
+// It doesn't matter who holds the page now. A responder who answers late, or after reconnecting,
+// has still seen it.
+pub fn Board.acknowledge(edit self, id: PageId, responder: Name) {
+  claim succeeds == ((old @open).get(id) is some(page) and page.recipients.has(responder))
+  claim if succeeds { @acknowledged.get(id) == responder and not @open.has(id) }
+  claim if fails { identical(self, old self) }
 
-pub fn Board.status(self, id: PageId) -> Status { :open(@open.get(id) else return :unknown) }
+  // A second acknowledgment is refused with the name of the first acknowledger.
+  claim if (old @acknowledged).get(id) is some(first) {
+    fails :already_acknowledged(name) and name == first
+  }
+
+  if @acknowledged.get(id) is some(first) { fail Refusal.already_acknowledged(first) }
+  page = @open.get(id) else fail Refusal.unknown_page
+  if not page.recipients.has(responder) { fail Refusal.not_received }
+
+  _ = @open.swap_remove(id)
+  @acknowledged[id] = responder
+}
+
+pub type Status = open(Page) | acknowledged(by: Name) | unknown
+
+pub fn Board.status(self, id: PageId) -> Status {
+  if @open.get(id) is some(page) { return :open(page) }
+  :acknowledged(@acknowledged.get(id) else return :unknown)
+}
 
 // What the dispatcher needs to know about the open pages.
 pub data Outlook { ready_tiers: Set<Tier> = Set() }

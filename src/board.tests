@@ -19,3 +19,16 @@ test "a noisy service leaves room for the others, until the board is full" {
 
   expect board.open_page("service-10", "down", start) fails :too_many_pages
 }
+
+test "a page remembers its latest 1,000 recipients, each once" {
+  var page = Page("db", "down", [5m], start)
+  for i in 0..1_000 {
+    page.deliver(Holder { responder: "responder-{i}", session: i })
+  }
+
+  page.deliver(Holder { responder: "responder-0", session: 0 })
+  page.deliver(Holder { responder: "ann", session: 0 })
+
+  expect page.recipients.size == 1_000
+  expect page.recipients.has("responder-0") and not page.recipients.has("responder-1")
+}

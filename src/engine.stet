@@ -11,6 +11,7 @@ pub type Command =
   | set_ladder(service: Name, ladder: Ladder)
   | open_page(service: Name, message: Text, now: Moment)
   | deliver(tier: Tier, holder: Holder, now: Moment)
+  | acknowledge(id: PageId, responder: Name)
 
 pub Command is Bytes
 
@@ -41,6 +42,7 @@ fn execute(edit board: Board, command: Command) -> Answer {
     :set_ladder(service, ladder) => board.set_ladder(service, ladder)
     :open_page(service, message, now) => return :opened(board.open_page(service, message, now))
     :deliver(tier, holder, now) => return :delivered(board.deliver(tier, holder, now))
+    :acknowledge(id, responder) => board.acknowledge(id, responder)
   }
 
   :done
@@ -71,6 +73,10 @@ pub fn deliver(tier: Tier, holder: Holder, now: Moment) -> Delivery {
   :delivered(delivery) =
     state_machine.execute(Engine, :deliver(tier, holder, now)) else wrong_answer()
   delivery
+}
+
+pub fn acknowledge(id: PageId, responder: Name) {
+  _ = state_machine.execute(Engine, :acknowledge(id, responder))
 }
 
 // ## Queries

@@ -105,9 +105,10 @@ test "when pagers race for a page, only one gets it" {
   })
 }
 
-test "only a pager can wait, and it keeps its name and tier" {
+test "only a pager can wait or acknowledge, and it keeps its name and tier" {
   with_server(() => {
     expect send("ann", "WAIT") == "ERR not_a_pager"
+    expect send("ann", "ACK 1") == "ERR not_a_pager"
     connect_pager("ann", 1)
     expect send("ann", "PAGER bo 2") == "ERR already_a_pager"
   })
@@ -121,6 +122,51 @@ test "a shutdown doesn't wait for a blocked pager" {
     expect since.exit_codes() == [0]
     expect checkpoint().at - since.at < 1_500
     expect receive("ann") == "NONE"
+  })
+}
+
+// ## Acknowledgments
+
+// Opens page 1 on a ladder of three tiers, and delivers it to ann.
+fn page_ann() {
+  expect ask("LADDER db 5m 10m 2m") == "OK"
+  expect ask("ALERT db down") == "OK 1"
+  connect_pager("ann", 1)
+  expect send("ann", "WAIT") == "PAGE 1 1 300 db down"
+}
+
+test "a second acknowledgment is refused with the first one's name, even after a power failure" {
+  with_server(() => {
+    page_ann()
+    wait(4m)
+    expect send("ann", "ACK 1") == "OK"
+    expect send("ann", "ACK 1") == "ERR already_acknowledged ann"
+
+    power_loss()
+    start([])
+    connect_pager("bo", 1)
+    expect send("bo", "ACK 1") == "ERR already_acknowledged ann"
+    expect ask("STATUS 1") == "OK acknowledged ann"
+    expect send("bo", "WAIT") == ""
+  })
+}
+
+test "nobody can acknowledge a page that they weren't sent" {
+  with_server(() => {
+    page_ann()
+    connect_pager("bo", 1)
+    expect send("bo", "ACK 1") == "ERR not_received"
+    expect send("bo", "ACK 2") == "ERR unknown_page"
+    expect ask("STATUS 1") == "OK delivered 1 300 ann"
+  })
+}
+
+test "a responder whose pager is blocked can acknowledge on a second connection" {
+  with_server(() => {
+    page_ann()
+    expect send("ann", "WAIT") == ""
+    expect send("ann's phone", "PAGER ann 1") == "OK"
+    expect send("ann's phone", "ACK 1") == "OK"
   })
 }
 

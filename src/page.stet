@@ -2,6 +2,9 @@
 import bytes { Bytes }
 import ./terms { Ladder, Name, SessionId, Tier }
 
+// A page can repeat without end, so there's a limit to how many of its recipients it remembers.
+const max_recipients = 1_000
+
 // The pager that a page is delivered to.
 pub data Holder { responder: Name, session: SessionId }
 
@@ -11,8 +14,9 @@ pub type Page {
   // The service's ladder when the page was opened. A later, shorter one can't lower its tier.
   pub readonly ladder: Ladder,
   pub readonly tier: Tier = 1,
-  pub readonly since: Moment,           // When this tier's timeout began.
-  pub readonly holder: Holder? = none,  // This is none while the page is queued.
+  pub readonly since: Moment,                // When this tier's timeout began.
+  pub readonly holder: Holder? = none,       // This is none while the page is queued.
+  pub readonly recipients: List<Name> = [],  // Who it has been delivered to, with the latest last.
 } where tier <= ladder.size
 
 pub Page is Bytes
@@ -29,4 +33,9 @@ pub fn Page.is_due(self, now: Moment) -> Bool { now >= @deadline() }
 pub fn Page.is_on_offer(self, now: Moment) -> Bool { @holder is none and not @is_due(now) }
 
 // The deadline stays as it is, so pagers that take a page in turn can't put off its escalation.
-pub fn Page.deliver(edit self, holder: Holder) { @holder = holder }
+pub fn Page.deliver(edit self, holder: Holder) {
+  @holder = holder
+  @recipients.retain(name => name != holder.responder)
+  if @recipients.size >= max_recipients { @recipients.remove(0) }
+  @recipients.push(holder.responder)
+}

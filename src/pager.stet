@@ -6,7 +6,7 @@ import ./board { Delivery, Refusal }
 import ./engine
 import ./lobby { Lobby }
 import ./page { Holder }
-import ./terms { Name, Tier }
+import ./terms { Name, PageId, Tier }
 
 pub type Pager { holder: Holder, tier: Tier }
 
@@ -48,3 +48,5 @@ fn Pager.take_turn(self) -> Turn? {
 
   :delivered(delivery)
 }
+
+pub fn Pager.acknowledge(self, id: PageId) { engine.acknowledge(id, @holder.responder) }

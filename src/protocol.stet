@@ -1,6 +1,6 @@
 // Reads a client's line as a request, and words the replies. README.md describes the protocol.
 import time
-import ./board { Delivery, Status }
+import ./board { Delivery, Refusal, Status }
 import ./page { Page }
 import ./terms { Ladder, Name, PageId, Tier, Timeout }
 
@@ -13,6 +13,7 @@ pub type Request =
   | status(PageId)
   | pager(responder: Name, tier: Tier)
   | wait(timeout: Duration)
+  | acknowledge(PageId)
 
 pub fn parse(line: [u8]) -> Request? {
   (verb, rest) = first_word(line)
@@ -26,6 +27,7 @@ pub fn parse(line: [u8]) -> Request? {
     ["PAGER", name, tier] => :pager(try Name.of(name), try Tier.of(try tier.parse_digits(10)))
     ["WAIT"] => :wait(forever)
     ["WAIT", timeout] => :wait(try parse_timeout(timeout))
+    ["ACK", id] => :acknowledge(try parse_id(id))
     else => none
   }
 }
@@ -61,6 +63,11 @@ fn parse_timeout(word: Str) -> Timeout? { Timeout.of(try time.parse_duration(wor
 
 // ## Replies
 
+pub fn refusal_reply(refusal: Refusal) -> Text {
+  if refusal is :already_acknowledged(first) { return "ERR already_acknowledged {first}" }
+  "ERR {refusal}"
+}
+
 pub fn ladder_reply(ladder: Ladder) -> Text {
   "OK " + ladder.map(timeout => time.format_duration(timeout)).join(" ")
 }
@@ -72,6 +79,7 @@ pub fn status_reply(status: Status, now: Moment) -> Text {
       holder = page.holder else return "OK queued {place}"
       "OK delivered {place} {holder.responder}"
     }
+    :acknowledged(responder) => "OK acknowledged {responder}"
     :unknown => "ERR unknown_page"
   }
 }

@@ -9,6 +9,7 @@ expect parse("PAGER ann 32") == :pager("ann", 32)
 expect parse("PAGER ann {each("0", "33", "", "top")}") is none
 expect parse("WAIT") == :wait(forever)
 expect parse("WAIT 30s") == :wait(30s)
+expect parse("ACK 7") == :acknowledge(7)
 
 test "an alert's message is made safe to print" {
   expect parse("ALERT\tdb a\rPAGE 7\u{1b}[2J") == :alert("db", "a PAGE 7 [2J")

@@ -25,7 +25,7 @@ pub fn handle_connection(edit connection: listener.Connection) {
     request = protocol.parse(line) else return connection.send("ERR bad_request\n")
     reply = respond(edit connection, edit pager, request) catch e {
       match e {
-        Refusal(refusal) => "ERR {refusal}"
+        Refusal(refusal) => protocol.refusal_reply(refusal)
         listener.EndReason(reason) => fail reason
         error.Error(failure) => {
           Log.line("can't complete a request: {failure}")
@@ -63,6 +63,10 @@ fn respond(edit connection: listener.Connection, edit pager: Pager?, request: Re
       waiter = pager else return "ERR not_a_pager"
       delivery = waiter.wait_for_page(edit connection, timeout) else return "NONE"
       protocol.page_reply(delivery, Clock.now())
+    }
+    :acknowledge(id) => {
+      (pager else return "ERR not_a_pager").acknowledge(id)
+      "OK"
     }
   }
 }
