@@ -1,7 +1,7 @@
 // All that the server saves, and the rules for changing it. Nothing here waits or reads a clock.
 import bytes { Bytes }
 import ./page { Holder, Page }
-import ./terms { Ladder, Name, PageId, Tier }
+import ./terms { Ladder, Name, PageId, SessionId, Tier }
 
 const max_services = 10_000
 
@@ -155,6 +155,25 @@ pub fn Board.acknowledge(edit self, id: PageId, responder: Name) {
   @acknowledged[id] = responder
 }
 
+// Queues the pages that these sessions hold, since their pagers have disconnected.
+pub fn Board.release(edit self, sessions: Set<SessionId>) {
+  claim every id, was in old @open {
+    @open.get(id) is some(page)
+      and page.tier == was.tier
+      and page.deadline() == was.deadline()
+      and page.recipients == was.recipients
+      and if was.holder is some(holder) and sessions.has(holder.session) {
+        page.holder is none
+      } else {
+        page.holder == was.holder
+      }
+  }
+
+  for _, edit page in @open {
+    if page.holder is some(holder) and sessions.has(holder.session) { page.requeue() }
+  }
+}
+
 pub type Status = open(Page) | acknowledged(by: Name) | unknown
 
 pub fn Board.status(self, id: PageId) -> Status {
@@ -163,12 +182,16 @@ pub fn Board.status(self, id: PageId) -> Status {
 }
 
 // What the dispatcher needs to know about the open pages.
-pub data Outlook { ready_tiers: Set<Tier> = Set() }
+pub data Outlook {
+  ready_tiers: Set<Tier> = Set(),   // the tiers that have a page on offer
+  holders: Set<SessionId> = Set(),  // the sessions that hold a page
+}
 
 pub fn Board.outlook(self, now: Moment) -> Outlook {
   var outlook = Outlook {}
   for _, page in @open {
     if page.is_on_offer(now) { _ = outlook.ready_tiers.add(page.tier) }
+    if page.holder is some(holder) { _ = outlook.holders.add(holder.session) }
   }
 
   outlook

@@ -1,4 +1,5 @@
-// The server's background work. It watches the Board, and wakes the pagers that have a page.
+// The server's background work. It watches the Board, wakes the pagers that have a page, and takes
+// pages back from those that have disconnected.
 import tasks
 import server/state_machine
 import ./engine
@@ -24,4 +25,8 @@ pub fn run() {
 fn dispatch() {
   outlook = engine.outlook(Clock.now())
   Lobby.set_ready_tiers(outlook.ready_tiers)
+
+  // After a restart, this is all of them.
+  gone = outlook.holders.filter(session => not Lobby.is_connected(session))
+  if not gone.is_empty() { engine.release(gone) }
 }

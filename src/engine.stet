@@ -5,13 +5,14 @@ import error
 import server/state_machine
 import ./board { Board, Delivery, Outlook, Refusal, Status }
 import ./page { Holder }
-import ./terms { Ladder, Name, PageId, Tier }
+import ./terms { Ladder, Name, PageId, SessionId, Tier }
 
 pub type Command =
   | set_ladder(service: Name, ladder: Ladder)
   | open_page(service: Name, message: Text, now: Moment)
   | deliver(tier: Tier, holder: Holder, now: Moment)
   | acknowledge(id: PageId, responder: Name)
+  | release(sessions: Set<SessionId>)
 
 pub Command is Bytes
 
@@ -43,6 +44,7 @@ fn execute(edit board: Board, command: Command) -> Answer {
     :open_page(service, message, now) => return :opened(board.open_page(service, message, now))
     :deliver(tier, holder, now) => return :delivered(board.deliver(tier, holder, now))
     :acknowledge(id, responder) => board.acknowledge(id, responder)
+    :release(sessions) => board.release(sessions)
   }
 
   :done
@@ -78,6 +80,8 @@ pub fn deliver(tier: Tier, holder: Holder, now: Moment) -> Delivery {
 pub fn acknowledge(id: PageId, responder: Name) {
   _ = state_machine.execute(Engine, :acknowledge(id, responder))
 }
+
+pub fn release(sessions: Set<SessionId>) { _ = state_machine.execute(Engine, :release(sessions)) }
 
 // ## Queries
 

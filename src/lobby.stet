@@ -1,10 +1,12 @@
-// The pagers that are waiting, in a line for each tier. None of this is saved.
+// The pagers that are connected, and a line of waiting ones for each tier. None of this is saved.
+import server/state_machine
 import server/waiters
-import ./terms { Tier }
+import ./terms { SessionId, Tier }
 
-pub shared port Lobby = Lines { set_ready_tiers, answer_waiter }
+pub shared port Lobby = Lines { join, leave, is_connected, set_ready_tiers, answer_waiter }
 
 pub type Lines {
+  connected: Set<SessionId> = Set(),
   waiting: waiters.Waiters = waiters.Waiters.new(),
   // The tiers that had a page to offer when the dispatcher last looked. This only says when to ask
   // the Board, so if it's out of date, a pager just asks in vain or a moment late.
@@ -12,6 +14,15 @@ pub type Lines {
 }
 
 pub fn new() -> Lines { Lines {} }
+
+pub fn Lines.join(edit self, session: SessionId) { _ = @connected.add(session) }
+
+pub fn Lines.leave(edit self, session: SessionId) {
+  _ = @connected.swap_remove(session)
+  state_machine.on_change().wake_all()  // The dispatcher waits on this, and will release its pages.
+}
+
+pub fn Lines.is_connected(self, session: SessionId) -> Bool { @connected.has(session) }
 
 // Names a tier's line.
 pub fn key(tier: Tier) -> Text { "{tier}" }

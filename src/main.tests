@@ -1,7 +1,7 @@
 // The protocol, as clients see it.
 import tasks
 import server/scenarios {
-  checkpoint, power_loss, send_sigterm, set_disk_fault, start, wait, write_bytes,
+  checkpoint, close, power_loss, send_sigterm, set_disk_fault, start, wait, write_bytes,
 }
 import ./clients { ask, block_pager, connect_pager, receive, send, with_server }
 
@@ -167,6 +167,91 @@ test "a responder whose pager is blocked can acknowledge on a second connection"
     expect send("ann", "WAIT") == ""
     expect send("ann's phone", "PAGER ann 1") == "OK"
     expect send("ann's phone", "ACK 1") == "OK"
+  })
+}
+
+// ## Disconnects
+
+test "a page is offered again when its pager disconnects, with the same deadline" {
+  with_server(() => {
+    page_ann()
+    block_pager("bo", 1)
+    wait(59s)
+    close("ann")
+    expect receive("bo") == "PAGE 1 1 240 db down"
+
+    // ann has seen it, so she can still answer once she's back.
+    connect_pager("ann", 1)
+    expect send("ann", "ACK 1") == "OK"
+    expect send("bo", "ACK 1") == "ERR already_acknowledged ann"
+  })
+}
+
+test "a pager that disconnects while it's blocked gives back all that it holds, and no more" {
+  with_server(() => {
+    page_ann()
+    for id in 2..=4 { expect ask("ALERT db down") == "OK {id}" }
+    for id in 2..=3 { expect send("ann", "WAIT").starts_with("PAGE {id} ") }
+    expect send("ann", "ACK 2") == "OK"
+    connect_pager("bo", 1)
+    expect send("bo", "WAIT").starts_with("PAGE 4 ")
+    expect send("ann", "WAIT") == ""
+
+    close("ann")
+    wait(100ms)
+    for id in [1, 3] { expect ask("STATUS {id}").starts_with("OK queued 1 ") }
+    expect ask("STATUS 2") == "OK acknowledged ann"
+    expect ask("STATUS 4").starts_with("OK delivered 1 ")
+  })
+}
+
+test "a pager that left the line isn't given a page" {
+  with_server(() => {
+    expect ask("LADDER db 5m") == "OK"
+    for responder in ["ann", "bo"] { block_pager(responder, 1) }
+    close("ann")
+    expect ask("ALERT db down") == "OK 1"
+    expect receive("bo") == "PAGE 1 1 300 db down"
+
+    connect_pager("ann", 1)
+    expect send("ann", "ACK 1") == "ERR not_received"
+  })
+}
+
+test "a delivered page is offered again after a restart" {
+  with_server(() => {
+    page_ann()
+    if each(true, false) { power_loss() } else { send_sigterm() }
+    start([])
+    connect_pager("bo", 1)
+    expect send("bo", "WAIT") == "PAGE 1 1 300 db down"
+  })
+}
+
+test "a page whose pager left while the disk was full is offered once there's room" {
+  with_server(() => {
+    page_ann()
+    block_pager("bo", 1)
+    set_disk_fault(:full)
+    close("ann")
+    expect receive("bo", 10s) == ""
+
+    set_disk_fault(:ok)
+    expect receive("bo", 10s).starts_with("PAGE 1 1 ")
+  })
+}
+
+test "when two responders acknowledge at once, the second is told who was first" {
+  with_server(() => {
+    page_ann()
+    close("ann")
+    connect_pager("bo", 1)
+    expect send("bo", "WAIT").starts_with("PAGE 1 ")
+    connect_pager("ann", 1)
+
+    replies = simulate(only: [], () => tasks.map(["ann", "bo"], name => send(name, "ACK 1")))
+    expect replies == ["OK", "ERR already_acknowledged ann"]
+      or replies == ["ERR already_acknowledged bo", "OK"]
   })
 }
 

@@ -39,3 +39,6 @@ pub fn Page.deliver(edit self, holder: Holder) {
   if @recipients.size >= max_recipients { @recipients.remove(0) }
   @recipients.push(holder.responder)
 }
+
+// The deadline stays here too, so a pager that keeps disconnecting can't put off the escalation.
+pub fn Page.requeue(edit self) { @holder = none }

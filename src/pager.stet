@@ -8,11 +8,14 @@ import ./lobby { Lobby }
 import ./page { Holder }
 import ./terms { Name, PageId, Tier }
 
-pub type Pager { holder: Holder, tier: Tier }
+// However the connection ends, even in a panic, its Pager is dropped, and that runs the cleanup.
+pub unique type Pager { holder: Holder, tier: Tier } cleanup Lobby.leave(holder.session)
 
 pub fn Pager.new(responder: Name, tier: Tier) -> Pager {
   // The id is saved with each delivery, so a counter would give out the same ones after a restart.
-  Pager { holder: Holder { responder, session: Random.below(Int.max_value()) }, tier }
+  pager = Pager { holder: Holder { responder, session: Random.below(Int.max_value()) }, tier }
+  Lobby.join(pager.holder.session)
+  pager
 }
 
 // What a pager's turn came to. A failure is a value, so that it ends the wait.
