@@ -48,6 +48,20 @@ pub type Board {
     every id, first in old @acknowledged { @acknowledged.get(id) == first }
   }
 
+  // **A page's tier never decreases,** and no tier is skipped.
+  claim every method {
+    every id, was in old @open {
+      if @open.get(id) is some(page) { 0 <= page.tier - was.tier <= 1 }
+    }
+  }
+
+  // Nothing that a client does can hurry a page's escalation, or put it off.
+  claim every method except [escalate] {
+    every id, was in old @open {
+      if @open.get(id) is some(page) { page.tier == was.tier and page.since == was.since }
+    }
+  }
+
 pub Board is Bytes
 
 pub fn Board.new() -> Board { Board {} }
@@ -174,6 +188,26 @@ pub fn Board.release(edit self, sessions: Set<SessionId>) {
   }
 }
 
+pub fn Board.escalate(edit self, now: Moment) {
+  // A page whose tier has timed out is queued afresh at the next one, or at the top one again. The
+  // others are left alone.
+  claim every id, was in old @open {
+    @open.get(id) is some(page)
+      and if now >= was.since + was.ladder[was.tier - 1] {
+        page.tier == min(was.tier + 1, was.ladder.size)
+          and page.since == now
+          and page.holder is none
+          and page.recipients == was.recipients
+      } else {
+        page == was
+      }
+  }
+
+  for _, edit page in @open {
+    if page.is_due(now) { page.escalate(now) }
+  }
+}
+
 pub type Status = open(Page) | acknowledged(by: Name) | unknown
 
 pub fn Board.status(self, id: PageId) -> Status {
@@ -185,6 +219,7 @@ pub fn Board.status(self, id: PageId) -> Status {
 pub data Outlook {
   ready_tiers: Set<Tier> = Set(),   // the tiers that have a page on offer
   holders: Set<SessionId> = Set(),  // the sessions that hold a page
+  next_deadline: Moment? = none,
 }
 
 pub fn Board.outlook(self, now: Moment) -> Outlook {
@@ -192,6 +227,8 @@ pub fn Board.outlook(self, now: Moment) -> Outlook {
   for _, page in @open {
     if page.is_on_offer(now) { _ = outlook.ready_tiers.add(page.tier) }
     if page.holder is some(holder) { _ = outlook.holders.add(holder.session) }
+    deadline = page.deadline()
+    outlook.next_deadline = min(outlook.next_deadline else deadline, deadline)
   }
 
   outlook

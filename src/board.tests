@@ -32,3 +32,23 @@ test "a page remembers its latest 1,000 recipients, each once" {
   expect page.recipients.size == 1_000
   expect page.recipients.has("responder-0") and not page.recipients.has("responder-1")
 }
+
+test "a page that repeats goes behind the others at its tier" {
+  var board = Board.new()
+  board.set_ladder("db", [5m])
+  _ = board.open_page("db", "old", start)
+  _ = board.open_page("db", "new", start + 1m)
+  expect board.next_on_offer(1, start + 5m - 1us) == 1
+  expect board.next_on_offer(1, start + 5m) == 2
+
+  board.escalate(start + 5m)
+  expect board.next_on_offer(1, start + 5m) == 2
+}
+
+test "a timeout that runs past the end of time doesn't wrap around" {
+  var board = Board.new()
+  board.set_ladder("db", [Duration.from_ms(Int.max_value()), 1s])
+  _ = board.open_page("db", "down", start + 1h)
+  board.escalate(start + 24h * 365_000)
+  expect board.open[1].tier == 1
+}

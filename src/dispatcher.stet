@@ -1,5 +1,5 @@
-// The server's background work. It watches the Board, wakes the pagers that have a page, and takes
-// pages back from those that have disconnected.
+// The server's background work. It watches the Board, wakes the pagers that have a page, takes
+// pages back from those that have disconnected, and escalates the pages whose time is up.
 import tasks
 import server/state_machine
 import ./engine
@@ -10,23 +10,31 @@ const retry_interval = 1s
 // Runs until it's canceled. Each round starts from what the Board holds, so one that fails leaves
 // nothing to remember.
 pub fn run() {
+  var is_failing = false
   while not tasks.is_canceled() {
     state_machine.on_change().watch(changes => {
-      dispatch()
-      _ = changes.wait()
+      next_deadline = dispatch()
+      is_failing = false
+      _ = changes.wait(if next_deadline is some(at) { at - Clock.now() } else { forever })
     }) catch e {
       if tasks.is_canceled() { return }
-      Log.line("can't dispatch pages, and will try again: {e}")
+      if not is_failing { Log.line("can't dispatch pages, and will keep trying: {e}") }
+      is_failing = true
       _ = tasks.sleep(retry_interval)
     }
   }
 }
 
-fn dispatch() {
-  outlook = engine.outlook(Clock.now())
+// Returns the earliest deadline that it saw.
+fn dispatch() -> Moment? {
+  now = Clock.now()
+  outlook = engine.outlook(now)
   Lobby.set_ready_tiers(outlook.ready_tiers)
 
   // After a restart, this is all of them.
   gone = outlook.holders.filter(session => not Lobby.is_connected(session))
   if not gone.is_empty() { engine.release(gone) }
+
+  if outlook.next_deadline is some(deadline) and deadline <= now { engine.escalate(now) }
+  outlook.next_deadline
 }

@@ -13,6 +13,7 @@ pub type Command =
   | deliver(tier: Tier, holder: Holder, now: Moment)
   | acknowledge(id: PageId, responder: Name)
   | release(sessions: Set<SessionId>)
+  | escalate(now: Moment)
 
 pub Command is Bytes
 
@@ -45,6 +46,7 @@ fn execute(edit board: Board, command: Command) -> Answer {
     :deliver(tier, holder, now) => return :delivered(board.deliver(tier, holder, now))
     :acknowledge(id, responder) => board.acknowledge(id, responder)
     :release(sessions) => board.release(sessions)
+    :escalate(now) => board.escalate(now)
   }
 
   :done
@@ -82,6 +84,8 @@ pub fn acknowledge(id: PageId, responder: Name) {
 }
 
 pub fn release(sessions: Set<SessionId>) { _ = state_machine.execute(Engine, :release(sessions)) }
+
+pub fn escalate(now: Moment) { _ = state_machine.execute(Engine, :escalate(now)) }
 
 // ## Queries
 

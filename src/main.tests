@@ -1,7 +1,7 @@
 // The protocol, as clients see it.
 import tasks
 import server/scenarios {
-  checkpoint, close, power_loss, send_sigterm, set_disk_fault, start, wait, write_bytes,
+  checkpoint, close, kill, power_loss, send_sigterm, set_disk_fault, start, wait, write_bytes,
 }
 import ./clients { ask, block_pager, connect_pager, receive, send, with_server }
 
@@ -252,6 +252,88 @@ test "when two responders acknowledge at once, the second is told who was first"
     replies = simulate(only: [], () => tasks.map(["ann", "bo"], name => send(name, "ACK 1")))
     expect replies == ["OK", "ERR already_acknowledged ann"]
       or replies == ["ERR already_acknowledged bo", "OK"]
+  })
+}
+
+// ## Escalation
+
+test "an unanswered page climbs the ladder, and repeats at the top until it's acknowledged" {
+  with_server(() => {
+    block_pager("bo", 2)
+    block_pager("cy", 3)
+    block_pager("nobody", 4)
+    page_ann()
+
+    expect receive("bo", 299s) == ""
+    expect receive("bo", 2s) == "PAGE 1 2 600 db down"
+    expect receive("cy", 599s) == ""
+    expect receive("cy", 2s) == "PAGE 1 3 120 db down"
+    for _ in 0..3 {
+      expect send("cy", "WAIT") == ""
+      expect receive("cy", 118s) == ""
+      expect receive("cy", 2s) == "PAGE 1 3 120 db down"
+    }
+
+    expect send("cy", "ACK 1") == "OK"
+    expect send("cy", "WAIT") == ""
+    expect receive("cy", 5m) == "" and receive("nobody") == ""
+  })
+}
+
+test "a page escalates past a tier that has no pager" {
+  with_server(() => {
+    expect ask("LADDER db 10s 10s") == "OK"
+    block_pager("bo", 2)
+    expect ask("ALERT db down") == "OK 1"
+    expect receive("bo", 9s) == ""
+    expect receive("bo", 2s) == "PAGE 1 2 10 db down"
+  })
+}
+
+test "a late acknowledgment counts, and a late disconnect leaves the page with its new pager" {
+  with_server(() => {
+    page_ann()
+    block_pager("bo", 2)
+    expect receive("bo", 5m) == "PAGE 1 2 600 db down"
+    close("ann")
+    connect_pager("ann", 1)
+    expect ask("STATUS 1") == "OK delivered 2 600 bo"
+
+    expect send("ann", "ACK 1") == "OK"
+    expect send("bo", "ACK 1") == "ERR already_acknowledged ann"
+  })
+}
+
+test "a page keeps the ladder that it was opened on" {
+  with_server(() => {
+    page_ann()
+    expect ask("LADDER db 1s") == "OK"
+    block_pager("bo", 2)
+    expect receive("bo", 5m) == "PAGE 1 2 600 db down"
+  })
+}
+
+test "after a long outage a page climbs one tier, which gets its whole timeout" {
+  with_server(() => {
+    page_ann()
+    kill()
+    wait(48h)
+    start([])
+    connect_pager("bo", 2)
+    expect send("bo", "WAIT") == "PAGE 1 2 600 db down"
+  })
+}
+
+test "an escalation that a full disk held up happens once there's room" {
+  with_server(() => {
+    page_ann()
+    block_pager("bo", 2)
+    set_disk_fault(:full)
+    expect receive("bo", 310s) == ""
+    expect ask("STATUS 1") == "OK delivered 1 0 ann"
+
+    set_disk_fault(:ok)
+    expect receive("bo", 10s) == "PAGE 1 2 600 db down"
   })
 }
 

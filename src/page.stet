@@ -42,3 +42,11 @@ pub fn Page.deliver(edit self, holder: Holder) {
 
 // The deadline stays here too, so a pager that keeps disconnecting can't put off the escalation.
 pub fn Page.requeue(edit self) { @holder = none }
+
+// Queues the page at the next tier, or again at the top one. The new timeout runs from now, and not
+// from the old deadline, so no tier is skipped after the server has been down.
+pub fn Page.escalate(edit self, now: Moment) {
+  if @tier < @ladder.size { @tier += 1 }
+  @since = now
+  @holder = none
+}
