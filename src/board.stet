@@ -215,6 +215,9 @@ pub fn Board.status(self, id: PageId) -> Status {
   :acknowledged(@acknowledged.get(id) else return :unknown)
 }
 
+// Returns the latest time at which an open page's timeout began.
+pub fn Board.latest_time(self) -> Moment? { @open.map((_, page) => page.since).max() }
+
 // What the dispatcher needs to know about the open pages.
 pub data Outlook {
   ready_tiers: Set<Tier> = Set(),   // the tiers that have a page on offer

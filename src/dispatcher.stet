@@ -4,6 +4,7 @@ import tasks
 import server/state_machine
 import ./engine
 import ./lobby { Lobby }
+import ./steady_clock { SteadyClock }
 
 const retry_interval = 1s
 
@@ -15,7 +16,7 @@ pub fn run() {
     state_machine.on_change().watch(changes => {
       next_deadline = dispatch()
       is_failing = false
-      _ = changes.wait(if next_deadline is some(at) { at - Clock.now() } else { forever })
+      _ = changes.wait(if next_deadline is some(at) { at - SteadyClock.now() } else { forever })
     }) catch e {
       if tasks.is_canceled() { return }
       if not is_failing { Log.line("can't dispatch pages, and will keep trying: {e}") }
@@ -27,7 +28,7 @@ pub fn run() {
 
 // Returns the earliest deadline that it saw.
 fn dispatch() -> Moment? {
-  now = Clock.now()
+  now = SteadyClock.now()
   outlook = engine.outlook(now)
   Lobby.set_ready_tiers(outlook.ready_tiers)
 

@@ -18,8 +18,8 @@ pub type Command =
 pub Command is Bytes
 
 pub type Answer = done | opened(PageId) | delivered(Delivery)
-pub type Query = ladder(service: Name) | status(PageId) | outlook(now: Moment)
-pub type Finding = ladder(Ladder?) | status(Status) | outlook(Outlook)
+pub type Query = ladder(service: Name) | status(PageId) | outlook(now: Moment) | latest_time
+pub type Finding = ladder(Ladder?) | status(Status) | outlook(Outlook) | latest_time(Moment?)
 
 pub shared port Engine = state_machine.Machine<Board, Command, Query, Answer, Refusal, Finding>
 
@@ -57,6 +57,7 @@ fn look_up(board: Board, query: Query) -> Finding {
     :ladder(service) => :ladder(board.ladders.get(service))
     :status(id) => :status(board.status(id))
     :outlook(now) => :outlook(board.outlook(now))
+    :latest_time => :latest_time(board.latest_time())
   }
 }
 
@@ -101,5 +102,10 @@ pub fn status(id: PageId) -> Status {
 
 pub fn outlook(now: Moment) -> Outlook {
   :outlook(found) = state_machine.look_up(Engine, :outlook(now)) else wrong_answer()
+  found
+}
+
+pub fn latest_time() -> Moment? {
+  :latest_time(found) = state_machine.look_up(Engine, :latest_time) else wrong_answer()
   found
 }

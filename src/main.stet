@@ -11,6 +11,7 @@ import server/state_machine
 import ./dispatcher
 import ./engine { Engine }
 import ./lobby { Lobby }
+import ./steady_clock { SteadyClock }
 import ./talk
 
 data Options is cli.Cli {
@@ -35,7 +36,11 @@ fn main() {
   system.private_file_modes()  // so that this machine's other users can't read what it saves
   options = cli.read<Options>("oncall")
   folder: Path = options.data?.path() else "data"
-  with Engine = state_machine.new(), Lobby = lobby.new() {
-    engine.run(folder, () => serve(options.listen))
+  with Engine = state_machine.new() {
+    engine.run(folder, () => {
+      with Lobby = lobby.new(), SteadyClock = steady_clock.start(engine.latest_time()) {
+        serve(options.listen)
+      }
+    })
   }
 }

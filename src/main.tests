@@ -1,7 +1,8 @@
 // The protocol, as clients see it.
 import tasks
 import server/scenarios {
-  checkpoint, close, kill, power_loss, send_sigterm, set_disk_fault, start, wait, write_bytes,
+  checkpoint, close, kill, move_clock, power_loss, send_sigterm, set_disk_fault, start, wait,
+  write_bytes,
 }
 import ./clients { ask, block_pager, connect_pager, receive, send, with_server }
 
@@ -334,6 +335,27 @@ test "an escalation that a full disk held up happens once there's room" {
 
     set_disk_fault(:ok)
     expect receive("bo", 10s) == "PAGE 1 2 600 db down"
+  })
+}
+
+test "setting the machine's clock doesn't change when a page escalates" {
+  with_server(() => {
+    block_pager("bo", 2)
+    page_ann()
+    move_clock(each(-24h, 24h))
+    expect receive("bo", 299s) == ""
+    expect receive("bo", 2s) == "PAGE 1 2 600 db down"
+  })
+}
+
+test "a page isn't stuck if the server restarts with its clock set back" {
+  with_server(() => {
+    page_ann()
+    kill()
+    move_clock(-24h)
+    start([])
+    block_pager("bo", 2)
+    expect receive("bo", 5m) == "PAGE 1 2 600 db down"
   })
 }
 

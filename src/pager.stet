@@ -6,6 +6,7 @@ import ./board { Delivery, Refusal }
 import ./engine
 import ./lobby { Lobby }
 import ./page { Holder }
+import ./steady_clock { SteadyClock }
 import ./terms { Name, PageId, Tier }
 
 // However the connection ends, even in a panic, its Pager is dropped, and that runs the cleanup.
@@ -42,7 +43,7 @@ pub fn Pager.wait_for_page(
 }
 
 fn Pager.take_turn(self) -> Turn? {
-  delivery = engine.deliver(@tier, @holder, Clock.now()) catch e {
+  delivery = engine.deliver(@tier, @holder, SteadyClock.now()) catch e {
     match e {
       Refusal(_) => return none  // The page has gone since the dispatcher saw it.
       error.Error(failure) => return :failed(failure)

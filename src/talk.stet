@@ -7,6 +7,7 @@ import ./board { Refusal }
 import ./engine
 import ./pager { Pager }
 import ./protocol { Request }
+import ./steady_clock { SteadyClock }
 
 pub const options: listener.Options = listener.Options {
   files_per_connection: 0,
@@ -49,8 +50,8 @@ fn respond(edit connection: listener.Connection, edit pager: Pager?, request: Re
       ladder = engine.ladder(service) else return "ERR unknown_service"
       protocol.ladder_reply(ladder)
     }
-    :alert(service, message) => "OK {engine.open_page(service, message, Clock.now())}"
-    :status(id) => protocol.status_reply(engine.status(id), Clock.now())
+    :alert(service, message) => "OK {engine.open_page(service, message, SteadyClock.now())}"
+    :status(id) => protocol.status_reply(engine.status(id), SteadyClock.now())
     :pager(responder, tier) => {
       if pager is not none { return "ERR already_a_pager" }
       pager = Pager(responder, tier)
@@ -62,7 +63,7 @@ fn respond(edit connection: listener.Connection, edit pager: Pager?, request: Re
     :wait(timeout) => {
       waiter = pager else return "ERR not_a_pager"
       delivery = waiter.wait_for_page(edit connection, timeout) else return "NONE"
-      protocol.page_reply(delivery, Clock.now())
+      protocol.page_reply(delivery, SteadyClock.now())
     }
     :acknowledge(id) => {
       (pager else return "ERR not_a_pager").acknowledge(id)
