@@ -1,4 +1,6 @@
 // All that the server saves, and the rules for changing it. Nothing here waits or reads a clock.
+must only panic explicitly
+
 import bytes { Bytes }
 import ./page { Holder, Page }
 import ./terms { Ladder, Name, PageId, SessionId, Tier }
@@ -62,6 +64,13 @@ pub type Board {
     }
   }
 
+  // Only a delivery gives someone the right to acknowledge a page.
+  claim every method except [deliver] {
+    every id, was in old @open {
+      if @open.get(id) is some(page) { page.recipients == was.recipients }
+    }
+  }
+
 pub Board is Bytes
 
 pub fn Board.new() -> Board { Board {} }
@@ -91,7 +100,7 @@ pub fn Board.open_page(edit self, service: Name, message: Text, now: Moment) -> 
 
   id = @next_id
   @open[id] = Page(service, message, ladder, now)
-  @next_id += 1
+  @next_id = id.checked_add(1) else panic("no server opens 2^63 pages")
   id
 }
 
@@ -124,6 +133,9 @@ pub fn Board.deliver(edit self, tier: Tier, holder: Holder, now: Moment) -> Deli
       name == holder.responder or (old @open)[result.id].recipients.has(name)
     }
   }
+
+  // Every other page is left alone.
+  claim every id, was in old @open { (succeeds and id == result.id) or @open.get(id) == was }
 
   id = @next_on_offer(tier, now) else fail Refusal.nothing_queued
   @open[id].deliver(holder)
@@ -226,6 +238,14 @@ pub data Outlook {
 }
 
 pub fn Board.outlook(self, now: Moment) -> Outlook {
+  // No page is overlooked: not one that's on offer, nor its pager, nor its deadline.
+  claim every _, page in @open {
+    (not page.is_on_offer(now) or result.ready_tiers.has(page.tier))
+      and (if page.holder is some(holder) { result.holders.has(holder.session) })
+      and result.next_deadline is some(next)
+      and next <= page.deadline()
+  }
+
   var outlook = Outlook {}
   for _, page in @open {
     if page.is_on_offer(now) { _ = outlook.ready_tiers.add(page.tier) }

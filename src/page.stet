@@ -1,4 +1,6 @@
 // One page that nobody has acknowledged yet, and the rules for changing it.
+must only panic explicitly
+
 import bytes { Bytes }
 import ./terms { Ladder, Name, SessionId, Tier }
 
