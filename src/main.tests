@@ -370,3 +370,15 @@ test "a bad line closes the connection, and the lines after it aren't run" {
     expect send("a", "LADDER db") == "ERR unknown_service"
   })
 }
+
+test "a silent or slow client is dropped after a minute, unless it's a pager between requests" {
+  with_server(() => {
+    expect send("monitor", "STATUS 1") == "ERR unknown_page"
+    for responder in ["ann", "slow"] { connect_pager(responder, 1) }
+    _ = write_bytes("slow", "WAI", 0s)
+
+    wait(65s)
+    for connection in ["monitor", "slow"] { expect write_bytes(connection, "", 1s).is_closed() }
+    expect send("ann", "ACK 1") == "ERR unknown_page"
+  })
+}
