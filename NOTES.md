@@ -21,3 +21,22 @@
 5. A page's tier never goes down.
 6. If my pager disconnects before I acknowledge a page, the page is offered again.
 7. A pager only gets pages for its tier, and the one that has waited longest gets the next.
+
+## Other rules
+- A page keeps the ladder that it was opened on. A ladder can be replaced, but not removed.
+- Every alert opens a new page. One that's sent again after a lost reply pages twice.
+- A page goes to one pager at a time. A pager isn't told when its page moves on or is acknowledged.
+- Offering a page again doesn't change its deadline, or its place among the tier's pages. A repeat
+  goes behind the others, with a new deadline.
+- A responder can acknowledge after the deadline, or from another connection with the same name. A
+  page remembers the latest 1,000 responders that it was sent to.
+- A pager that closes its sending side has disconnected.
+- A pager may be silent for as long as it likes. Any other connection is closed after a minute of
+  silence, and so is one that takes over a minute to send a line.
+- Time passes while the server is down, but a page then climbs just one tier, and gets that tier's
+  whole timeout. Setting the machine's clock while the server runs changes no deadline.
+- While the disk can't be written, no page is opened, delivered, acknowledged or escalated. Open
+  pages carry on once it can.
+- Who acknowledged each page is kept forever. The page's service and message aren't.
+- Names are case-sensitive. In a message, a control character becomes a space, and a byte that isn't
+  UTF-8 becomes U+FFFD.
