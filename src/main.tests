@@ -52,6 +52,16 @@ test "an alert opens a page at tier 1, which outlasts a power failure" {
   })
 }
 
+test "an alert whose sync fails isn't confirmed, and its connection is closed" {
+  with_server(() => {
+    expect ask("LADDER db 5m") == "OK"
+    set_disk_fault(:error)
+    reply = write_bytes("monitor", "ALERT db down\n", 1m)
+    expect reply.bytes() == "ERR uncertain\n"
+    expect reply.is_closed()
+  })
+}
+
 test "alerts that arrive together each get their own page" {
   with_server(() => {
     expect send("monitor", "LADDER db 5m") == "OK"
