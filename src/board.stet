@@ -71,11 +71,33 @@ pub type Board {
     }
   }
 
+  // A pager keeps its page until it disconnects or the tier times out, and only a delivery gives
+  // it one.
+  claim every method except [deliver, release, escalate] {
+    every id, was in old @open {
+      if @open.get(id) is some(page) { page.holder == was.holder }
+    }
+  }
+
+  // A ladder only changes when it's set.
+  claim every method except [set_ladder] { identical(@ladders, old @ladders) }
+
 pub Board is Bytes
 
 pub fn Board.new() -> Board { Board {} }
 
 pub fn Board.set_ladder(edit self, service: Name, ladder: Ladder) {
+  // A ladder can always be replaced, and a new one is accepted while there's room.
+  claim succeeds == (old @ladders.has(service) or old @ladders.size < 10_000)
+  claim if succeeds { @ladders.get(service) == ladder }
+  claim if fails { fails :too_many_services and identical(self, old self) }
+
+  // It touches no page, and no other service's ladder.
+  claim identical(self, Board { ..old self, ladders: @ladders })
+  claim every other: Name {
+    other == service or @ladders.get(other) == (old @ladders).get(other)
+  }
+
   if @ladders.size >= max_services and not @ladders.has(service) { fail Refusal.too_many_services }
   @ladders[service] = ladder
 }

@@ -26,6 +26,16 @@ test "a ladder can be replaced, and outlasts a power failure and a shutdown" {
   })
 }
 
+test "setting a ladder leaves a delivered page with its pager" {
+  with_server(() => {
+    page_ann()
+    block_pager("bo", 1)
+    expect ask("LADDER {each("db", "web")} 1h") == "OK"
+    expect receive("bo") == ""
+    expect ask("STATUS 1") == "OK delivered 1 298 ann"
+  })
+}
+
 test "a ladder that can't be saved is refused" {
   with_server(() => {
     set_disk_fault(:full)
