@@ -45,6 +45,12 @@ pub type Board {
     }
   }
 
+  // Only an acknowledgment settles a page, and only an alert opens one.
+  claim every method except [acknowledge] { identical(@acknowledged, old @acknowledged) }
+  claim every method except [open_page] {
+    @next_id == old @next_id and every id, _ in @open { (old @open).has(id) }
+  }
+
   // **The first acknowledgment stands.**
   claim every method {
     every id, first in old @acknowledged { @acknowledged.get(id) == first }
@@ -104,7 +110,10 @@ pub fn Board.set_ladder(edit self, service: Name, ladder: Ladder) {
 
 pub fn Board.open_page(edit self, service: Name, message: Text, now: Moment) -> PageId {
   // An alert opens a new page at the foot of its service's ladder, if there's room.
-  claim succeeds == (old @ladders.has(service) and old @has_room_for(service))
+  claim succeeds
+    == (old @ladders.has(service)
+      and old @open.size < 10_000
+      and (old @open).count((_, page) => page.service == service) < 1_000)
   claim if succeeds {
     not (old @open).has(result)
       and @open.get(result) is some(page)
@@ -116,6 +125,14 @@ pub fn Board.open_page(edit self, service: Name, message: Text, now: Moment) -> 
       and page.holder is none
       and page.recipients.is_empty()
   }
+
+  // It opens just that one, with the next id, and a refused alert opens none.
+  claim if succeeds { result == old @next_id and @next_id == result + 1 }
+  claim every id: PageId {
+    (succeeds and id == result) or @open.get(id) == (old @open).get(id)
+  }
+
+  claim if fails { identical(self, old self) }
 
   ladder = @ladders.get(service) else fail Refusal.unknown_service
   if not @has_room_for(service) { fail Refusal.too_many_pages }
@@ -190,9 +207,22 @@ pub fn Board.acknowledge(edit self, id: PageId, responder: Name) {
   claim if succeeds { @acknowledged.get(id) == responder and not @open.has(id) }
   claim if fails { identical(self, old self) }
 
+  // It settles no other page, not even one that the same responder was sent.
+  claim every other: PageId {
+    if other != id {
+      @open.get(other) == (old @open).get(other)
+        and @acknowledged.get(other) == (old @acknowledged).get(other)
+    }
+  }
+
   // A second acknowledgment is refused with the name of the first acknowledger.
   claim if (old @acknowledged).get(id) is some(first) {
     fails :already_acknowledged(name) and name == first
+  }
+
+  // No other refusal can make a responder think that someone has the page in hand.
+  claim if fails and not (old @acknowledged).has(id) {
+    if (old @open).has(id) { fails :not_received } else { fails :unknown_page }
   }
 
   if @acknowledged.get(id) is some(first) { fail Refusal.already_acknowledged(first) }
