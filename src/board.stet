@@ -173,12 +173,53 @@ pub fn Board.deliver(edit self, tier: Tier, holder: Holder, now: Moment) -> Deli
     }
   }
 
+  // An earlier recipient keeps that right, unless this is the 1,000th responder to be sent the page
+  // after them.
+  claim if succeeds {
+    earlier = (old @open)[result.id].recipients
+    every at, name in earlier {
+      result.page.recipients.has(name)
+        or earlier[at + 1..].count(later => later != holder.responder) >= 999
+    }
+  }
+
+  // The recipients stay in order, each listed once, and only the earliest makes way.
+  claim if succeeds {
+    others = (old @open)[result.id].recipients.filter(name => name != holder.responder)
+    result.page.recipients
+      == (if others.size < 1_000 { others[..] } else { others[1..] }) + [holder.responder]
+  }
+
   // Every other page is left alone.
   claim every id, was in old @open { (succeeds and id == result.id) or @open.get(id) == was }
 
   id = @next_on_offer(tier, now) else fail Refusal.nothing_queued
+  spec before = @open[id].recipients
+  prove every at in 0..before.size {
+    before[at] == holder.responder
+      or before.filter(name => name != holder.responder)[1..].has(before[at])
+      or before[at + 1..].count(later => later != holder.responder) + 1
+        == before.filter(name => name != holder.responder).size
+  } by {
+    first_or_later(before, holder.responder, at)
+  }
+
   @open[id].deliver(holder)
   Delivery { id, page: @open[id] }
+}
+
+// If one name is left out of a list, any other is either the first that's left, or among the rest.
+proof fn first_or_later(names: [Name], left_out: Name, at: Int) {
+  require 0 <= at < names.size
+
+  spec others = names.filter(name => name != left_out)
+  claim names[at] == left_out
+    or others[1..].has(names[at])
+    or names[at + 1..].count(name => name != left_out) + 1 == others.size
+
+  prove names == names[..at] + ([names[at]] + names[at + 1..])
+  filter_join(names[..at], [names[at]] + names[at + 1..], name => name != left_out)
+  filter_join([names[at]], names[at + 1..], name => name != left_out)
 }
 
 // Returns the page that has been at the tier longest. A repeat starts afresh, so that an old page
