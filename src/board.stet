@@ -90,6 +90,13 @@ pub type Board {
 
 pub Board is Bytes
 
+// The claims say these two in their own words, so that a slip in Page's methods can't change them.
+pub spec fn timeout_ends(page: Page) -> Moment { page.since + page.ladder[page.tier - 1] }
+
+pub spec fn is_queued_in_time(page: Page, now: Moment) -> Bool {
+  page.holder is none and now < timeout_ends(page)
+}
+
 pub fn Board.new() -> Board { Board {} }
 
 pub fn Board.set_ladder(edit self, service: Name, ladder: Ladder) {
@@ -152,9 +159,7 @@ pub data Delivery { id: PageId, page: Page }
 
 pub fn Board.deliver(edit self, tier: Tier, holder: Holder, now: Moment) -> Delivery {
   // A pager gets a page exactly when its tier has one that's queued and still has time.
-  claim succeeds == any _, page in old @open {
-    page.tier == tier and page.holder is none and now < page.deadline()
-  }
+  claim succeeds == any _, page in old @open { page.tier == tier and is_queued_in_time(page, now) }
 
   // It's one of those pages, and the pager then holds it, with the same deadline.
   claim if succeeds {
@@ -163,7 +168,17 @@ pub fn Board.deliver(edit self, tier: Tier, holder: Holder, now: Moment) -> Deli
       and was.holder is none
       and @open.get(result.id) == result.page
       and result.page.holder == holder
-      and now < result.page.deadline() == was.deadline()
+      and now < timeout_ends(result.page) == timeout_ends(was)
+  }
+
+  // No page is passed over for one that reached the tier later, or that has the same time and a
+  // later id.
+  claim if succeeds {
+    every id, was in old @open {
+      if was.tier == tier and is_queued_in_time(was, now) {
+        result.page.since < was.since or (result.page.since == was.since and result.id <= id)
+      }
+    }
   }
 
   // Its responder may now acknowledge it, and nobody else gains that right.
@@ -226,13 +241,31 @@ proof fn first_or_later(names: [Name], left_out: Name, at: Int) {
 // can't keep a newer one from being delivered.
 pub fn Board.next_on_offer(self, tier: Tier, now: Moment) -> PageId? {
   claim (result is none)
-    == every _, page in @open { page.tier != tier or not page.is_on_offer(now) }
+    == every _, page in @open { page.tier != tier or not is_queued_in_time(page, now) }
   claim if result is some(id) {
-    @open.get(id) is some(page) and page.tier == tier and page.is_on_offer(now)
+    @open.get(id) is some(page) and page.tier == tier and is_queued_in_time(page, now)
+  }
+
+  claim if result is some(id) {
+    every other, page in @open {
+      if page.tier == tier and is_queued_in_time(page, now) {
+        (@open[id].since, id) <= (page.since, other)
+      }
+    }
   }
 
   var first: (Moment, PageId)? = none
   for id, page in @open {
+    invariant if first is some((since, best)) {
+      @open.get(best) is some(kept) and kept.since == since
+    }
+
+    invariant every other, seen in @open {
+      if not _rest.has(other) and seen.tier == tier and is_queued_in_time(seen, now) {
+        first is some(best) and best <= (seen.since, other)
+      }
+    }
+
     if page.tier != tier or not page.is_on_offer(now) { continue }
     if first is some(earlier) and earlier < (page.since, id) { continue }
     first = (page.since, id)
@@ -298,7 +331,7 @@ pub fn Board.escalate(edit self, now: Moment) {
   // others are left alone.
   claim every id, was in old @open {
     @open.get(id) is some(page)
-      and if now >= was.since + was.ladder[was.tier - 1] {
+      and if now >= timeout_ends(was) {
         page.tier == min(was.tier + 1, was.ladder.size)
           and page.since == now
           and page.holder is none
@@ -333,10 +366,10 @@ pub data Outlook {
 pub fn Board.outlook(self, now: Moment) -> Outlook {
   // No page is overlooked: not one that's on offer, nor its pager, nor its deadline.
   claim every _, page in @open {
-    (not page.is_on_offer(now) or result.ready_tiers.has(page.tier))
+    (not is_queued_in_time(page, now) or result.ready_tiers.has(page.tier))
       and (if page.holder is some(holder) { result.holders.has(holder.session) })
       and result.next_deadline is some(next)
-      and next <= page.deadline()
+      and next <= timeout_ends(page)
   }
 
   var outlook = Outlook {}
