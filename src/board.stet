@@ -349,12 +349,25 @@ pub fn Board.escalate(edit self, now: Moment) {
 pub type Status = open(Page) | acknowledged(by: Name) | unknown
 
 pub fn Board.status(self, id: PageId) -> Status {
+  claim match result {
+    :open(page) => @open.get(id) == page
+    :acknowledged(responder) => @acknowledged.get(id) == responder
+    :unknown => not @open.has(id) and not @acknowledged.has(id)
+  }
+
   if @open.get(id) is some(page) { return :open(page) }
   :acknowledged(@acknowledged.get(id) else return :unknown)
 }
 
 // Returns the latest time at which an open page's timeout began.
-pub fn Board.latest_time(self) -> Moment? { @open.map((_, page) => page.since).max() }
+pub fn Board.latest_time(self) -> Moment? {
+  claim every _, page in @open { result is some(latest) and page.since <= latest }
+  claim if result is some(latest) {
+    any _, page in @open { page.since == latest }
+  }
+
+  @open.map((_, page) => page.since).max()
+}
 
 // What the dispatcher needs to know about the open pages.
 pub data Outlook {
@@ -370,6 +383,19 @@ pub fn Board.outlook(self, now: Moment) -> Outlook {
       and (if page.holder is some(holder) { result.holders.has(holder.session) })
       and result.next_deadline is some(next)
       and next <= timeout_ends(page)
+  }
+
+  // Nor is anything made up, which would have the dispatcher or a pager ask in vain without end.
+  claim every tier in result.ready_tiers {
+    any _, page in @open { page.tier == tier and is_queued_in_time(page, now) }
+  }
+
+  claim every session in result.holders {
+    any _, page in @open { page.holder is some(holder) and holder.session == session }
+  }
+
+  claim if result.next_deadline is some(next) {
+    any _, page in @open { timeout_ends(page) == next }
   }
 
   var outlook = Outlook {}
