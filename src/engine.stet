@@ -3,7 +3,7 @@
 import bytes { Bytes }
 import error
 import server/state_machine
-import ./board { Board, Delivery, Outlook, Refusal, Status }
+import ./board { Board, Delivery, Outlook, Refusal, Status, is_queued_in_time, timeout_ends }
 import ./page { Holder }
 import ./terms { Ladder, Name, PageId, SessionId, Tier }
 
@@ -34,12 +34,95 @@ fn may_grow(command: Command) -> Bool { command is :set_ladder(_, _) | :open_pag
 
 // A waiting pager may ask in vain many times, and that needn't be written to the log.
 fn precheck(board: Board, command: Command) {
+  // It only refuses what the Board would.
+  claim fails
+    == (command is :deliver(tier, _, now)
+      and every _, page in board.open { page.tier != tier or not is_queued_in_time(page, now) })
+
   if command is :deliver(tier, _, now) and board.next_on_offer(tier, now) is none {
     fail Refusal.nothing_queued
   }
 }
 
+// Every change to what's saved is made here. The Board's own claims are about one method at a time,
+// and these also hold if a command calls the wrong one, or several, or replaces the Board.
 fn execute(edit board: Board, command: Command) -> Answer {
+  // A page stays open until there's an acknowledgment of that very page, by someone it was sent to.
+  claim every id, was in old board.open {
+    if command is :acknowledge(acknowledged, responder)
+        and acknowledged == id
+        and was.recipients.has(responder) {
+      succeeds and not board.open.has(id) and board.acknowledged.get(id) == responder
+    } else {
+      board.open.get(id) is some(page)
+        and page.service == was.service
+        and page.message == was.message
+        and page.ladder == was.ladder
+    }
+  }
+
+  // The first acknowledgment stands, and whoever tries again is told whose it was.
+  claim every id, first in old board.acknowledged { board.acknowledged.get(id) == first }
+  claim if command is :acknowledge(id, _) and (old board.acknowledged).get(id) is some(first) {
+    fails :already_acknowledged(name) and name == first
+  }
+
+  // A page's tier and deadline change when the timers find that its time is up, and only then.
+  claim every id, was in old board.open {
+    if board.open.get(id) is some(page) {
+      if command is :escalate(now) and now >= timeout_ends(was) {
+        page.tier == min(was.tier + 1, was.ladder.size) and page.since == now
+      } else {
+        page.tier == was.tier and page.since == was.since
+      }
+    }
+  }
+
+  // A page leaves its pager when that one is released or its time is up, and only then.
+  claim every id, was in old board.open {
+    if board.open.get(id) is some(page) and was.holder is some(holder) {
+      is_taken_back = match command {
+        :release(sessions) => sessions.has(holder.session)
+        :escalate(now) => now >= timeout_ends(was)
+        else => false
+      }
+
+      if is_taken_back { page.holder is none } else { page.holder == holder }
+    }
+  }
+
+  // Who may acknowledge a page only changes when it's handed to a pager at its tier.
+  claim every id, was in old board.open {
+    if board.open.get(id) is some(page) and page.recipients != was.recipients {
+      command is :deliver(tier, holder, _)
+        and tier == was.tier
+        and page.holder == holder
+        and succeeds
+        and result is :delivered(delivery)
+        and delivery.id == id
+    }
+  }
+
+  // A command that isn't refused has done what it was asked, and its answer is true.
+  claim if succeeds {
+    match command {
+      :set_ladder(service, ladder) => board.ladders.get(service) == ladder
+      :open_page(service, message, now) => result is :opened(id)
+        and not (old board.open).has(id)
+        and board.open.get(id) is some(page)
+        and (page.service, page.message, page.tier, page.since) == (service, message, 1, now)
+      :deliver(tier, holder, _) => result is :delivered(delivery)
+        and board.open.get(delivery.id) == delivery.page
+        and delivery.page.tier == tier
+        and delivery.page.holder == holder
+      :acknowledge(id, responder) => board.acknowledged.get(id) == responder
+      :release(_) | :escalate(_) => true
+    }
+  }
+
+  // The engine undoes nothing after a refusal, so there mustn't be anything to undo.
+  claim if fails { identical(board, old board) }
+
   match command {
     :set_ladder(service, ladder) => board.set_ladder(service, ladder)
     :open_page(service, message, now) => return :opened(board.open_page(service, message, now))
