@@ -28,12 +28,40 @@ pub fn run() {
 
 // Returns the earliest deadline that it saw.
 fn dispatch() -> Moment? {
+  // Pages are only taken back from pagers that have gone, and only escalated by the steady clock.
+  claim before engine.release(sessions) {
+    every session in sessions { Lobby.is_connected(session) returned false }
+  }
+
+  claim before engine.escalate(at) { last SteadyClock.now returned at }
+
+  // A round that succeeds has run the timers if one was due, and released each pager that had gone.
+  claim if succeeds {
+    any engine.outlook(at) returned seen {
+      result == seen.next_deadline
+        and (if result is some(due) and due <= at { engine.escalate(at) returned _ })
+    }
+  }
+
+  claim if succeeds {
+    after engine.outlook returned seen {
+      every session in seen.holders {
+        Lobby.is_connected(session) returned true
+          or any engine.release(sessions) returned _ { sessions.has(session) }
+      }
+    }
+  }
+
   now = SteadyClock.now()
   outlook = engine.outlook(now)
   Lobby.set_ready_tiers(outlook.ready_tiers)
 
   // After a restart, this is all of them.
   gone = outlook.holders.filter(session => not Lobby.is_connected(session))
+  prove every session in outlook.holders {
+    gone.has(session) or Lobby.is_connected(session) returned true
+  }
+
   if not gone.is_empty() { engine.release(gone) }
 
   if outlook.next_deadline is some(deadline) and deadline <= now { engine.escalate(now) }

@@ -14,6 +14,10 @@ import ./lobby { Lobby }
 import ./steady_clock { SteadyClock }
 import ./talk
 
+// Only the dispatcher takes a page back or runs the timers, so no client's request can.
+claim never uses engine.release except [dispatcher.run]
+claim never uses engine.escalate except [dispatcher.run]
+
 data Options is cli.Cli {
   listen: net.Address,  // where pagers and monitoring tools connect
   data: cli.File?,      // the folder that holds the ladders and pages (data by default)
