@@ -28,6 +28,9 @@ pub fn Pager.wait_for_page(
   edit connection: listener.Connection,
   timeout: Duration,
 ) -> Delivery? {
+  // A pager only asks for its own tier's pages, in its own name.
+  claim before engine.deliver(tier, holder, _) { tier == @tier and holder == @holder }
+
   turn = try waiters.wait_in_queue(
     edit connection,
     [lobby.key(@tier)],
@@ -53,4 +56,9 @@ fn Pager.take_turn(self) -> Turn? {
   :delivered(delivery)
 }
 
-pub fn Pager.acknowledge(self, id: PageId) { engine.acknowledge(id, @holder.responder) }
+pub fn Pager.acknowledge(self, id: PageId) {
+  // A pager only acknowledges in its own responder's name.
+  claim before engine.acknowledge(_, responder) { responder == @holder.responder }
+
+  engine.acknowledge(id, @holder.responder)
+}

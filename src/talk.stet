@@ -41,6 +41,22 @@ pub fn handle_connection(edit connection: listener.Connection) {
 }
 
 fn respond(edit connection: listener.Connection, edit pager: Pager?, request: Request) -> Text {
+  // Only an ACK acknowledges, and only the page that it names. It's confirmed once that's done.
+  claim before engine.acknowledge(id, _) { request == :acknowledge(id) }
+  claim if request is :acknowledge(id) and succeeds and result == "OK" {
+    engine.acknowledge(id) returned _
+  }
+
+  // An alert is passed on as it was read, and its reply has the id of the page that it opened.
+  claim before engine.open_page(service, message, _) { request == :alert(service, message) }
+  claim if request is :alert(_, _) and succeeds {
+    any engine.open_page returned id { result == "OK {id}" }
+  }
+
+  // Only a request to set a ladder sets one, and only a WAIT takes a page.
+  claim before engine.set_ladder(service, ladder) { request == :set_ladder(service, ladder) }
+  claim before engine.deliver(_, _, _) { request is :wait(_) }
+
   match request {
     :set_ladder(service, ladder) => {
       engine.set_ladder(service, ladder)
