@@ -1,31 +1,72 @@
 // Runs generated steps on the real server and on a plain model of the rules, and compares what each
 // client is told.
-import server/scenarios { close, power_loss, start, wait, write_bytes }
+import server/scenarios { close, power_loss, send_sigterm, start, wait, write_bytes }
 import ./clients { ask, connect_pager, receive, send, with_server }
 
 table Responder | tier: Int {
   ann           | 1
   bo            | 1
   cy            | 2
+  di            | 3
+}
+
+type Service = db | web
+
+// The ladders that a service can be given. Any two have a different number of tiers.
+type Shape = short | medium | tall
+
+// Returns each tier's timeout, in minutes.
+fn Shape.minutes(self) -> List<Int> {
+  match self {
+    :short => [2]
+    :medium => [1, 2]
+    :tall => [1, 1, 3]
+  }
 }
 
 type Id = Int where 1 <= it <= 3
-type Step = alert | block(Responder) | acknowledge(Responder, Id) | drop(Responder) | minute | crash
+
+type Step =
+  | set_ladder(Service, Shape)
+  | alert(Service)
+  | block(Responder)
+  | acknowledge(Responder, Id)
+  | drop(Responder)
+  | minute
+  | crash
+  | restart
 
 // So few steps take well under a minute between them, so the model need only count `:minute` steps.
 type Steps = List<Step> where it.size <= 24
 
 data ModelPage {
   id: Int,
+  service: Service,
+  timeouts: List<Int>,
+  minutes_left: Int,
   tier: Int = 1,
-  minutes_left: Int = 1,
   holder: Responder? = none,
   seen_by: List<Responder> = [],
   acknowledger: Responder? = none,
 }
 
 // The pages are in the order that their timeouts began, and the pagers in the order they blocked.
-type Model { pages: List<ModelPage> = [], blocked: List<Responder> = [] }
+type Model {
+  ladders: Map<Service, Shape> = Map(),
+  pages: List<ModelPage> = [],
+  blocked: List<Responder> = [],
+}
+
+fn Model.alert(edit self, service: Service) -> Text {
+  timeouts = (@ladders.get(service) else return "ERR unknown_service").minutes()
+  @pages.push(ModelPage { id: @pages.size + 1, service, timeouts, minutes_left: timeouts[0] })
+  "OK {@pages.size}"
+}
+
+fn Model.show_ladder(self, service: Service) -> Text {
+  shape = @ladders.get(service) else return "ERR unknown_service"
+  "OK " + shape.minutes().map(minutes => "{minutes}m0s").join(" ")
+}
 
 fn Model.drop(edit self, responder: Responder) {
   @blocked.retain(other => other != responder)
@@ -42,43 +83,57 @@ fn Model.acknowledge(edit self, responder: Responder, id: Int) -> Text {
   "OK"
 }
 
-// The ladder is "1m 2m".
 fn Model.pass_a_minute(edit self) {
   for edit page in @pages { page.minutes_left -= 1 }
 
   timed_out = @pages.filter(page => page.minutes_left == 0).sorted_by(page => page.id)
   @pages.retain(page => page.minutes_left > 0)
   for page in timed_out {
-    @pages.push(ModelPage { ..page, tier: 2, minutes_left: 2, holder: none })
+    tier = min(page.tier + 1, page.timeouts.size)
+    @pages.push(ModelPage { ..page, tier, minutes_left: page.timeouts[tier - 1], holder: none })
   }
 }
 
 // Gives queued pages to blocked pagers, and returns who got which.
-fn Model.deliver(edit self) -> List<(Responder, Int)> {
-  var deliveries = List<(Responder, Int)>()
+fn Model.deliver(edit self) -> List<(Responder, ModelPage)> {
+  var deliveries = List<(Responder, ModelPage)>()
   for edit page in @pages {
     if page.acknowledger is not none or page.holder is not none { continue }
     place = @blocked.find_where(other => other.tier == page.tier) else continue
     responder = @blocked.remove(place)
     page.holder = responder
     page.seen_by.push(responder)
-    deliveries.push((responder, page.id))
+    deliveries.push((responder, page))
   }
 
   deliveries
 }
 
-fn ModelPage.agrees_with(self, status: Str) -> Bool {
-  if @acknowledger is some(first) { return status == "OK acknowledged {first}" }
-  holder = @holder else return status.starts_with("OK queued {@tier} ")
-  status.starts_with("OK delivered {@tier} ") and status.ends_with(" {holder}")
+fn ModelPage.status(self) -> Text {
+  if @acknowledger is some(first) { return "OK acknowledged {first}" }
+  holder = @holder else return "OK queued {@tier} {@minutes_left}m"
+  "OK delivered {@tier} {@minutes_left}m {holder}"
+}
+
+fn ModelPage.line(self) -> Text { "PAGE {@id} {@tier} {@minutes_left}m {@service} alert {@id}" }
+
+// Rounds the seconds in a PAGE or STATUS reply up to whole minutes, as in "2m".
+fn in_minutes(reply: Str) -> Text {
+  var words = reply.words().map(word => "{word}")
+  if words.get(3)?.to_int() is some(seconds) { words[3] = "{seconds.ceil_div(60)}m" }
+  words.join(" ")
 }
 
 fn take_step(edit model: Model, step: Step) {
   match step {
-    :alert => {
-      model.pages.push(ModelPage { id: model.pages.size + 1 })
-      expect ask("ALERT db down") == "OK {model.pages.size}"
+    :set_ladder(service, shape) => {
+      model.ladders[service] = shape
+      timeouts = shape.minutes().map(minutes => "{minutes}m").join(" ")
+      expect ask("LADDER {service} {timeouts}") == "OK"
+    }
+    :alert(service) => {
+      reply = ask("ALERT {service} alert {model.pages.size + 1}")
+      expect reply == model.alert(service)
     }
     :block(responder) => if not model.blocked.has(responder) {
       model.blocked.push(responder)
@@ -95,8 +150,8 @@ fn take_step(edit model: Model, step: Step) {
       model.pass_a_minute()
       wait(1m)
     }
-    :crash => {
-      power_loss()
+    :crash | :restart => {
+      if step is :crash { power_loss() } else { send_sigterm() }
       start([])
       for responder in Responder.all { reconnect(edit model, responder) }
     }
@@ -109,21 +164,45 @@ fn reconnect(edit model: Model, responder: Responder) {
   connect_pager(responder.name, responder.tier)
 }
 
-test "the server agrees with a plain model" (steps: Steps) with scenarios {
+fn compare_with_model(steps: [Step]) {
   with_server(() => {
     var model = Model {}
-    expect ask("LADDER db 1m 2m") == "OK"
     for responder in Responder.all { connect_pager(responder.name, responder.tier) }
 
-    // Every run starts with a page, since little can happen without one.
-    for step in [Step.alert] + steps {
+    for step in steps {
       take_step(edit model, step)
       wait(200ms)
-      for (responder, id) in model.deliver() {
-        expect receive(responder.name).starts_with("PAGE {id} {responder.tier} ")
+      for (responder, page) in model.deliver() {
+        expect in_minutes(receive(responder.name)) == page.line()
       }
 
-      for page in model.pages { expect page.agrees_with(ask("STATUS {page.id}")) }
+      for page in model.pages { expect in_minutes(ask("STATUS {page.id}")) == page.status() }
+      for service in Service.all { expect ask("LADDER {service}") == model.show_ladder(service) }
     }
   })
+}
+
+test "the server agrees with a plain model" (steps: Steps) with scenarios {
+  // Every run starts with a page, since little can happen without one.
+  compare_with_model([Step.set_ladder(:db, :medium), :alert(:db)] + steps)
+}
+
+// Generated steps seldom get this far by themselves. There are three pages on three ladders, two of
+// them delivered, and the first has outlived its service's ladder.
+const busy_start: List<Step> = [
+  :set_ladder(:db, :tall),
+  :set_ladder(:web, :medium),
+  :alert(:db),
+  :block(:ann),
+  :block(:cy),
+  :block(:di),
+  :minute,
+  :set_ladder(:db, :short),
+  :alert(:web),
+  :alert(:db),
+  :block(:ann),
+]
+
+test "a busy server agrees with the model" (steps: Steps) with scenarios {
+  compare_with_model(busy_start + steps)
 }
