@@ -4,41 +4,12 @@ import exec
 import net
 import settings
 import tasks
-import server/listener
+import ./real_server { Client, max_line_size, start_server }
 
 const services = 10
 const pages_per_service = 1_000
 const pages = services * pages_per_service
 const clients = 100
-const max_line_size = 4_096
-
-unique type Client { socket: net.Conn, lines: listener.Connection }
-
-fn Client.new(port: net.Port) -> Client {
-  socket = net.connect("127.0.0.1", port)
-  Client { lines: listener.wrap_outgoing(socket.id(), 60s), socket }
-}
-
-fn Client.ask(edit self, request: Str) -> Text {
-  @lines.send("{request}\n")
-  @lines.read_line(2 * max_line_size).utf8_lossy()
-}
-
-fn Client.check(edit self, request: Str, expected: Str) {
-  reply = @ask(request)
-  if reply != expected {
-    panic("{request.first_bytes(40)} got {reply.first_bytes(80)}")
-  }
-}
-
-fn start_server(port: net.Port) -> exec.Child {
-  program = Env.get("PROGRAM") else panic("PROGRAM isn't set")
-  command = exec.any_program(program, ["--listen", "127.0.0.1:{port}"])
-  :started(server) = exec.start(command, exec.Start { output: :pipe, error: :inherit })
-    else panic("the server didn't start")
-  if Exec.stream(server, :output)?.next() is none { panic("the server didn't start") }
-  server
-}
 
 fn escalate_one_page(port: net.Port) {
   var boss = Client(port)

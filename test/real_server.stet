@@ -1,0 +1,43 @@
+// What the scripts use to start the built server, and to call it over real sockets.
+import exec
+import net
+import server/listener
+
+pub const max_line_size = 4_096
+
+pub unique type Client { socket: net.Conn, lines: listener.Connection }
+
+pub fn Client.new(port: net.Port) -> Client {
+  socket = net.connect("127.0.0.1", port)
+  Client { lines: listener.wrap_outgoing(socket.id(), 60s), socket }
+}
+
+pub fn Client.ask(edit self, request: Str) -> Text {
+  @lines.send("{request}\n")
+  @lines.read_line(2 * max_line_size).utf8_lossy()
+}
+
+pub fn Client.check(edit self, request: Str, expected: Str) {
+  reply = @ask(request)
+  if reply != expected {
+    panic("{request.first_bytes(40)} got {reply.first_bytes(80)}")
+  }
+}
+
+// Panics unless the server closes the connection with nothing more to say.
+pub fn Client.check_closed(edit self) {
+  line = @lines.read_line(max_line_size) catch :closed { return }
+  panic("got {line.utf8_lossy()} in place of a close")
+}
+
+// Closes just the sending side.
+pub fn Client.stop_sending(self) { Net.shutdown(@socket) }
+
+pub fn start_server(port: net.Port, limits: List<exec.ResourceLimit> = []) -> exec.Child {
+  program = Env.get("PROGRAM") else panic("PROGRAM isn't set")
+  command = exec.any_program(program, ["--listen", "127.0.0.1:{port}"])
+  :started(server) = exec.start(command, exec.Start { output: :pipe, error: :inherit, limits })
+    else panic("the server didn't start")
+  if Exec.stream(server, :output)?.next() is none { panic("the server didn't start") }
+  server
+}
