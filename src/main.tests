@@ -126,6 +126,41 @@ test "when pagers race for a page, only one gets it" {
   })
 }
 
+test "when several pages come at once, the pager that has waited longest gets the oldest" {
+  with_server(() => {
+    page_ann()
+    for id in 2..=3 {
+      expect ask("ALERT db down") == "OK {id}"
+      expect send("ann", "WAIT").starts_with("PAGE {id} ")
+    }
+
+    responders = ["bo", "cy", "di"]
+    for responder in responders { block_pager(responder, 1) }
+
+    pages = simulate(only: [], () => {
+      close("ann")
+      responders.map(responder => receive(responder))
+    })
+
+    for index, page in pages { expect page.starts_with("PAGE {index + 1} 1 ") }
+  })
+}
+
+test "a pager whose wait times out loses its place in line" {
+  with_server(() => {
+    expect ask("LADDER db 5m") == "OK"
+    connect_pager("ann", 1)
+    expect send("ann", "WAIT 5s") == ""
+    block_pager("bo", 1)
+    expect receive("ann", 5s) == "NONE"
+    expect send("ann", "WAIT") == ""
+
+    expect ask("ALERT db down") == "OK 1"
+    expect receive("bo") == "PAGE 1 1 300 db down"
+    expect receive("ann") == ""
+  })
+}
+
 test "only a pager can wait or acknowledge, and it keeps its name and tier" {
   with_server(() => {
     expect send("ann", "WAIT") == "ERR not_a_pager"
@@ -226,6 +261,23 @@ test "a pager that disconnects while it's blocked gives back all that it holds, 
   })
 }
 
+test "among many pagers, just those that disconnect lose their pages" {
+  with_server(() => {
+    expect ask("LADDER db 1h") == "OK"
+    for id in 1..=100 {
+      expect ask("ALERT db down") == "OK {id}"
+      expect send("pager-{id}", "PAGER ann 1") == "OK"
+      expect send("pager-{id}", "WAIT").starts_with("PAGE {id} ")
+    }
+
+    for id in 1..=50 { close("pager-{id}") }
+    wait(100ms)
+    for id in 1..=100 {
+      expect ask("STATUS {id}").starts_with(if id <= 50 { "OK queued " } else { "OK delivered " })
+    }
+  })
+}
+
 test "a pager that left the line isn't given a page" {
   with_server(() => {
     expect ask("LADDER db 5m") == "OK"
@@ -298,6 +350,16 @@ test "an unanswered page climbs the ladder, and repeats at the top until it's ac
     expect send("cy", "ACK 1") == "OK"
     expect send("cy", "WAIT") == ""
     expect receive("cy", 5m) == "" and receive("nobody") == ""
+  })
+}
+
+test "a page escalates within moments of its deadline, and not before" {
+  with_server(() => {
+    expect ask("LADDER db 10s 1h") == "OK"
+    block_pager("bo", 2)
+    _ = write_bytes("monitor", "ALERT db down\n", 0s)
+    expect receive("bo", 9_990ms) == ""
+    expect receive("bo", 50ms) == "PAGE 1 2 3600 db down"
   })
 }
 
@@ -400,5 +462,18 @@ test "a silent or slow client is dropped after a minute, unless it's a pager bet
     wait(65s)
     for connection in ["monitor", "slow"] { expect write_bytes(connection, "", 1s).is_closed() }
     expect send("ann", "ACK 1") == "ERR unknown_page"
+  })
+}
+
+test "a pager that has been silent for a month still gets a page" {
+  with_server(() => {
+    expect ask("LADDER db 5m") == "OK"
+    block_pager("ann", 1)
+    connect_pager("bo", 1)
+    wait(24h * 30)
+
+    for id in 1..=2 { expect ask("ALERT db down") == "OK {id}" }
+    expect receive("ann") == "PAGE 1 1 300 db down"
+    expect send("bo", "WAIT") == "PAGE 2 1 300 db down"
   })
 }
