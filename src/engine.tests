@@ -37,6 +37,13 @@ fn open_and_answer_pages() {
   escalate(now + 5m)
 }
 
+test "when memory is short, only new ladders and pages are refused" {
+  now = Moment.epoch()
+  expect may_grow(each(:set_ladder("db", [5m]), :open_page("db", "down", now)))
+  expect not may_grow(:deliver(1, Holder { responder: "ann", session: 1 }, now))
+  expect not may_grow(each(:acknowledge(1, "ann"), :release(Set.of([1])), :escalate(now)))
+}
+
 test "at every step, whatever fails, each unacknowledged page is on the disk" {
   with Engine = state_machine.new() {
     run("data", () => set_ladder("db", [5m, 5m]) catch Refusal(refusal) { panic("{refusal}") })

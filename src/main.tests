@@ -1,8 +1,8 @@
 // The protocol, as clients see it.
 import tasks
 import server/scenarios {
-  checkpoint, close, kill, move_clock, power_loss, send_sigterm, set_disk_fault, start, wait,
-  write_bytes,
+  checkpoint, close, count_files_containing, kill, move_clock, power_loss, send_sigterm,
+  set_disk_fault, start, wait, write_bytes,
 }
 import ./clients { ask, block_pager, connect_pager, receive, send, with_server }
 
@@ -441,7 +441,64 @@ test "a page isn't stuck if the server restarts with its clock set back" {
   })
 }
 
+// ## The disk
+
+test "while the disk is full, no page is opened, delivered or acknowledged, and none is lost" {
+  with_server(() => {
+    page_ann()
+    expect ask("ALERT db slow") == "OK 2"
+    connect_pager("bo", 1)
+
+    set_disk_fault(:full)
+    expect ask("ALERT db refused") == "ERR unavailable"
+    expect send("ann", "ACK 1") == "ERR unavailable"
+    expect send("bo", "WAIT") == "ERR unavailable"
+
+    set_disk_fault(:ok)
+    wait(10s)
+    expect ask("STATUS 3") == "ERR unknown_page"
+    expect send("bo", "ACK 2") == "ERR not_received"
+    expect send("bo", "WAIT").starts_with("PAGE 2 1 ")
+    expect send("ann", "ACK 1") == "OK"
+  })
+}
+
+test "a shutdown leaves nothing of an acknowledged page on the disk but who acknowledged it" {
+  with_server(() => {
+    expect ask("LADDER db 5m") == "OK"
+    expect ask("ALERT db replica is behind") == "OK 1"
+    expect count_files_containing("replica is behind") > 0
+    connect_pager("ann", 1)
+    expect send("ann", "WAIT").starts_with("PAGE 1 ")
+    expect send("ann", "ACK 1") == "OK"
+
+    send_sigterm()
+    expect count_files_containing("replica is behind") == 0
+    start([])
+    expect ask("STATUS 1") == "OK acknowledged ann"
+  })
+}
+
+test "each --data folder has its own ladders" {
+  with_server(() => {
+    expect ask("LADDER db 5m") == "OK"
+    send_sigterm()
+    start(["--listen", "127.0.0.1:8090", "--data", "other"])
+    expect ask("LADDER db") == "ERR unknown_service"
+  })
+}
+
 // ## Bad input
+
+test "names that differ in case are different names" {
+  with_server(() => {
+    page_ann()
+    expect ask("ALERT DB down") == "ERR unknown_service"
+    expect ask("LADDER DB") == "ERR unknown_service"
+    connect_pager("Ann", 1)
+    expect send("Ann", "ACK 1") == "ERR not_received"
+  })
+}
 
 test "a bad line closes the connection, and the lines after it aren't run" {
   with_server(() => {
