@@ -231,10 +231,6 @@ proof fn first_or_later(names: [Name], left_out: Name, at: Int) {
   claim names[at] == left_out
     or others[1..].has(names[at])
     or names[at + 1..].count(name => name != left_out) + 1 == others.size
-
-  prove names == names[..at] + ([names[at]] + names[at + 1..])
-  filter_join(names[..at], [names[at]] + names[at + 1..], name => name != left_out)
-  filter_join([names[at]], names[at + 1..], name => name != left_out)
 }
 
 // Returns the page that has been at the tier longest. A repeat starts afresh, so that an old page
