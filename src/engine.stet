@@ -120,6 +120,17 @@ fn execute(edit board: Board, command: Command) -> Answer {
     }
   }
 
+  // A command is refused only if its own rule refuses it.
+  claim if fails {
+    match command {
+      :set_ladder(service, ladder) => Board.set_ladder(_, service, ladder) failed _
+      :open_page(service, message, now) => Board.open_page(_, service, message, now) failed _
+      :deliver(tier, holder, now) => Board.deliver(_, tier, holder, now) failed _
+      :acknowledge(id, responder) => Board.acknowledge(_, id, responder) failed _
+      :release(_) | :escalate(_) => false
+    }
+  }
+
   // The engine undoes nothing after a refusal, so there mustn't be anything to undo.
   claim if fails { identical(board, old board) }
 
