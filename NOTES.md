@@ -10,6 +10,8 @@
   a pager receives it. Otherwise a page would be stuck at a tier that has no pager.
 - **Is a tier shared by all services?** Here it is. Tiers are numbered from 1, and a pager at tier 2
   gets every service's pages at tier 2.
+- **Should some connections be kept for alerts?** None are. If pagers take every connection, a
+  monitoring tool that connects gets `ERR busy` until one leaves.
 
 ## Rules that must always hold
 1. No page is lost. Until it's acknowledged, it's queued, or delivered with a deadline, even if the
@@ -30,6 +32,10 @@
   goes behind the others, with a new deadline.
 - A responder can acknowledge after the deadline, or from another connection with the same name. A
   page remembers the latest 1,000 responders that it was sent to.
+- A responder counts as sent a page once the delivery is saved, even if the connection drops before
+  the line arrives.
+- How many connections fit depends on the process's limits on open files and memory. A pager isn't
+  dropped to make room for a new client.
 - A pager that closes its sending side has disconnected.
 - A pager may be silent for as long as it likes. Any other connection is closed after a minute of
   silence, and so is one that takes over a minute to send a line.

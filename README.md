@@ -54,21 +54,48 @@ on a second connection with the same name.
 The server closes the connection after any error in the last three rows.
 
 ## What's proved
-These hold for every change to the pages, which are all made in src/board.stet.
-- A page stays open, queued or delivered, until someone it was delivered to acknowledges it.
+Of the rules, in src/board.stet:
+- A page stays open, queued or delivered, until someone it was delivered to acknowledges that very
+  page. An acknowledgment changes no other page.
+- Only a delivery gives a responder the right to acknowledge a page. They keep it until the page has
+  gone to 1,000 others after them, and their acknowledgment is accepted unless someone was first.
 - A page is acknowledged at most once, and a second try is refused with the first responder's name.
 - A page's tier never decreases, and none is skipped.
 - When the timers run, exactly the pages whose timeout has passed are queued at the next tier, or
   again at the top one. Nothing else changes a page's tier or deadline.
-- A pager whose turn has come gets a page exactly when its tier has one queued with time left. It's
-  one of those pages, and its deadline is still ahead.
-- Releasing a pager queues all the pages that it holds, and no others.
+- A pager whose turn has come gets a page exactly when its tier has one queued with time left. Of
+  those, it gets the one whose timeout began first, and the deadline is still ahead.
+- Releasing a pager queues all the pages that it holds, and no others. Only that or a timeout takes
+  an open page from its pager.
+- A ladder or an alert is accepted exactly when it's within the limits above and, for an alert, its
+  service has a ladder. Setting a ladder changes no page and no other ladder. An alert opens one
+  page, at tier 1, and changes no other.
+
+Of the code around them:
+- Every saved command (src/engine.stet) keeps the rules on when a page is settled, changes tier or
+  leaves its pager. It's refused only if its rule refuses it, and then changes nothing.
+- Only the dispatcher releases pagers or runs the timers. It releases only pagers that it found to
+  have disconnected. A round that doesn't fail releases all of those, and runs the timers if a page
+  was due.
+- Once a request has been parsed, only an `ACK` acknowledges, only the page that it names, and only
+  in its pager's name. Only a `WAIT` asks for a page, and only at its pager's tier.
+
+The proofs take the time that they're given, and stop at the calls that carry a command or a query
+to the engine.
 
 ## What's only tested
-- That the timers run on time, and that a disconnect or a restart releases the pager.
-- That pagers are served in the order they began to wait, and pages in the order they reached a tier.
+- That the dispatcher's rounds run on time, that the clock is steady, and that a disconnect or a
+  restart is noticed.
+- That pagers are served in the order they began to wait.
 - That whatever was confirmed survives a crash, a power failure or a bad disk.
-- Reading requests, passing them to the right rule and wording the replies.
+- Parsing requests, setting up a pager, carrying commands and queries to the engine, and wording and
+  sending the replies.
+- That a full server answers `ERR busy`, and keeps its pagers.
 
-The tests run the whole server with simulated faults and races, and against a plain model.
-test/run.stet runs the built program with 10,000 of the longest alerts.
+The tests run the whole server with simulated faults and races, and against a plain model that has
+two services and replaces their ladders. test/run.stet runs the built program with 10,000 of the
+longest alerts, and test/busy.stet with as many connections as it will take.
+
+## What's checked as it runs
+The limits on names, tiers and timeouts are checked as a request is parsed, and as saved data is
+loaded.
