@@ -11,12 +11,20 @@ import server/state_machine
 import ./dispatcher
 import ./engine { Engine }
 import ./lobby { Lobby }
+import ./pager { Pager }
 import ./steady_clock { SteadyClock }
 import ./talk
 
 // Only the dispatcher takes a page back or runs the timers, so no client's request can.
-claim never uses engine.release except [dispatcher.run]
-claim never uses engine.escalate except [dispatcher.run]
+claim never uses engine.release except [dispatcher.dispatch]
+claim never uses engine.escalate except [dispatcher.dispatch]
+claim never uses dispatcher.dispatch except [dispatcher.run]
+
+// A page is only acknowledged or delivered by way of the functions whose claims say when it may be.
+claim never uses engine.acknowledge except [Pager.acknowledge]
+claim never uses engine.deliver except [Pager.wait_for_page]
+claim never uses Pager.acknowledge except [talk.respond]
+claim never uses Pager.wait_for_page except [talk.respond]
 
 data Options is cli.Cli {
   listen: net.Address,  // where pagers and monitoring tools connect
