@@ -430,6 +430,20 @@ test "setting the machine's clock doesn't change when a page escalates" {
   })
 }
 
+test "a restart keeps a page's deadline, even if the machine's clock was set earlier in the run" {
+  with_server(() => {
+    move_clock(each(-1h, 1h))
+    wait(24h)
+    page_ann()
+    wait(1m)
+
+    if each(true, false) { power_loss() } else { send_sigterm() }
+    wait(1m)
+    start([])
+    expect ask("STATUS 1") == "OK queued 1 180"
+  })
+}
+
 test "a page isn't stuck if the server restarts with its clock set back" {
   with_server(() => {
     page_ann()
