@@ -40,7 +40,10 @@
 - A pager may be silent for as long as it likes. Any other connection is closed after a minute of
   silence, and so is one that takes over a minute to send a line.
 - Time passes while the server is down, but a page then climbs just one tier, and gets that tier's
-  whole timeout. Setting the machine's clock while the server runs changes no deadline.
+  whole timeout.
+- Setting the machine's clock while the server runs changes no deadline, even after a restart. But
+  if it's set while the server is down, or in the second before a crash, that looks like time that
+  has passed. Forward, a page may climb one tier early. Back, it waits up to one more timeout.
 - While the disk can't be written, no page is opened, delivered, acknowledged or escalated. Open
   pages carry on once it can.
 - Who acknowledged each page is kept forever. The page's service and message aren't.

@@ -28,6 +28,8 @@ pub type Board {
   pub readonly open: Map<PageId, Page> = Map(),
   pub readonly acknowledged: Map<PageId, Name> = Map(),  // Who acknowledged each of the others.
   pub readonly next_id: PageId = 1,
+  // How far the clock that timed these pages is ahead of the machine's.
+  pub readonly clock_offset: Duration = 0s,
 }
   // A page is open or acknowledged, and never both. Its id isn't used again.
   claim every id, _ in @open { id < @next_id and not @acknowledged.has(id) }
@@ -85,8 +87,9 @@ pub type Board {
     }
   }
 
-  // A ladder only changes when it's set.
+  // A ladder only changes when it's set, and so does the clock's offset.
   claim every method except [set_ladder] { identical(@ladders, old @ladders) }
+  claim every method except [set_clock_offset] { @clock_offset == old @clock_offset }
 
 pub Board is Bytes
 
@@ -340,6 +343,12 @@ pub fn Board.escalate(edit self, now: Moment) {
   for _, edit page in @open {
     if page.is_due(now) { page.escalate(now) }
   }
+}
+
+pub fn Board.set_clock_offset(edit self, offset: Duration) {
+  claim identical(self, Board { ..old self, clock_offset: offset })
+
+  @clock_offset = offset
 }
 
 pub type Status = open(Page) | acknowledged(by: Name) | unknown

@@ -14,12 +14,25 @@ pub type Command =
   | acknowledge(id: PageId, responder: Name)
   | release(sessions: Set<SessionId>)
   | escalate(now: Moment)
+  | set_clock_offset(offset: Duration)
 
 pub Command is Bytes
 
 pub type Answer = done | opened(PageId) | delivered(Delivery)
-pub type Query = ladder(service: Name) | status(PageId) | outlook(now: Moment) | latest_time
-pub type Finding = ladder(Ladder?) | status(Status) | outlook(Outlook) | latest_time(Moment?)
+
+pub type Query =
+  | ladder(service: Name)
+  | status(PageId)
+  | outlook(now: Moment)
+  | latest_time
+  | clock_offset
+
+pub type Finding =
+  | ladder(Ladder?)
+  | status(Status)
+  | outlook(Outlook)
+  | latest_time(Moment?)
+  | clock_offset(Duration)
 
 pub shared port Engine = state_machine.Machine<Board, Command, Query, Answer, Refusal, Finding>
 
@@ -116,6 +129,7 @@ fn execute(edit board: Board, command: Command) -> Answer {
         and delivery.page.tier == tier
         and delivery.page.holder == holder
       :acknowledge(id, responder) => board.acknowledged.get(id) == responder
+      :set_clock_offset(offset) => board.clock_offset == offset
       :release(_) | :escalate(_) => true
     }
   }
@@ -127,7 +141,7 @@ fn execute(edit board: Board, command: Command) -> Answer {
       :open_page(service, message, now) => Board.open_page(_, service, message, now) failed _
       :deliver(tier, holder, now) => Board.deliver(_, tier, holder, now) failed _
       :acknowledge(id, responder) => Board.acknowledge(_, id, responder) failed _
-      :release(_) | :escalate(_) => false
+      :release(_) | :escalate(_) | :set_clock_offset(_) => false
     }
   }
 
@@ -141,6 +155,7 @@ fn execute(edit board: Board, command: Command) -> Answer {
     :acknowledge(id, responder) => board.acknowledge(id, responder)
     :release(sessions) => board.release(sessions)
     :escalate(now) => board.escalate(now)
+    :set_clock_offset(offset) => board.set_clock_offset(offset)
   }
 
   :done
@@ -152,6 +167,7 @@ fn look_up(board: Board, query: Query) -> Finding {
     :status(id) => :status(board.status(id))
     :outlook(now) => :outlook(board.outlook(now))
     :latest_time => :latest_time(board.latest_time())
+    :clock_offset => :clock_offset(board.clock_offset)
   }
 }
 
@@ -182,6 +198,10 @@ pub fn release(sessions: Set<SessionId>) { _ = state_machine.execute(Engine, :re
 
 pub fn escalate(now: Moment) { _ = state_machine.execute(Engine, :escalate(now)) }
 
+pub fn set_clock_offset(offset: Duration) {
+  _ = state_machine.execute(Engine, :set_clock_offset(offset))
+}
+
 // ## Queries
 
 pub fn ladder(service: Name) -> Ladder? {
@@ -201,5 +221,10 @@ pub fn outlook(now: Moment) -> Outlook {
 
 pub fn latest_time() -> Moment? {
   :latest_time(found) = state_machine.look_up(Engine, :latest_time) else wrong_answer()
+  found
+}
+
+pub fn clock_offset() -> Duration {
+  :clock_offset(found) = state_machine.look_up(Engine, :clock_offset) else wrong_answer()
   found
 }

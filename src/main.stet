@@ -39,7 +39,9 @@ fn serve(address: net.Address) {
     port => Console.line("listening on {address.line_with_port(port)}"),
     connection => talk.handle_connection(edit connection),
     talk.send_goodbye,
-    background: dispatcher.run,
+    background: () => {
+      _ = tasks.all(dispatcher.run, steady_clock.keep_offset_saved)
+    },
   )
   if not has_listened { tasks.quit(1) }
 }
@@ -50,9 +52,7 @@ fn main() {
   folder: Path = options.data?.path() else "data"
   with Engine = state_machine.new() {
     engine.run(folder, () => {
-      with Lobby = lobby.new(), SteadyClock = steady_clock.start(engine.latest_time()) {
-        serve(options.listen)
-      }
+      with Lobby = lobby.new(), SteadyClock = steady_clock.start() { serve(options.listen) }
     })
   }
 }

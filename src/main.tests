@@ -455,6 +455,35 @@ test "a page isn't stuck if the server restarts with its clock set back" {
   })
 }
 
+test "once it has started with its clock set back, a restart doesn't put off a page again" {
+  with_server(() => {
+    page_ann()
+    kill()
+    move_clock(-24h)
+    for seconds_left in [300, 240, 180] {
+      start([])
+      expect ask("STATUS 1") == "OK queued 1 {seconds_left}"
+      wait(1m)
+      kill()
+    }
+  })
+}
+
+test "a setting of the clock that a full disk couldn't record is saved once there's room" {
+  with_server(() => {
+    page_ann()
+    set_disk_fault(:full)
+    move_clock(1h)
+    wait(30s)
+    set_disk_fault(:ok)
+    wait(30s)
+
+    power_loss()
+    start([])
+    expect ask("STATUS 1") == "OK queued 1 240"
+  })
+}
+
 // ## The disk
 
 test "while the disk is full, no page is opened, delivered or acknowledged, and none is lost" {
