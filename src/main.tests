@@ -62,6 +62,17 @@ test "an alert opens a page at tier 1, which outlasts a power failure" {
   })
 }
 
+test "an alert that looks like an HTTP request opens a page, even as a connection's first line" {
+  with_server(() => {
+    expect ask("LADDER web 5m") == "OK"
+    message = each("HTTP/500", "HTTP/1.1", "HTTP/2")
+    expect ask("ALERT web {message}") == "OK 1"
+
+    connect_pager("ann", 1)
+    expect send("ann", "WAIT") == "PAGE 1 1 300 web {message}"
+  })
+}
+
 test "an alert whose sync fails isn't confirmed, and its connection is closed" {
   with_server(() => {
     expect ask("LADDER db 5m") == "OK"
