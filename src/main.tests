@@ -564,6 +564,22 @@ test "a bad line closes the connection, and the lines after it aren't run" {
   })
 }
 
+test "a web page can't have a browser send commands" {
+  with_server(() => {
+    (head, replies) = each(
+      ("POST / HTTP/1.1\r\nHost: x\r\n\r", "ERR bad_request\n"),
+      ("LADDER /db HTTP/1.1\r\nHost: x\r\n\r", "ERR bad_request\n"),
+      ("ALERT /db HTTP/1.1\r\nHost: x\r\n\r", "ERR unknown_service\nERR bad_request\n"),
+      ("\u{16}\u{3}\u{1}\u{2}\u{0}\u{1}", "ERR bad_request\n"),  // TLS
+      ("\u{0}\u{1}\u{0}", "ERR bad_request\n"),                  // STUN
+    )
+    reply = write_bytes("browser", "{head}\nLADDER db 1m\n", 1s)
+    expect reply.bytes() == replies
+    expect reply.is_closed()
+    expect ask("LADDER db") == "ERR unknown_service"
+  })
+}
+
 test "a silent or slow client is dropped after a minute, unless it's a pager between requests" {
   with_server(() => {
     expect send("monitor", "STATUS 1") == "ERR unknown_page"

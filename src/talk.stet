@@ -11,6 +11,9 @@ import ./steady_clock { SteadyClock }
 
 pub const options: listener.Options = listener.Options {
   files_per_connection: 0,
+  // Otherwise "ALERT web HTTP/500" is taken for a browser's request. A real one still gets no
+  // further than its first bad line.
+  http: true,
   request_read_timeout: 60s,
   shutdown_timeout: 4s,
   limits: tasks.Limits { cpu: :per_slice(10s), memory: 1 << 20 },
