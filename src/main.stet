@@ -26,6 +26,17 @@ claim never uses engine.deliver except [Pager.wait_for_page]
 claim never uses Pager.acknowledge except [talk.respond]
 claim never uses Pager.wait_for_page except [talk.respond]
 
+// Nothing gets around those by sending the engine a command of its own.
+claim never uses state_machine.execute except [
+  engine.set_ladder,
+  engine.open_page,
+  engine.deliver,
+  engine.acknowledge,
+  engine.release,
+  engine.escalate,
+  engine.set_clock_offset,
+]
+
 data Options is cli.Cli {
   listen: net.Address,  // where pagers and monitoring tools connect
   data: cli.File?,      // the folder that holds the ladders and pages (data by default)
