@@ -8,6 +8,8 @@
   receiving a page doesn't settle it, and that only someone who was sent a page can acknowledge it.
 - **When does a tier's timeout start?** Here it starts when the page reaches the tier, and not when
   a pager receives it. Otherwise a page would be stuck at a tier that has no pager.
+- **Should a tier's timeout stop while the disk is failing?** It doesn't. If saving an escalation
+  takes longer than the new tier's timeout, the page moves on, and that tier's pagers never get it.
 - **Is a tier shared by all services?** Here it is. Tiers are numbered from 1, and a pager at tier 2
   gets every service's pages at tier 2.
 - **Should some connections be kept for alerts?** None are. If pagers take every connection, a
@@ -44,8 +46,9 @@
 - Setting the machine's clock while the server runs changes no deadline, even after a restart. But
   if it's set while the server is down, or in the second before a crash, that looks like time that
   has passed. Forward, a page may climb one tier early. Back, it waits up to one more timeout.
-- While the disk can't be written, no page is opened, delivered, acknowledged or escalated. Open
-  pages carry on once it can.
+- While the disk is full, no page is opened, delivered, acknowledged or escalated. While it's
+  stalled or failing, a change that was under way may still be saved later, with its original time.
+  Open pages carry on once it works.
 - Who acknowledged each page is kept forever. The page's service and message aren't.
 - Names are case-sensitive. In a message, a control character becomes a space, and a byte that isn't
   UTF-8 becomes U+FFFD.

@@ -431,6 +431,21 @@ test "an escalation that a full disk held up happens once there's room" {
   })
 }
 
+test "a tier's timeout runs while syncs fail, and the page carries on once they work" {
+  with_server(() => {
+    expect ask("LADDER db 10s 20s 1h") == "OK"
+    block_pager("bo", 2)
+    block_pager("cy", 3)
+    expect ask("ALERT db down") == "OK 1"
+    set_disk_fault(:error)
+    expect receive("cy", 1m) == ""
+
+    set_disk_fault(:ok)
+    expect receive("cy", 1m) == "PAGE 1 3 3600 db down"
+    expect receive("bo") == ""
+  })
+}
+
 test "setting the machine's clock doesn't change when a page escalates" {
   with_server(() => {
     block_pager("bo", 2)
