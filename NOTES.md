@@ -4,8 +4,21 @@
 - **Should clients sign in?** The spec doesn't say so, and they don't. Anyone who can connect can
   change a ladder, or take and acknowledge pages under any name, so listen on a private network.
 - **Does "a pager must acknowledge a page it has received" stop it from waiting for another?** Here
-  it doesn't, so an unanswered page can't hide a newer one. The sentence is taken to mean that
-  receiving a page doesn't settle it, and that only someone who was sent a page can acknowledge it.
+  it doesn't, so a pager can ask for newer pages while one is unanswered. The sentence is taken to
+  mean that receiving a page doesn't settle it, and that only someone who was sent a page can
+  acknowledge it.
+- **Should an `ACK` interrupt a blocked `WAIT`?** It doesn't. It waits behind it, so the page can
+  escalate though its responder answered in time, and the `ACK` is dropped if the pager disconnects.
+  The `WAIT` could end with `NONE` instead.
+- **Should a page go to every pager at its tier?** It goes to one. If that pager is stuck, or its
+  network has silently gone, the tier's other pagers hear nothing before the page moves on, even if
+  one is the same responder's new connection. A dead idle connection lasts 100 to 200 s.
+- **Should a page that nobody has seen go before a repeat?** It doesn't. At the top tier, a pager
+  that asks less than once per timeout can get the same unanswered page every time, and never a
+  newer one.
+- **What if a ladder's top tier has no pager?** Its pages repeat there unseen, and count toward the
+  service's 1,000. Only an earlier recipient, or a pager that joins that tier, can clear them. They
+  could go to the lower tiers too.
 - **When does a tier's timeout start?** Here it starts when the page reaches the tier, and not when
   a pager receives it. Otherwise a page would be stuck at a tier that has no pager.
 - **Should a tier's timeout stop while the disk is failing?** It doesn't. If saving an escalation

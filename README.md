@@ -7,7 +7,8 @@ top it repeats. If its pager disconnects, it's offered again.
     tmp/main --listen 127.0.0.1:7000 --data data
 
 Ladders and pages are saved in the `--data` folder before a client gets its reply. There's no sign-in
-or encryption, so listen only on a private network.
+or encryption, so listen only on a private network. Stop the server with SIGTERM before you replace
+it, since a new build won't start on data that another left in a crash.
 
 Any line-based client will do. In another terminal, with bash:
 
@@ -23,7 +24,7 @@ Any line-based client will do. In another terminal, with bash:
 
 ## The protocol
 A request is one line, and gets one line in reply. `seconds` is the time left until the page
-escalates or repeats.
+escalates or repeats. A `PAGE` line can be longer than its alert was, up to 13,000 bytes.
 
 | Request | Reply | What it does |
 |-|-|-|
@@ -48,7 +49,7 @@ on a second connection with the same name.
 | `too_many_services`, `too_many_pages` | There's room for 10,000 ladders and 10,000 unacknowledged pages, of which one service can have 1,000 |
 | `unavailable` | The disk or memory is full or failing. Nothing was done, so try again |
 | `uncertain` | The request may or may not have been saved |
-| `bad_request`, `too_long` | A line has at most 4,096 bytes, a name 64 and a ladder 32 tiers. A timeout is at least 1 s |
+| `bad_request`, `too_long` | A request has at most 4,096 bytes, a name 64 and a ladder 32 tiers. A timeout is at least 1 s |
 | `busy` | The server has too many connections |
 
 The server closes the connection after any error in the last three rows.
@@ -60,11 +61,12 @@ Of the rules, in src/board.stet:
 - Only a delivery gives a responder the right to acknowledge a page. They keep it until the page has
   gone to 1,000 others after them, and their acknowledgment is accepted unless someone was first.
 - A page is acknowledged at most once, and a second try is refused with the first responder's name.
-- A page's tier never decreases, and none is skipped.
+- A page's tier never decreases, and goes up one at a time. That doesn't mean that someone at each
+  tier is sent it.
 - When the timers run, exactly the pages whose timeout has passed are queued at the next tier, or
   again at the top one. Nothing else changes a page's tier or deadline.
 - A pager whose turn has come gets a page exactly when its tier has one queued with time left. Of
-  those, it gets the one whose timeout began first, and the deadline is still ahead.
+  those, it gets the one whose timeout began first, and the deadline is still ahead, if only just.
 - Releasing a pager queues all the pages that it holds, and no others. Only that or a timeout takes
   an open page from its pager.
 - A ladder or an alert is accepted exactly when it's within the limits above and, for an alert, its
@@ -84,9 +86,9 @@ The proofs take the time that they're given, and stop at the calls that carry a 
 to the engine.
 
 ## What's only tested
-- That the dispatcher's rounds run on time, that the clock is steady, and that a disconnect or a
-  restart is noticed.
-- That pagers are served in the order they began to wait.
+- That the dispatcher's rounds run on time, and that a disconnect or a restart is noticed.
+- That the clock is steady, even across a restart.
+- That a waiting pager's turn comes when its tier has a page, and in the order they began to wait.
 - That whatever was confirmed survives a crash, a power failure or a bad disk.
 - Parsing requests, setting up a pager, carrying commands and queries to the engine, and wording and
   sending the replies.

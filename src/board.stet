@@ -236,8 +236,7 @@ proof fn first_or_later(names: [Name], left_out: Name, at: Int) {
     or names[at + 1..].count(name => name != left_out) + 1 == others.size
 }
 
-// Returns the page that has been at the tier longest. A repeat starts afresh, so that an old page
-// can't keep a newer one from being delivered.
+// Returns the page whose timeout began first. A repeat starts afresh, so it goes behind the others.
 pub fn Board.next_on_offer(self, tier: Tier, now: Moment) -> PageId? {
   claim (result is none)
     == every _, page in @open { page.tier != tier or not is_queued_in_time(page, now) }
