@@ -481,6 +481,17 @@ test "a page isn't stuck if the server restarts with its clock set back" {
   })
 }
 
+test "setting the machine's clock just before a shutdown changes no deadline" {
+  with_server(() => {
+    page_ann()
+    move_clock(each(-1h, 1h))
+    send_sigterm()
+    wait(1m)
+    start([])
+    expect ask("STATUS 1") == "OK queued 1 240"
+  })
+}
+
 test "once it has started with its clock set back, a restart doesn't put off a page again" {
   with_server(() => {
     page_ann()
