@@ -17,6 +17,9 @@ pub fn Client.ask(edit self, request: Str) -> Text {
   @lines.read_line(2 * max_line_size).utf8_lossy()
 }
 
+// Sends exactly `text`, and reads no reply.
+pub fn Client.tell(self, text: Str) { @socket.add(text) }
+
 pub fn Client.check(edit self, request: Str, expected: Str) {
   reply = @ask(request)
   if reply != expected {

@@ -1,0 +1,148 @@
+// What happens to the lines that a pager sends behind a WAIT.
+import server/scenarios { close, set_disk_fault, wait, write_bytes }
+import ./clients { ask, block_pager, connect_pager, receive, send, with_server }
+
+with scenarios
+
+// Sends exactly `text`, and returns all that comes back within `timeout`.
+fn write(connection: Str, text: Str, timeout: Duration = 50ms) -> Text {
+  write_bytes(connection, text, timeout).bytes().utf8_lossy()
+}
+
+// Opens page 1, delivers it to ann, and leaves her blocked for another.
+fn page_ann_and_block() {
+  expect ask("LADDER db 5m 1h") == "OK"
+  expect ask("ALERT db down") == "OK 1"
+  connect_pager("ann", 1)
+  expect send("ann", "WAIT") == "PAGE 1 1 300 db down"
+  expect send("ann", "WAIT") == ""
+}
+
+test "a waiting pager is heard" {
+  with_server(() => {
+    for responder in ["ann", "cy", "di"] { connect_pager(responder, 1) }
+    block_pager("bo", 2)
+
+    // An ACK that's sent in time stops the page from escalating.
+    expect ask("LADDER db 2s 1h") == "OK"
+    expect ask("ALERT db disk full") == "OK 1"
+    expect send("ann", "WAIT") == "PAGE 1 1 2 db disk full"
+    expect write("ann", "WAIT\n", 500ms) == ""
+    expect write("ann", "ACK 1\n") == "NONE\nOK\n"
+    expect receive("bo", 3s) == ""
+
+    // Part of a line ends nothing.
+    expect write("bo", "STAT", 1s) == ""
+    expect write("bo", "US 1\n", 100ms) == "NONE\nOK acknowledged ann\n"
+
+    // A WAIT that needn't block gets its page.
+    expect ask("LADDER web 1h") == "OK"
+    expect ask("ALERT web down") == "OK 2"
+    expect write("ann", "WAIT\nACK 2\n") == "PAGE 2 1 3600 web down\nOK\n"
+
+    // An ACK counts even if the pager then closes its connection.
+    expect ask("ALERT web slow") == "OK 3"
+    expect send("ann", "WAIT") == "PAGE 3 1 3600 web slow"
+    expect send("ann", "WAIT") == ""
+    _ = write("ann", "ACK 3\n", 0s)
+    close("ann")
+    wait(100ms)
+    expect ask("STATUS 3") == "OK acknowledged ann"
+
+    // A pager that ends its WAIT loses its place in line.
+    for responder in ["cy", "di"] { expect send(responder, "WAIT") == "" }
+    expect write("cy", "STATUS 3\n") == "NONE\nOK acknowledged ann\n"
+    expect send("cy", "WAIT") == ""
+    expect ask("ALERT web errors") == "OK 4"
+    expect receive("di") == "PAGE 4 1 3600 web errors"
+    expect send("di", "ACK 4") == "OK"
+
+    reply = write_bytes("cy", "HELLO\n", 1s)
+    expect reply.bytes() == "NONE\nERR bad_request\n" and reply.is_closed()
+  })
+}
+
+test "a line of any kind ends a blocked WAIT, and the pager keeps its page" {
+  with_server(() => {
+    page_ann_and_block()
+    (line, reply) = each(
+      ("LADDER db", "OK 5m0s 1h0m0s\n"),
+      ("LADDER web 1m", "OK\n"),
+      ("ALERT db slow", "OK 2\n"),
+      ("PAGER bo 1", "ERR already_a_pager\n"),
+      ("ACK 2\r", "ERR unknown_page\n"),
+      ("WAIT", ""),
+    )
+    expect write("ann", "{line}\n") == "NONE\n{reply}"
+    expect ask("STATUS 1").ends_with(" ann")
+  })
+}
+
+test "a bad line ends a blocked WAIT once it's whole, and the ACK after it isn't run" {
+  with_server(() => {
+    page_ann_and_block()
+    (size, error) = each((0, "bad_request"), (4_096, "bad_request"), (4_097, "too_long"))
+    expect write("ann", "x".repeat(size), 1s) == ""
+    reply = write_bytes("ann", "\nACK 1\n", 1s)
+    expect reply.bytes() == "NONE\nERR {error}\n" and reply.is_closed()
+    expect ask("STATUS 1").starts_with("OK queued 1 ")
+  })
+}
+
+test "a line that's more than a connection could hold ends a blocked WAIT only once it's whole" {
+  with_server(() => {
+    page_ann_and_block()
+    for _ in 0..40 { expect write("ann", "x".repeat(50_000), 200ms) == "" }
+    reply = write_bytes("ann", "\n", 1s)
+    expect reply.bytes() == "NONE\nERR too_long\n" and reply.is_closed()
+  })
+}
+
+test "part of a line doesn't end a WAIT, however long ago either began" {
+  with_server(() => {
+    page_ann_and_block()
+    wait(2m)
+    expect write("ann", "AC", 2m) == ""
+    expect ask("ALERT db slow") == "OK 2"
+    expect receive("ann") == "PAGE 2 1 300 db slow"
+    expect send("ann", "K 1") == "OK"
+  })
+}
+
+test "a WAIT with part of a line behind it holds back no reply, and still times out" {
+  with_server(() => {
+    connect_pager("ann", 1)
+    expect write("ann", "ACK 1\nWAIT 5s\nAC") == "ERR unknown_page\n"
+    expect receive("ann", 4.5s) == ""
+    expect receive("ann") == "NONE"
+  })
+}
+
+test "a pager that disconnects partway through a line leaves the line, and gives back its page" {
+  with_server(() => {
+    page_ann_and_block()
+    block_pager("bo", 1)
+    expect write("ann", "ACK 1") == ""
+    close("ann")
+    expect receive("bo").starts_with("PAGE 1 1 ")
+  })
+}
+
+test "a WAIT gets a page that was opened the moment before, even with lines behind it" {
+  with_server(() => {
+    expect ask("LADDER db 5m") == "OK"
+    connect_pager("ann", 1)
+    replies = simulate(only: [], () => write("ann", "ALERT db x\nWAIT\nWAIT\nACK 1\n", 1s))
+    expect replies == "OK 1\nPAGE 1 1 300 db x\nNONE\nOK\n"
+  })
+}
+
+test "while the disk is full, a WAIT with no page still blocks, and a line still ends it" {
+  with_server(() => {
+    page_ann_and_block()
+    set_disk_fault(:full)
+    expect write("ann", "ACK 1\n", 1s) == "NONE\nERR unavailable\n"
+    expect send("ann", "WAIT") == ""
+    expect write("ann", "ACK 1\n", 1s) == "NONE\nERR unavailable\n"
+  })
+}
