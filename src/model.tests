@@ -26,11 +26,17 @@ fn Shape.minutes(self) -> List<Int> {
 
 type Id = Int where 1 <= it <= 3
 
+// What a pager can send in one go, whether or not it's blocked.
+type Request = wait | acknowledge(Id) | status(Id)
+type Requests = List<Request> where it.size <= 3
+
 type Step =
   | set_ladder(Service, Shape)
   | alert(Service)
   | block(Responder)
   | acknowledge(Responder, Id)
+  | send(Responder, Requests)
+  | acknowledge_and_drop(Responder, Id)
   | drop(Responder)
   | minute
   | crash
@@ -83,6 +89,26 @@ fn Model.acknowledge(edit self, responder: Responder, id: Int) -> Text {
   "OK"
 }
 
+// Returns the replies that a pager gets at once.
+fn Model.handle(edit self, responder: Responder, request: Request) -> List<Text> {
+  var replies = List<Text>()
+  if @blocked.has(responder) { replies.push("NONE") }
+  @blocked.retain(other => other != responder)
+
+  match request {
+    :wait => {
+      @blocked.push(responder)
+      for (_, page) in @deliver() { replies.push(page.line()) }
+    }
+    :acknowledge(id) => replies.push(@acknowledge(responder, id))
+    :status(id) => {
+      replies.push(@pages.first_where(page => page.id == id)?.status() else "ERR unknown_page")
+    }
+  }
+
+  replies
+}
+
 fn Model.pass_a_minute(edit self) {
   for edit page in @pages { page.minutes_left -= 1 }
 
@@ -124,6 +150,14 @@ fn in_minutes(reply: Str) -> Text {
   words.join(" ")
 }
 
+fn Request.line(self) -> Text {
+  match self {
+    :wait => "WAIT\n"
+    :acknowledge(id) => "ACK {id}\n"
+    :status(id) => "STATUS {id}\n"
+  }
+}
+
 fn take_step(edit model: Model, step: Step) {
   match step {
     :set_ladder(service, shape) => {
@@ -139,11 +173,23 @@ fn take_step(edit model: Model, step: Step) {
       model.blocked.push(responder)
       _ = write_bytes(responder.name, "WAIT\n", 0s)
     }
-    // The responder's pager may be blocked, so this is on a second connection.
+    // This is on a second connection, so the responder's pager goes on waiting.
     :acknowledge(responder, id) => {
       expect send("phone", "PAGER {responder} {responder.tier}") == "OK"
       expect send("phone", "ACK {id}") == model.acknowledge(responder, id)
       close("phone")
+    }
+    :send(responder, requests) => {
+      var expected = List<Text>()
+      for request in requests { expected.append(model.handle(responder, request)) }
+      lines = requests.map(request => request.line()).join("")
+      replies = write_bytes(responder.name, lines, 100ms).bytes().utf8_lossy()
+      expect replies.lines().map(reply => in_minutes(reply)) == expected
+    }
+    :acknowledge_and_drop(responder, id) => {
+      _ = model.acknowledge(responder, id)
+      _ = write_bytes(responder.name, "ACK {id}\n", 0s)
+      reconnect(edit model, responder)
     }
     :drop(responder) => reconnect(edit model, responder)
     :minute => {
