@@ -7,9 +7,6 @@
   it doesn't, so a pager can ask for newer pages while one is unanswered. The sentence is taken to
   mean that receiving a page doesn't settle it, and that only someone who was sent a page can
   acknowledge it.
-- **Should an `ACK` interrupt a blocked `WAIT`?** It doesn't. It waits behind it, so the page can
-  escalate though its responder answered in time, and the `ACK` is dropped if the pager disconnects.
-  The `WAIT` could end with `NONE` instead.
 - **Should a page go to every pager at its tier?** It goes to one. If that pager is stuck, or its
   network has silently gone, the tier's other pagers hear nothing before the page moves on, even if
   one is the same responder's new connection. A dead idle connection lasts 100 to 200 s.
@@ -38,6 +35,7 @@
 5. A page's tier never goes down.
 6. If my pager disconnects before I acknowledge a page, the page is offered again.
 7. A pager only gets pages for its tier, and the one that has waited longest gets the next.
+8. If I acknowledge a page in time, it doesn't escalate, even if my pager was waiting for another.
 
 ## Other rules
 - A page keeps the ladder that it was opened on. A ladder can be replaced, but not removed.
@@ -51,9 +49,12 @@
   the line arrives.
 - How many connections fit depends on the process's limits on open files and memory. A pager isn't
   dropped to make room for a new client.
+- A pager is waiting until its `WAIT` has been answered. So one that's next in line, and sends another
+  line, can get `NONE` though its tier has pages for both. After `NONE`, a `WAIT` has taken no page.
+- Part of a line doesn't end a blocked `WAIT`, however long or slow it is.
 - A pager that closes its sending side has disconnected.
 - A pager may be silent for as long as it likes. Any other connection is closed after a minute of
-  silence, and so is one that takes over a minute to send a line.
+  silence, and so is one that takes over a minute to send a line, unless its `WAIT` is blocked.
 - Time passes while the server is down, but a page then climbs just one tier, and gets that tier's
   whole timeout.
 - Setting the machine's clock while the server runs changes no deadline, even after a restart. But

@@ -33,12 +33,13 @@ escalates or repeats. A `PAGE` line can be longer than its alert was, up to 13,0
 | `ALERT service [message]` | `OK id` | Opens a page |
 | `STATUS id` | `OK queued tier seconds`, `OK delivered tier seconds name` or `OK acknowledged name` | Shows where a page is |
 | `PAGER name tier` | `OK` | Makes this connection a responder's pager |
-| `WAIT [timeout]` | `PAGE id tier seconds service [message]`, or `NONE` | Blocks for a page at the pager's tier. `NONE` means that the timeout passed or the server is stopping |
+| `WAIT [timeout]` | `PAGE id tier seconds service [message]`, or `NONE` | Blocks for a page at the pager's tier. `NONE` means that the pager sent another line, the timeout passed or the server is stopping |
 | `ACK id` | `OK` | Acknowledges a page that this responder was sent |
 
-Requests are answered in order, so an `ACK` sent behind a blocked `WAIT` waits too. A pager that
-waits again before its responder has answered should give `WAIT` a short timeout, or send the `ACK`
-on a second connection with the same name.
+Requests are answered in order. Any whole line that's sent behind a blocked `WAIT` ends it with
+`NONE`, and is then handled as usual. So a pager can wait again as soon as it has a page, and send
+the `ACK` when its responder answers. It keeps its pages, but loses its place in line. A `WAIT`
+doesn't block if its tier has a page queued and no other pager waiting.
 
 | `ERR …` | Why |
 |-|-|

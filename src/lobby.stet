@@ -1,16 +1,26 @@
 // The pagers that are connected, and a line of waiting ones for each tier. None of this is saved.
+import tasks
 import server/state_machine
-import server/waiters
 import ./terms { SessionId, Tier }
 
-pub shared port Lobby = Lines { join, leave, is_connected, set_ready_tiers, answer_waiter }
+pub shared port Lobby = Lines {
+  join,
+  leave,
+  is_connected,
+  start_waiting,
+  stop_waiting,
+  is_first,
+  is_ready,
+  set_ready_tiers,
+  recheck,
+}
 
 pub type Lines {
   connected: Set<SessionId> = Set(),
-  waiting: waiters.Waiters = waiters.Waiters.new(),
+  waiting: Map<Tier, List<SessionId>> = Map(),  // The longest wait is first.
   // The tiers that had a page to offer when the dispatcher last looked. This only says when to ask
   // the Board, so if it's out of date, a pager just asks in vain or a moment late.
-  ready: Set<Text> = Set(),
+  ready: Set<Tier> = Set(),
 }
 
 pub fn new() -> Lines { Lines {} }
@@ -19,23 +29,49 @@ pub fn Lines.join(edit self, session: SessionId) { _ = @connected.add(session) }
 
 pub fn Lines.leave(edit self, session: SessionId) {
   _ = @connected.swap_remove(session)
-  state_machine.on_change().wake_all()  // The dispatcher waits on this, and will release its pages.
+  wake_dispatcher()  // It will release the session's pages.
 }
 
 pub fn Lines.is_connected(self, session: SessionId) -> Bool { @connected.has(session) }
 
-// Names a tier's line.
-pub fn key(tier: Tier) -> Text { "{tier}" }
+fn wake_dispatcher() { state_machine.on_change().wake_all() }
+
+// ## The lines
+
+const turns = tasks.Notify.new()
+
+// This is woken when the session is first in line, and its tier is ready.
+pub fn on_turn(session: SessionId) -> tasks.Notify { turns.derive(session) }
+
+pub fn Lines.start_waiting(edit self, tier: Tier, session: SessionId) {
+  @waiting.get_or_insert(tier, []).push(session)
+}
+
+pub fn Lines.stop_waiting(edit self, tier: Tier, session: SessionId) {
+  edit line = @waiting.get(tier) else return
+  line.retain(other => other != session)
+  if @ready.has(tier) { @wake_first(tier) }
+}
+
+pub fn Lines.is_first(self, tier: Tier, session: SessionId) -> Bool {
+  @waiting.get(tier)?.first() == session
+}
+
+pub fn Lines.is_ready(self, tier: Tier) -> Bool { @ready.has(tier) }
+
+pub fn Lines.set_ready_tiers(edit self, tiers: Set<Tier>) {
+  @ready = tiers
+  for tier in tiers { @wake_first(tier) }
+}
+
+// Keeps a tier's pagers from asking in vain again, until the dispatcher has had another look.
+pub fn Lines.recheck(edit self, tier: Tier) {
+  _ = @ready.swap_remove(tier)
+  wake_dispatcher()
+}
 
 // Only the first pager in a line is let through, however many pages there are. Otherwise the second
 // could overtake it and get the older page.
-const pagers_at_a_time = 1
-
-pub fn Lines.set_ready_tiers(edit self, tiers: Set<Tier>) {
-  @ready = Set.of(tiers.map(tier => key(tier)))
-  for line in @ready { @waiting.wake(line, pagers_at_a_time) }
-}
-
-pub fn Lines.answer_waiter(edit self, query: waiters.Query) -> waiters.Reply {
-  @waiting.answer(query, line => if @ready.has(line.utf8_lossy()) { pagers_at_a_time } else { 0 })
+fn Lines.wake_first(self, tier: Tier) {
+  if @waiting.get(tier)?.first() is some(session) { on_turn(session).wake_all() }
 }

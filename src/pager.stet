@@ -1,13 +1,16 @@
 // A connection that has said which responder it's for, and at which tier.
-import error
+import tasks
 import server/listener
-import server/waiters
 import ./board { Delivery, Refusal }
 import ./engine
+import ./input
 import ./lobby { Lobby }
 import ./page { Holder }
 import ./steady_clock { SteadyClock }
-import ./terms { Name, PageId, Tier }
+import ./terms { Name, PageId, SessionId, Tier }
+
+// How soon a waiting pager notices that the server is stopping.
+const shutdown_check_interval = 1s
 
 // However the connection ends, even in a panic, its Pager is dropped, and that runs the cleanup.
 pub unique type Pager { holder: Holder, tier: Tier } cleanup Lobby.leave(holder.session)
@@ -19,10 +22,21 @@ pub fn Pager.new(responder: Name, tier: Tier) -> Pager {
   pager
 }
 
-// What a pager's turn came to. A failure is a value, so that it ends the wait.
-type Turn = delivered(Delivery) | failed(error.Error)
+// A pager's place in its tier's line, which it gives up however its wait ends.
+unique type Place { tier: Tier, session: SessionId } cleanup Lobby.stop_waiting(tier, session)
 
-// Waits in its tier's line for a page. Returns none if `timeout` passes or the server is stopping.
+fn Place.new(tier: Tier, session: SessionId) -> Place {
+  place = Place { tier, session }
+  Lobby.start_waiting(tier, session)
+  place
+}
+
+fn Place.is_first(self) -> Bool { Lobby.is_first(@tier, @session) }
+
+fn Place.has_turn(self) -> Bool { @is_first() and Lobby.is_ready(@tier) }
+
+// Waits in its tier's line for a page. Returns none if the pager has sent another line, `timeout`
+// passes or the server is stopping. This can't use server/waiters, whose waits a line doesn't end.
 pub fn Pager.wait_for_page(
   self,
   edit connection: listener.Connection,
@@ -31,29 +45,42 @@ pub fn Pager.wait_for_page(
   // A pager only asks for its own tier's pages, in its own name.
   claim before engine.deliver(tier, holder, _) { tier == @tier and holder == @holder }
 
-  turn = try waiters.wait_in_queue(
-    edit connection,
-    [lobby.key(@tier)],
-    timeout,
-    waiters.WaitOptions {},
-    query => Lobby.answer_waiter(query),
-    _ => @take_turn(),
-  )
-  match turn {
-    :delivered(delivery) => delivery
-    :failed(failure) => fail failure
+  connection.flush()
+  deadline = Clock.monotonic() + timeout
+  place = Place(@tier, @holder.session)
+
+  // The dispatcher may not have seen the latest page yet, and a line mustn't end the wait first.
+  var should_ask = place.has_turn() or (place.is_first() and has_page_on_offer(@tier, timeout))
+  loop {
+    if should_ask and @take_turn() is some(delivery) { return delivery }
+
+    time_left = deadline - Clock.monotonic()
+    if input.has_line(connection) or time_left <= 0s or listener.is_draining() { return none }
+
+    input.wait_for_line_or(
+      edit connection,
+      lobby.on_turn(@holder.session),
+      min(time_left, shutdown_check_interval),
+      () => place.has_turn(),
+    )
+    should_ask = place.has_turn()
   }
 }
 
-fn Pager.take_turn(self) -> Turn? {
-  delivery = engine.deliver(@tier, @holder, SteadyClock.now()) catch e {
-    match e {
-      Refusal(_) => return none  // The page has gone since the dispatcher saw it.
-      error.Error(failure) => return :failed(failure)
-    }
+// If the engine can't say, the pager blocks, and the dispatcher wakes it once the disk works.
+fn has_page_on_offer(tier: Tier, timeout: Duration) -> Bool {
+  outlook = tasks.limit_waits(timeout, () => engine.outlook(SteadyClock.now())) catch _ {
+    return false
   }
 
-  :delivered(delivery)
+  outlook.ready_tiers.has(tier)
+}
+
+fn Pager.take_turn(self) -> Delivery? {
+  engine.deliver(@tier, @holder, SteadyClock.now()) catch Refusal(_) {
+    Lobby.recheck(@tier)  // The page has gone since the dispatcher saw it.
+    return none
+  }
 }
 
 pub fn Pager.acknowledge(self, id: PageId) {
