@@ -53,6 +53,8 @@
   line, can get `NONE` though its tier has pages for both. After `NONE`, a `WAIT` has taken no page.
 - Part of a line doesn't end a blocked `WAIT`, however long or slow it is.
 - A pager that closes its sending side has disconnected.
+- An `ACK` that reached the server counts, even if the connection is then closed or reset, unless it
+  came after a line whose error closes the connection. A reset may drop other requests.
 - A pager may be silent for as long as it likes. Any other connection is closed after a minute of
   silence, and so is one that takes over a minute to send a line, unless its `WAIT` is blocked.
 - Time passes while the server is down, but a page then climbs just one tier, and gets that tier's

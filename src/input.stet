@@ -1,4 +1,5 @@
-// Watches a connection for its next line, and leaves that line to be read as usual.
+// Looks at a connection's input where `read_line` can't: behind a WAIT, and after a reset.
+import net
 import tasks
 import server/listener
 import ./protocol
@@ -11,8 +12,8 @@ const too_long_size = protocol.max_line_size + 2
 
 pub fn has_line(connection: listener.Connection) -> Bool { connection.buffered().has('\n') }
 
-// Waits until there may be a line, `timeout` passes, or `test` is true when `key` is woken. Fails
-// with `:closed` if the peer has gone without sending a line.
+// Waits until there may be a line, `timeout` passes, or `test` is true when `key` is woken. The
+// line is left to be read as usual. Fails with `:closed` if the peer has gone without sending one.
 pub fn wait_for_line_or(
   edit connection: listener.Connection,
   key: tasks.Notify,
@@ -31,4 +32,24 @@ pub fn wait_for_line_or(
   // doesn't, but nor does it end when input arrives.
   outcome = connection.wait_for(key, min(timeout, partial_line_interval), test)
   if outcome is :peer_closed and not has_line(connection) { fail listener.EndReason.closed }
+}
+
+// What reached the server before a connection was reset. The listener won't read any of it.
+pub type Leftovers { socket: net.ConnId, bytes: List<u8> }
+
+pub fn Leftovers.new(connection: listener.Connection) -> Leftovers {
+  Leftovers { socket: connection.socket, bytes: copy connection.buffered() }
+}
+
+// Returns none if no more whole lines have arrived, or the next is too long.
+pub fn Leftovers.next_line(edit self) -> List<u8>? {
+  while not @bytes.has('\n') {
+    if @bytes.size >= too_long_size or net.read_would_block(@socket) { return none }
+    if Net.read(@socket, edit @bytes, protocol.max_line_size) is not :ok(_) { return none }
+  }
+
+  end = @bytes.find_or_end('\n')
+  line = copy (@bytes[..end].strip_suffix("\r") else @bytes[..end])
+  @bytes.remove_range(0, end + 1)
+  if line.size <= protocol.max_line_size { line } else { none }
 }

@@ -5,6 +5,7 @@ import tasks
 import server/listener
 import ./board { Refusal }
 import ./engine
+import ./input
 import ./pager { Pager }
 import ./protocol { Request }
 import ./steady_clock { SteadyClock }
@@ -21,25 +22,49 @@ pub const options: listener.Options = listener.Options {
 
 pub fn handle_connection(edit connection: listener.Connection) {
   var pager: Pager? = none
+  last_reply = answer_requests(edit connection, edit pager) catch :aborted {
+    finish_acknowledgments(edit connection, edit pager)
+    fail listener.EndReason.aborted
+  }
+
+  connection.send("{last_reply}\n")
+}
+
+// Returns an error to close the connection with. No line after that may be run.
+fn answer_requests(edit connection: listener.Connection, edit pager: Pager?) -> Text {
   loop {
     connection.mark_idle()  // A shutdown doesn't wait for a connection that is between requests.
     line = connection.read_line(protocol.max_line_size)
 
     // A bad line closes the connection, since the client may be speaking some other protocol.
-    request = protocol.parse(line) else return connection.send("ERR bad_request\n")
+    request = protocol.parse(line) else return "ERR bad_request"
     reply = respond(edit connection, edit pager, request) catch e {
       match e {
         Refusal(refusal) => protocol.refusal_reply(refusal)
         listener.EndReason(reason) => fail reason
         error.Error(failure) => {
           Log.line("can't complete a request: {failure}")
-          if not failure.had_no_effect() { return connection.send("ERR uncertain\n") }
+          if not failure.had_no_effect() { return "ERR uncertain" }
           "ERR unavailable"
         }
       }
     }
 
     connection.send("{reply}\n")
+  }
+}
+
+// A pager that closes with a reply unread resets its connection, and the ACKs that it sent still
+// count. The other requests are dropped, since nobody would get their replies.
+fn finish_acknowledgments(edit connection: listener.Connection, edit pager: Pager?) {
+  var leftovers = input.Leftovers(connection)
+  while leftovers.next_line() is some(line) {
+    request = protocol.parse(line) else return
+    if request is not :pager(_, _) | :acknowledge(_) { continue }
+    _ = respond(edit connection, edit pager, request) catch e {
+      if e is error.Error(failure) { Log.line("can't complete a request: {failure}") }
+      continue
+    }
   }
 }
 

@@ -4,21 +4,24 @@ import exec
 import net
 import settings
 import tasks
-import ./real_server { Client, start_server }
+import ./real_server { Client, max_line_size, start_server }
 
 const pages_per_pager = 3
+
+// Opens a page, has `pager` take it, and returns its id.
+fn take_page(edit pager: Client) -> Text {
+  opened = pager.ask("ALERT db down")
+  id = opened.strip_prefix("OK ") else panic("ALERT got {opened}")
+  if not pager.ask("WAIT").starts_with("PAGE {id} ") { panic("page {id} wasn't delivered") }
+  id
+}
 
 // Takes some pages, and sends an ACK for each after `before`, without reading any more replies.
 fn answer_and_hang_up(port: net.Port, before: Str, pause: Duration) -> List<Text> {
   var pager = Client(port)
   pager.check("PAGER ann 1", "OK")
   var ids = List<Text>()
-  for _ in 0..pages_per_pager {
-    opened = pager.ask("ALERT db down")
-    id = opened.strip_prefix("OK ") else panic("ALERT got {opened}")
-    if not pager.ask("WAIT").starts_with("PAGE {id} ") { panic("page {id} wasn't delivered") }
-    ids.push(id)
-  }
+  for _ in 0..pages_per_pager { ids.push(take_page(edit pager)) }
 
   pager.tell("STATUS 1\n")  // This reply is left unread.
   _ = tasks.sleep(5ms)
@@ -31,13 +34,27 @@ fn answer_and_hang_up(port: net.Port, before: Str, pause: Duration) -> List<Text
   ids
 }
 
-fn check_acknowledged(edit monitor: Client, id: Str) {
-  for _ in 0..500 {
-    if monitor.ask("STATUS {id}") == "OK acknowledged ann" { return }
+// Takes a page, and sends its ACK between `before` and `after`, where it mustn't count.
+fn misspeak_and_hang_up(port: net.Port, before: Str, after: Str) -> Text {
+  var pager = Client(port)
+  pager.check("PAGER ann 1", "OK")
+  id = take_page(edit pager)
+
+  pager.tell("STATUS 1\n")
+  _ = tasks.sleep(5ms)
+  pager.tell("LADDER web 1h\nWAIT\n{before}ACK {id}{after}")
+  id
+}
+
+// Returns the page's status, once the server has finished with the pager that held it.
+fn final_status(edit monitor: Client, id: Str) -> Text {
+  for _ in 0..3_000 {
+    status = monitor.ask("STATUS {id}")
+    if not status.starts_with("OK delivered ") { return status }
     _ = tasks.sleep(10ms)
   }
 
-  panic("the ACK of page {id} was lost")
+  panic("page {id} stayed with a pager that had gone")
 }
 
 fn main() {
@@ -49,9 +66,19 @@ fn main() {
   for _ in 0..10 {
     for before in ["", "WAIT\n", "WAIT\nWAIT\n", "LADDER web 1h\nWAIT\n", "WAIT\n "] {
       for pause in [0s, 2ms] {
-        for id in answer_and_hang_up(port, before, pause) { check_acknowledged(edit monitor, id) }
+        for id in answer_and_hang_up(port, before, pause) {
+          status = final_status(edit monitor, id)
+          if status != "OK acknowledged ann" { panic("the ACK of page {id} was lost") }
+        }
       }
     }
+  }
+
+  monitor.check("PAGER bo 1", "OK")
+  for (before, after) in [("HELLO\n", "\n"), (" ".repeat(max_line_size), "\n"), ("", "")] {
+    id = misspeak_and_hang_up(port, before, after)
+    if not final_status(edit monitor, id).starts_with("OK queued ") { panic("page {id} was lost") }
+    if not monitor.ask("WAIT").starts_with("PAGE {id} ") { panic("page {id} wasn't offered again") }
   }
 
   if exec.stop(server, :term, 30s) is not :exited(0) { panic("the server didn't stop cleanly") }
