@@ -521,6 +521,69 @@ test "a setting of the clock that a full disk couldn't record is saved once ther
   })
 }
 
+// ## Repeats
+
+// Opens a page on a 2 s ladder, which di is sent, and another half a second later. Returns when the
+// first was opened.
+fn page_di_then_alert() -> MonotonicTime {
+  expect ask("LADDER api 2s") == "OK"
+  connect_pager("di", 1)
+  began = Clock.monotonic()
+  expect ask("ALERT api old") == "OK 1"
+  expect send("di", "WAIT") == "PAGE 1 1 2 api old"
+  wait_until(began + 500ms)
+  expect ask("ALERT api new") == "OK 2"
+  began
+}
+
+fn wait_until(time: MonotonicTime) { wait(time - Clock.monotonic()) }
+
+test "a page that nobody has seen goes before a repeat" {
+  with_server(() => {
+    began = page_di_then_alert()
+    wait_until(began + 3s)
+    expect send("di", "WAIT") == "PAGE 2 1 2 api new"
+    expect send("di", "WAIT") == "PAGE 1 1 1 api old"
+    for id in 1..=2 { expect send("di", "ACK {id}") == "OK" }
+  })
+}
+
+test "a pager that asks less than once per timeout gets each unanswered page in turn" {
+  with_server(() => {
+    began = page_di_then_alert()
+    for turn, id in [2, 1, 2, 1, 2, 1] {
+      wait_until(began + 3s + turn * 4s)
+      expect send("di", "WAIT").starts_with("PAGE {id} ")
+    }
+  })
+}
+
+test "a disconnect or a restart doesn't forget that a page was sent" {
+  with_server(() => {
+    began = page_di_then_alert()
+    if each(true, false) { close("di") }
+    wait_until(began + 1s)
+    if each(true, false) { kill() } else { send_sigterm() }
+    if each(true, false) { wait_until(began + 2.7s) }  // Both pages then repeat at the same moment.
+    start([])
+
+    wait_until(began + 3s)
+    connect_pager("ed", 1)
+    for id in [2, 1] { expect send("ed", "WAIT").starts_with("PAGE {id} ") }
+    for id in 1..=2 { expect send("ed", "ACK {id}") == "OK" }
+  })
+}
+
+test "a page keeps its place when its pager disconnects" {
+  with_server(() => {
+    page_ann()
+    expect ask("ALERT db slow") == "OK 2"
+    close("ann")
+    connect_pager("flo", 1)
+    for id in 1..=2 { expect send("flo", "WAIT").starts_with("PAGE {id} ") }
+  })
+}
+
 // ## The disk
 
 test "while the disk is full, no page is opened, delivered or acknowledged, and none is lost" {
