@@ -53,10 +53,12 @@ data ModelPage {
   tier: Int = 1,
   holder: Responder? = none,
   seen_by: List<Responder> = [],
+  was_sent_this_timeout: Bool = false,
   acknowledger: Responder? = none,
 }
 
-// The pages are in the order that their timeouts began, and the pagers in the order they blocked.
+// The pages are in the order that they joined their queues, and the pagers in the order they
+// blocked.
 type Model {
   ladders: Map<Service, Shape> = Map(),
   pages: List<ModelPage> = [],
@@ -110,13 +112,27 @@ fn Model.handle(edit self, responder: Responder, request: Request) -> List<Text>
 }
 
 fn Model.pass_a_minute(edit self) {
-  for edit page in @pages { page.minutes_left -= 1 }
+  for edit page in @pages {
+    page.minutes_left -= 1
+
+    // A repeat that wasn't sent keeps its place.
+    is_repeat = page.minutes_left == 0 and page.tier == page.timeouts.size
+    if is_repeat and not page.was_sent_this_timeout {
+      page.minutes_left = page.timeouts[page.tier - 1]
+    }
+  }
 
   timed_out = @pages.filter(page => page.minutes_left == 0).sorted_by(page => page.id)
   @pages.retain(page => page.minutes_left > 0)
   for page in timed_out {
     tier = min(page.tier + 1, page.timeouts.size)
-    @pages.push(ModelPage { ..page, tier, minutes_left: page.timeouts[tier - 1], holder: none })
+    @pages.push(ModelPage {
+      ..page,
+      tier,
+      minutes_left: page.timeouts[tier - 1],
+      holder: none,
+      was_sent_this_timeout: false,
+    })
   }
 }
 
@@ -129,6 +145,7 @@ fn Model.deliver(edit self) -> List<(Responder, ModelPage)> {
     responder = @blocked.remove(place)
     page.holder = responder
     page.seen_by.push(responder)
+    page.was_sent_this_timeout = true
     deliveries.push((responder, page))
   }
 
@@ -251,4 +268,18 @@ const busy_start: List<Step> = [
 
 test "a busy server agrees with the model" (steps: Steps) with scenarios {
   compare_with_model(busy_start + steps)
+}
+
+// Two pages have each repeated once at the top tier, and only the first had been sent.
+const repeating_start: List<Step> = [
+  :set_ladder(:db, :short),
+  :alert(:db),
+  :alert(:db),
+  :block(:ann),
+  :minute,
+  :minute,
+]
+
+test "a server with repeating pages agrees with the model" (steps: Steps) with scenarios {
+  compare_with_model(repeating_start + steps)
 }
