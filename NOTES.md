@@ -10,9 +10,6 @@
 - **Should a page go to every pager at its tier?** It goes to one. If that pager is stuck, or its
   network has silently gone, the tier's other pagers hear nothing before the page moves on, even if
   one is the same responder's new connection. A dead idle connection lasts 100 to 200 s.
-- **Should a page that nobody has seen go before a repeat?** It doesn't. At the top tier, a pager
-  that asks less than once per timeout can get the same unanswered page every time, and never a
-  newer one.
 - **What if a ladder's top tier has no pager?** Its pages repeat there unseen, and count toward the
   service's 1,000. Only an earlier recipient, or a pager that joins that tier, can clear them. They
   could go to the lower tiers too.
@@ -36,13 +33,17 @@
 6. If my pager disconnects before I acknowledge a page, the page is offered again.
 7. A pager only gets pages for its tier, and the one that has waited longest gets the next.
 8. If I acknowledge a page in time, it doesn't escalate, even if my pager was waiting for another.
+9. A page that nobody at its tier has been sent never moves back in that tier's queue.
 
 ## Other rules
 - A page keeps the ladder that it was opened on. A ladder can be replaced, but not removed.
 - Every alert opens a new page. One that's sent again after a lost reply pages twice.
 - A page goes to one pager at a time. A pager isn't told when its page moves on or is acknowledged.
-- Offering a page again doesn't change its deadline, or its place among the tier's pages. A repeat
-  goes behind the others, with a new deadline.
+- A disconnect or a restart changes no page's deadline or place, and doesn't forget that it was sent.
+- A page whose deadline has come isn't offered until it has escalated or repeated, which takes a
+  moment. A pager that asks just then gets the next page, if there is one.
+- In data from a build that didn't record whether a page was sent, a page counts as sent in its
+  current timeout only if a pager held it.
 - A responder can acknowledge after the deadline, or from another connection with the same name. A
   page remembers the latest 1,000 responders that it was sent to.
 - A responder counts as sent a page once the delivery is saved, even if the connection drops before

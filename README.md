@@ -3,12 +3,18 @@ A TCP server that pages responders about alerts. Each service has a ladder of ti
 timeout. A page starts at tier 1, and climbs whenever a timeout passes with no acknowledgment. At the
 top it repeats. If its pager disconnects, it's offered again.
 
+Each tier has a queue. A page joins the back when it reaches the tier, and pages that join at the
+same moment go by id. A repeat gets a new deadline, and goes to the back only if it was sent to a
+pager during the timeout that has just ended.
+
     stet build
     tmp/main --listen 127.0.0.1:7000 --data data
 
 Ladders and pages are saved in the `--data` folder before a client gets its reply. There's no sign-in
 or encryption, so listen only on a private network. Stop the server with SIGTERM before you replace
-it, since a new build won't start on data that another left in a crash.
+it, since a new build won't start on data that another left in a crash. Don't override that with
+`DATA_NEW_RULES=1`, since builds that order pages differently would replay different deliveries. An
+older build may not read a newer one's data, so copy the folder if you may roll back.
 
 Any line-based client will do. In another terminal, with bash:
 
@@ -67,7 +73,11 @@ Of the rules, in src/board.stet:
 - When the timers run, exactly the pages whose timeout has passed are queued at the next tier, or
   again at the top one. Nothing else changes a page's tier or deadline.
 - A pager whose turn has come gets a page exactly when its tier has one queued with time left. Of
-  those, it gets the one whose timeout began first, and the deadline is still ahead, if only just.
+  those, it gets the first in the queue, and the deadline is still ahead, if only just.
+- A page's place in the queue changes only at a timeout, when it climbs, or repeats after it was sent
+  during that timeout. It counts as sent from a delivery until then, even if its pager is released.
+- So long as the clock goes forward, neither an alert nor a timeout puts another page ahead of one
+  that's waiting at its tier and hasn't been sent.
 - Releasing a pager queues all the pages that it holds, and no others. Only that or a timeout takes
   an open page from its pager.
 - A ladder or an alert is accepted exactly when it's within the limits above and, for an alert, its
@@ -75,8 +85,9 @@ Of the rules, in src/board.stet:
   page, at tier 1, and changes no other.
 
 Of the code around them:
-- Every saved command (src/engine.stet) keeps the rules on when a page is settled, changes tier or
-  leaves its pager. It's refused only if its rule refuses it, and then changes nothing.
+- Every saved command (src/engine.stet) keeps the rules on when a page is settled, changes tier,
+  moves in its queue or leaves its pager. It's refused only if its rule refuses it, and then changes
+  nothing.
 - Only the dispatcher releases pagers or runs the timers. It releases only pagers that it found to
   have disconnected. A round that doesn't fail releases all of those, and runs the timers if a page
   was due.
@@ -96,7 +107,8 @@ to the engine.
 - That a full server answers `ERR busy`, and keeps its pagers.
 
 The tests run the whole server with simulated faults and races, and against a plain model that has
-two services and replaces their ladders. test/run.stet runs the built program with 10,000 of the
+two services and replaces their ladders. They also compare each tier's queue with a plain list, and
+open pages that an earlier build saved. test/run.stet runs the built program with 10,000 of the
 longest alerts, and test/busy.stet with as many connections as it will take.
 
 ## What's checked as it runs

@@ -72,6 +72,28 @@ pub type Board {
     }
   }
 
+  // **A page that hasn't been sent keeps its place,** for as long as it's at the same tier.
+  claim every method {
+    every id, was in old @open {
+      if @open.get(id) is some(page) and page.tier == was.tier and not was.was_sent {
+        page.joined == was.joined
+      }
+    }
+  }
+
+  // Only a timeout moves a page in the queue, or forgets that it was sent.
+  claim every method except [escalate] {
+    every id, was in old @open {
+      if @open.get(id) is some(page) { page.joined == was.joined }
+    }
+  }
+
+  claim every method except [deliver, escalate] {
+    every id, was in old @open {
+      if @open.get(id) is some(page) { page.was_sent == was.was_sent }
+    }
+  }
+
   // Only a delivery gives someone the right to acknowledge a page.
   claim every method except [deliver] {
     every id, was in old @open {
@@ -91,13 +113,18 @@ pub type Board {
   claim every method except [set_ladder] { identical(@ladders, old @ladders) }
   claim every method except [set_clock_offset] { @clock_offset == old @clock_offset }
 
-pub Board is Bytes
+pub Board is Bytes { is_saved = true }
 
 // The claims say these two in their own words, so that a slip in Page's methods can't change them.
 pub spec fn timeout_ends(page: Page) -> Moment { page.since + page.ladder[page.tier - 1] }
 
 pub spec fn is_queued_in_time(page: Page, now: Moment) -> Bool {
   page.holder is none and now < timeout_ends(page)
+}
+
+// Whether one page is ahead of another in the same tier's queue.
+spec fn is_ahead(id: PageId, page: Page, other_id: PageId, other: Page) -> Bool {
+  page.tier == other.tier and (page.joined, id) < (other.joined, other_id)
 }
 
 pub fn Board.new() -> Board { Board {} }
@@ -131,9 +158,18 @@ pub fn Board.open_page(edit self, service: Name, message: Text, now: Moment) -> 
       and page.message == message
       and page.ladder == @ladders[service]
       and page.tier == 1
+      and page.joined == now
       and page.since == now
+      and not page.was_sent
       and page.holder is none
       and page.recipients.is_empty()
+  }
+
+  // It goes ahead of no page that was there already.
+  claim if succeeds {
+    every id, was in old @open {
+      if was.since <= now { not is_ahead(result, @open[result], id, was) }
+    }
   }
 
   // It opens just that one, with the next id, and a refused alert opens none.
@@ -171,16 +207,14 @@ pub fn Board.deliver(edit self, tier: Tier, holder: Holder, now: Moment) -> Deli
       and was.holder is none
       and @open.get(result.id) == result.page
       and result.page.holder == holder
+      and result.page.was_sent
       and now < timeout_ends(result.page) == timeout_ends(was)
   }
 
-  // No page is passed over for one that reached the tier later, or that has the same time and a
-  // later id.
+  // No page is passed over for one that's behind it in the queue.
   claim if succeeds {
     every id, was in old @open {
-      if was.tier == tier and is_queued_in_time(was, now) {
-        result.page.since < was.since or (result.page.since == was.since and result.id <= id)
-      }
+      if is_queued_in_time(was, now) { not is_ahead(id, was, result.id, result.page) }
     }
   }
 
@@ -236,7 +270,7 @@ proof fn first_or_later(names: [Name], left_out: Name, at: Int) {
     or names[at + 1..].count(name => name != left_out) + 1 == others.size
 }
 
-// Returns the page whose timeout began first. A repeat starts afresh, so it goes behind the others.
+// Returns the page that joined the tier's queue first. Those that joined together go by id.
 pub fn Board.next_on_offer(self, tier: Tier, now: Moment) -> PageId? {
   claim (result is none)
     == every _, page in @open { page.tier != tier or not is_queued_in_time(page, now) }
@@ -247,26 +281,26 @@ pub fn Board.next_on_offer(self, tier: Tier, now: Moment) -> PageId? {
   claim if result is some(id) {
     every other, page in @open {
       if page.tier == tier and is_queued_in_time(page, now) {
-        (@open[id].since, id) <= (page.since, other)
+        (@open[id].joined, id) <= (page.joined, other)
       }
     }
   }
 
   var first: (Moment, PageId)? = none
   for id, page in @open {
-    invariant if first is some((since, best)) {
-      @open.get(best) is some(kept) and kept.since == since
+    invariant if first is some((joined, best)) {
+      @open.get(best) is some(kept) and kept.joined == joined
     }
 
     invariant every other, seen in @open {
       if not _rest.has(other) and seen.tier == tier and is_queued_in_time(seen, now) {
-        first is some(best) and best <= (seen.since, other)
+        first is some(best) and best <= (seen.joined, other)
       }
     }
 
     if page.tier != tier or not page.is_on_offer(now) { continue }
-    if first is some(earlier) and earlier < (page.since, id) { continue }
-    first = (page.since, id)
+    if first is some(earlier) and earlier < (page.joined, id) { continue }
+    first = (page.joined, id)
   }
 
   (try first).1
@@ -326,17 +360,28 @@ pub fn Board.release(edit self, sessions: Set<SessionId>) {
 
 pub fn Board.escalate(edit self, now: Moment) {
   // A page whose tier has timed out is queued afresh at the next one, or at the top one again. The
-  // others are left alone.
+  // others are left alone. A repeat goes to the back only if it was sent.
   claim every id, was in old @open {
     @open.get(id) is some(page)
       and if now >= timeout_ends(was) {
         page.tier == min(was.tier + 1, was.ladder.size)
+          and page.joined == (if page.tier > was.tier or was.was_sent { now } else { was.joined })
           and page.since == now
+          and not page.was_sent
           and page.holder is none
           and page.recipients == was.recipients
       } else {
         page == was
       }
+  }
+
+  // No page gets ahead of one that was already waiting at its tier and hasn't been sent.
+  claim every id, was in old @open {
+    if was.joined < now and not was.was_sent and @open[id].tier == was.tier {
+      every other_id, other in old @open {
+        if is_ahead(other_id, @open[other_id], id, @open[id]) { is_ahead(other_id, other, id, was) }
+      }
+    }
   }
 
   for _, edit page in @open {

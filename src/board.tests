@@ -1,3 +1,6 @@
+import bytes
+import codec
+
 test "once there are too many services, the existing ones can still be changed" {
   var board = Board.new()
   for i in 0..10_000 { board.set_ladder("service-{i}", [5m]) }
@@ -33,16 +36,42 @@ test "a page remembers its latest 1,000 recipients, each once" {
   expect page.recipients.has("responder-0") and not page.recipients.has("responder-1")
 }
 
-test "a page that repeats goes behind the others at its tier" {
+const ann = Holder { responder: "ann", session: 1 }
+
+test "a page that repeats goes behind the others at its tier only if it was sent" {
   var board = Board.new()
   board.set_ladder("db", [5m])
   _ = board.open_page("db", "old", start)
   _ = board.open_page("db", "new", start + 1m)
+  was_sent = each(true, false)
+  if was_sent { _ = board.deliver(1, ann, start + 2m) }
+  board.release(Set.of([ann.session]))
   expect board.next_on_offer(1, start + 5m - 1us) == 1
   expect board.next_on_offer(1, start + 5m) == 2
 
   board.escalate(start + 5m)
-  expect board.next_on_offer(1, start + 5m) == 2
+  expect board.next_on_offer(1, start + 5m) == if was_sent { 2 } else { 1 }
+}
+
+// A Board with three of version 1's pages, on a ladder of 5m, opened a minute apart. Page 1 was
+// sent to ann and has repeated at 5m, and then page 2 was sent to bo's session 8.
+const version_1_board = """
+  8597170b3cb9b069caeed4660187ab1c0021162cbb88c9bbcec958e91b00a3e1116143616e6e4161426462ea0100a3e1
+  11e0010287ab1c0021162cbb88c9bbcec958e91b008793036142626f4162426462ea0100a3e11182a88f8fb10842626f
+  010387ab1c0021162cbb88c9bbcec958e91b000e2707604163426462ea0100a3e111e001040062426462ea0100a3e111
+  60
+  """
+
+test "pages that version 1 saved keep their order, and one that had a pager was sent" {
+  saved = codec.from_hex(version_1_board.replace("\n", "")) else panic("it's hex")
+  var board = bytes.try_decode<Board>(saved) else panic("it doesn't open")
+  expect board.open[1].recipients == ["ann"] and board.open[1].deadline() == start + 10m
+  expect board.open[2].holder == Holder { responder: "bo", session: 8 }
+  board.release(Set.of([8]))
+
+  (now, order) = each((start + 5m, [2, 3, 1]), (start + 10m, [3, 1, 2]))
+  board.escalate(now)
+  for id in order { expect board.deliver(1, ann, now).id == id }
 }
 
 test "a timeout that runs past the end of time doesn't wrap around" {

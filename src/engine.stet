@@ -91,6 +91,20 @@ fn execute(edit board: Board, command: Command) -> Answer {
     }
   }
 
+  // A page goes to the back of a queue when it times out and climbs, or had been sent, and only
+  // then. It counts as sent from a delivery until that timeout.
+  claim every id, was in old board.open {
+    if board.open.get(id) is some(page) {
+      if command is :escalate(now) and now >= timeout_ends(was) {
+        not page.was_sent
+          and page.joined == (if page.tier > was.tier or was.was_sent { now } else { was.joined })
+      } else {
+        is_delivered = succeeds and result is :delivered(delivery) and delivery.id == id
+        page.joined == was.joined and page.was_sent == (was.was_sent or is_delivered)
+      }
+    }
+  }
+
   // A page leaves its pager when that one is released or its time is up, and only then.
   claim every id, was in old board.open {
     if board.open.get(id) is some(page) and was.holder is some(holder) {

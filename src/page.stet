@@ -16,15 +16,50 @@ pub type Page {
   // The service's ladder when the page was opened. A later, shorter one can't lower its tier.
   pub readonly ladder: Ladder,
   pub readonly tier: Tier = 1,
+  pub readonly joined: Moment,               // When it last went to the back of a tier's queue.
   pub readonly since: Moment,                // When this tier's timeout began.
+  pub readonly was_sent: Bool = false,       // Whether it has been delivered during this timeout.
   pub readonly holder: Holder? = none,       // This is none while the page is queued.
   pub readonly recipients: List<Name> = [],  // Who it has been delivered to, with the latest last.
 } where tier <= ladder.size
+  // So a restarted clock, which starts at or after every `since`, puts new pages at the back.
+  claim @joined <= @since
 
-pub Page is Bytes
+pub Page is Bytes {
+  is_saved = true
+  version = 2
+
+  // Version 1 queued pages by `since`. It didn't record when one was sent, so a page that has no
+  // pager is taken to be unseen, and keeps its place.
+  fn upgrade(take old: PageV1) -> Page {
+    Page {
+      service: old.service,
+      message: old.message,
+      ladder: old.ladder,
+      tier: old.tier,
+      joined: old.since,
+      since: old.since,
+      was_sent: old.holder is not none,
+      holder: old.holder,
+      recipients: old.recipients,
+    }
+  }
+}
+
+data PageV1 {
+  service: Name,
+  message: Text,
+  ladder: Ladder,
+  tier: Tier = 1,
+  since: Moment,
+  holder: Holder? = none,
+  recipients: List<Name> = [],
+} where tier <= ladder.size
+
+pub PageV1 is Bytes
 
 pub fn Page.new(service: Name, message: Text, ladder: Ladder, now: Moment) -> Page {
-  Page { service, message, ladder, since: now }
+  Page { service, message, ladder, joined: now, since: now }
 }
 
 pub fn Page.deadline(self) -> Moment { @since + @ladder[@tier - 1] }
@@ -37,6 +72,7 @@ pub fn Page.is_on_offer(self, now: Moment) -> Bool { @holder is none and not @is
 // The deadline stays as it is, so pagers that take a page in turn can't put off its escalation.
 pub fn Page.deliver(edit self, holder: Holder) {
   @holder = holder
+  @was_sent = true
   @recipients.retain(name => name != holder.responder)
   if @recipients.size >= max_recipients { @recipients.remove(0) }
   @recipients.push(holder.responder)
@@ -48,7 +84,12 @@ pub fn Page.requeue(edit self) { @holder = none }
 // Queues the page at the next tier, or again at the top one. The new timeout runs from now, and not
 // from the old deadline, so no tier is skipped after the server has been down.
 pub fn Page.escalate(edit self, now: Moment) {
+  require @is_due(now)
+
+  // A repeat that no pager was sent keeps its place, or pages that were sent could bury it.
+  if @tier < @ladder.size or @was_sent { @joined = now }
   if @tier < @ladder.size { @tier += 1 }
   @since = now
+  @was_sent = false
   @holder = none
 }
