@@ -93,6 +93,8 @@ Of the code around them:
   was due.
 - Once a request has been parsed, only an `ACK` acknowledges, only the page that it names, and only
   in its pager's name. Only a `WAIT` asks for a page, and only at its pager's tier.
+- A `WAIT` asks for a page only when it's first in its tier's line. Joining a line puts a pager at
+  the back, and leaving it keeps the others in order. A wait that ends without a page took none.
 
 The proofs take the time that they're given, and stop at the calls that carry a command or a query
 to the engine.
@@ -100,7 +102,9 @@ to the engine.
 ## What's only tested
 - That the dispatcher's rounds run on time, and that a disconnect or a restart is noticed.
 - That the clock is steady, even across a restart.
-- That a waiting pager's turn comes when its tier has a page, and in the order they began to wait.
+- That a pager is in line for just as long as it waits, and is woken when its turn comes.
+- That a line ends a blocked `WAIT`, and that an `ACK` counts even if its connection is then closed.
+  So "an `ACK` sent in time stops the escalation" is proved only from when the engine gets it.
 - That whatever was confirmed survives a crash, a power failure or a bad disk.
 - Parsing requests, setting up a pager, carrying commands and queries to the engine, and wording and
   sending the replies.
@@ -109,7 +113,8 @@ to the engine.
 The tests run the whole server with simulated faults and races, and against a plain model that has
 two services and replaces their ladders. They also compare each tier's queue with a plain list, and
 open pages that an earlier build saved. test/run.stet runs the built program with 10,000 of the
-longest alerts, and test/busy.stet with as many connections as it will take.
+longest alerts, test/busy.stet with as many connections as it will take, and test/hang_up.stet with
+pagers that reset their connections.
 
 ## What's checked as it runs
 The limits on names, tiers and timeouts are checked as a request is parsed, and as saved data is

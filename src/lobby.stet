@@ -22,6 +22,7 @@ pub type Lines {
   // the Board, so if it's out of date, a pager just asks in vain or a moment late.
   ready: Set<Tier> = Set(),
 }
+  claim every method except [start_waiting, stop_waiting] { identical(@waiting, old @waiting) }
 
 pub fn new() -> Lines { Lines {} }
 
@@ -43,17 +44,35 @@ const turns = tasks.Notify.new()
 // This is woken when the session is first in line, and its tier is ready.
 pub fn on_turn(session: SessionId) -> tasks.Notify { turns.derive(session) }
 
+spec fn line_at(lines: Lines, tier: Tier) -> [SessionId] {
+  if lines.waiting.get(tier) is some(line) { line } else { [] }
+}
+
 pub fn Lines.start_waiting(edit self, tier: Tier, session: SessionId) {
+  // A pager joins the back of its own tier's line.
+  claim line_at(self, tier) == line_at(old self, tier) + [session]
+  claim every other: Tier {
+    other == tier or line_at(self, other) == line_at(old self, other)
+  }
+
   @waiting.get_or_insert(tier, []).push(session)
 }
 
 pub fn Lines.stop_waiting(edit self, tier: Tier, session: SessionId) {
+  // When it leaves, the others keep their order.
+  claim line_at(self, tier) == line_at(old self, tier).filter(other => other != session)
+  claim every other: Tier {
+    other == tier or line_at(self, other) == line_at(old self, other)
+  }
+
   edit line = @waiting.get(tier) else return
   line.retain(other => other != session)
   if @ready.has(tier) { @wake_first(tier) }
 }
 
 pub fn Lines.is_first(self, tier: Tier, session: SessionId) -> Bool {
+  claim result == (line_at(self, tier).first() == session)
+
   @waiting.get(tier)?.first() == session
 }
 

@@ -45,6 +45,12 @@ pub fn Pager.wait_for_page(
   // A pager only asks for its own tier's pages, in its own name.
   claim before engine.deliver(tier, holder, _) { tier == @tier and holder == @holder }
 
+  // It only asks when it's first in that tier's line.
+  claim before engine.deliver(_, _, _) { last Lobby.is_first(@tier, @holder.session) returned true }
+
+  // A wait that ends with no page has taken none.
+  claim if succeeds and result is none { (engine.deliver never returned _) }
+
   connection.flush()
   deadline = Clock.monotonic() + timeout
   place = Place(@tier, @holder.session)
