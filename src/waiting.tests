@@ -1,4 +1,5 @@
 // What happens to the lines that a pager sends behind a WAIT.
+import tasks
 import server/scenarios { close, set_disk_fault, wait, write_bytes }
 import ./clients { ask, block_pager, connect_pager, receive, send, with_server }
 
@@ -144,5 +145,65 @@ test "while the disk is full, a WAIT with no page still blocks, and a line still
     expect write("ann", "ACK 1\n", 1s) == "NONE\nERR unavailable\n"
     expect send("ann", "WAIT") == ""
     expect write("ann", "ACK 1\n", 1s) == "NONE\nERR unavailable\n"
+  })
+}
+
+test "while syncs stall or fail, a WAIT with no page still times out, and a line still ends it" {
+  with_server(() => {
+    page_ann_and_block()
+    connect_pager("bo", 2)
+    set_disk_fault(each(:slow(20s), :error))
+    _ = write("monitor", "LADDER web 1m\n")
+
+    expect write("bo", "WAIT 2s\n", 1.9s) == ""
+    expect receive("bo", 200ms) == "NONE"
+    expect write("ann", "HELLO\n") == "NONE\nERR bad_request\n"
+  })
+}
+
+test "when a page and a line arrive together, the page goes to one pager, and the ACK counts" {
+  with_server(() => {
+    page_ann_and_block()
+    block_pager("bo", 1)
+
+    pause = each(0ms, 1ms, 5ms)
+    (_, replies) = simulate(
+      only: [],
+      () => tasks.all(
+        () => ask("ALERT db slow"),
+        () => {
+          wait(pause)
+          write("ann", "ACK 1\n", 1s)
+        },
+      ),
+    )
+
+    expect ask("STATUS 1") == "OK acknowledged ann"
+    if replies == "NONE\nOK\n" {
+      expect receive("bo") == "PAGE 2 1 300 db slow"
+      expect send("ann", "ACK 2") == "ERR not_received"
+    } else {
+      expect replies == "PAGE 2 1 300 db slow\nOK\n" and receive("bo") == ""
+    }
+  })
+}
+
+test "pagers that leave the line as pages arrive don't hold up those behind them" {
+  with_server(() => {
+    expect ask("LADDER db 1h") == "OK"
+    for responder in ["ann", "bo", "cy", "di", "ed"] { block_pager(responder, 1) }
+
+    simulate(only: [], () => {
+      _ = tasks.all(
+        () => write("monitor", "ALERT db a\nALERT db b\nALERT db c\n", 1s),
+        () => write("ann", "HELLO\n", 1s),
+        () => close("bo"),
+      )
+    })
+
+    pages = ["cy", "di", "ed"].map(responder => receive(responder))
+    for id in 1..=3 {
+      expect pages.count(page => page.starts_with("PAGE {id} ")) == 1
+    }
   })
 }
