@@ -4,9 +4,6 @@ import tasks
 import server/listener
 import ./protocol
 
-// How often a connection that has sent part of a line is checked for the rest.
-const partial_line_interval = 50ms
-
 // This much of a line is too long, even if it ends in the first half of a CR LF.
 const too_long_size = protocol.max_line_size + 2
 
@@ -28,9 +25,15 @@ pub fn wait_for_line_or(
   // A line that's too long will be refused whatever it holds, so there's no need to keep it all.
   connection.skip(max(connection.buffered_size() - too_long_size, 0))
 
-  // The listener's waits for the rest of a line would close the connection after a minute. This one
-  // doesn't, but nor does it end when input arrives.
-  outcome = connection.wait_for(key, min(timeout, partial_line_interval), test)
+  // The listener's waits for the rest of a line would close the connection after a minute. So this
+  // watches the socket itself, and then has the listener take in whatever has arrived.
+  if not test() {
+    _ = tasks.cancel_on_wake(key, () => {
+      tasks.limit_waits(timeout, () => Net.wait_for_any([connection.socket], []))
+    })
+  }
+
+  outcome = connection.wait_for(key, 0s, () => false)
   if outcome is :peer_closed and not has_line(connection) { fail listener.EndReason.closed }
 }
 
