@@ -50,8 +50,9 @@
   the line arrives.
 - How many connections fit depends on the process's limits on open files and memory. A pager isn't
   dropped to make room for a new client.
-- A pager is waiting until its `WAIT` has been answered. So one that's next in line, and sends another
-  line, can get `NONE` though its tier has pages for both. After `NONE`, a `WAIT` has taken no page.
+- A pager is waiting until its `WAIT` has been answered. So while pages are arriving, one that's next
+  in line and sends another line can get `NONE`, though its tier has pages for both.
+- If a page and a line arrive together, the `WAIT` gets either reply. After `NONE` it took no page.
 - Part of a line doesn't end a blocked `WAIT`, however long or slow it is.
 - A pager that closes its sending side has disconnected.
 - An `ACK` that reached the server counts, even if the connection is then closed or reset, unless it

@@ -93,8 +93,9 @@ Of the code around them:
   was due.
 - Once a request has been parsed, only an `ACK` acknowledges, only the page that it names, and only
   in its pager's name. Only a `WAIT` asks for a page, and only at its pager's tier.
-- A `WAIT` asks for a page only when it's first in its tier's line. Joining a line puts a pager at
-  the back, and leaving it keeps the others in order. A wait that ends without a page took none.
+- A `WAIT` that has blocked asks for a page only when it's first in its tier's line. Joining a line
+  puts a pager at the back, and leaving it keeps the others in order.
+- A wait that ends with no page and no error has taken none.
 
 The proofs take the time that they're given, and stop at the calls that carry a command or a query
 to the engine.
@@ -103,6 +104,7 @@ to the engine.
 - That the dispatcher's rounds run on time, and that a disconnect or a restart is noticed.
 - That the clock is steady, even across a restart.
 - That a pager is in line for just as long as it waits, and is woken when its turn comes.
+- That a `WAIT` that needn't block gets its page, and doesn't overtake a pager that began before it.
 - That a line ends a blocked `WAIT`, and that an `ACK` counts even if its connection is then closed.
   So "an `ACK` sent in time stops the escalation" is proved only from when the engine gets it.
 - That whatever was confirmed survives a crash, a power failure or a bad disk.

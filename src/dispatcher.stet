@@ -62,8 +62,15 @@ fn dispatch() -> Moment? {
     gone.has(session) or Lobby.is_connected(session) returned true
   }
 
-  if not gone.is_empty() { engine.release(gone) }
+  if not gone.is_empty() {
+    Lobby.expect_pages()
+    engine.release(gone)
+  }
 
-  if outlook.next_deadline is some(deadline) and deadline <= now { engine.escalate(now) }
+  if outlook.next_deadline is some(deadline) and deadline <= now {
+    Lobby.expect_pages()
+    engine.escalate(now)
+  }
+
   outlook.next_deadline
 }

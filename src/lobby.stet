@@ -13,6 +13,7 @@ pub shared port Lobby = Lines {
   is_ready,
   set_ready_tiers,
   recheck,
+  expect_pages,
 }
 
 pub type Lines {
@@ -21,6 +22,10 @@ pub type Lines {
   // The tiers that had a page to offer when the dispatcher last looked. This only says when to ask
   // the Board, so if it's out of date, a pager just asks in vain or a moment late.
   ready: Set<Tier> = Set(),
+  // The tiers where everyone in line has asked the Board, and no page has been queued since. One
+  // more pager can ask without waiting for their answers, since it only gets a page if they all do.
+  // Their deliveries then share a write to the disk.
+  flowing: Set<Tier> = Set(),
 }
   claim every method except [start_waiting, stop_waiting] { identical(@waiting, old @waiting) }
 
@@ -48,14 +53,19 @@ spec fn line_at(lines: Lines, tier: Tier) -> [SessionId] {
   if lines.waiting.get(tier) is some(line) { line } else { [] }
 }
 
-pub fn Lines.start_waiting(edit self, tier: Tier, session: SessionId) {
+// Returns true if the pager is to ask for a page at once.
+pub fn Lines.start_waiting(edit self, tier: Tier, session: SessionId) -> Bool {
   // A pager joins the back of its own tier's line.
   claim line_at(self, tier) == line_at(old self, tier) + [session]
   claim every other: Tier {
     other == tier or line_at(self, other) == line_at(old self, other)
   }
 
-  @waiting.get_or_insert(tier, []).push(session)
+  edit line = @waiting.get_or_insert(tier, [])
+  may_ask = @ready.has(tier) and (line.is_empty() or @flowing.has(tier))
+  line.push(session)
+  _ = if may_ask { @flowing.add(tier) } else { @flowing.swap_remove(tier) }
+  may_ask
 }
 
 pub fn Lines.stop_waiting(edit self, tier: Tier, session: SessionId) {
@@ -86,10 +96,15 @@ pub fn Lines.set_ready_tiers(edit self, tiers: Set<Tier>) {
 // Keeps a tier's pagers from asking in vain again, until the dispatcher has had another look.
 pub fn Lines.recheck(edit self, tier: Tier) {
   _ = @ready.swap_remove(tier)
+  _ = @flowing.swap_remove(tier)
   wake_dispatcher()
 }
 
-// Only the first pager in a line is let through, however many pages there are. Otherwise the second
+// Call this just before any command that may queue a page. Otherwise a newcomer could take that
+// page from a pager that has asked in vain, and hasn't yet been told.
+pub fn Lines.expect_pages(edit self) { @flowing.clear() }
+
+// Only the first pager in a line is woken, however many pages there are. Otherwise the second
 // could overtake it and get the older page.
 fn Lines.wake_first(self, tier: Tier) {
   if @waiting.get(tier)?.first() is some(session) { on_turn(session).wake_all() }

@@ -25,12 +25,6 @@ pub fn Pager.new(responder: Name, tier: Tier) -> Pager {
 // A pager's place in its tier's line, which it gives up however its wait ends.
 unique type Place { tier: Tier, session: SessionId } cleanup Lobby.stop_waiting(tier, session)
 
-fn Place.new(tier: Tier, session: SessionId) -> Place {
-  place = Place { tier, session }
-  Lobby.start_waiting(tier, session)
-  place
-}
-
 fn Place.is_first(self) -> Bool { Lobby.is_first(@tier, @session) }
 
 fn Place.has_turn(self) -> Bool { @is_first() and Lobby.is_ready(@tier) }
@@ -45,18 +39,25 @@ pub fn Pager.wait_for_page(
   // A pager only asks for its own tier's pages, in its own name.
   claim before engine.deliver(tier, holder, _) { tier == @tier and holder == @holder }
 
-  // It only asks when it's first in that tier's line.
-  claim before engine.deliver(_, _, _) { last Lobby.is_first(@tier, @holder.session) returned true }
+  // It only asks when it's first in that tier's line, or once as it joins if the Lobby lets it.
+  claim before engine.deliver(_, _, _) {
+    last Lobby.is_first(@tier, @holder.session) returned true
+      or (Lobby.start_waiting(@tier, @holder.session) returned true
+        and engine.deliver never returned _
+        and engine.deliver never failed _)
+  }
 
   // A wait that ends with no page has taken none.
-  claim if succeeds and result is none { (engine.deliver never returned _) }
+  claim if succeeds and result is none { engine.deliver never returned _ }
 
   connection.flush()
   deadline = Clock.monotonic() + timeout
-  place = Place(@tier, @holder.session)
+  place = Place { tier: @tier, session: @holder.session }
+  may_ask_at_once = Lobby.start_waiting(@tier, @holder.session)
+  if may_ask_at_once and @take_turn() is some(delivery) { return delivery }
 
   // The dispatcher may not have seen the latest page yet, and a line mustn't end the wait first.
-  var should_ask = place.has_turn() or (place.is_first() and has_page_on_offer(@tier, timeout))
+  var should_ask = place.is_first() and has_page_on_offer(@tier, deadline)
   loop {
     if should_ask and @take_turn() is some(delivery) { return delivery }
 
@@ -74,8 +75,11 @@ pub fn Pager.wait_for_page(
 }
 
 // If the engine can't say, the pager blocks, and the dispatcher wakes it once the disk works.
-fn has_page_on_offer(tier: Tier, timeout: Duration) -> Bool {
-  outlook = tasks.limit_waits(timeout, () => engine.outlook(SteadyClock.now())) catch _ {
+fn has_page_on_offer(tier: Tier, deadline: MonotonicTime) -> Bool {
+  outlook = tasks.limit_waits(
+    deadline - Clock.monotonic(),
+    () => engine.outlook(SteadyClock.now()),
+  ) catch _ {
     return false
   }
 

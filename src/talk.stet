@@ -6,6 +6,7 @@ import server/listener
 import ./board { Refusal }
 import ./engine
 import ./input
+import ./lobby { Lobby }
 import ./pager { Pager }
 import ./protocol { Request }
 import ./steady_clock { SteadyClock }
@@ -94,7 +95,10 @@ fn respond(edit connection: listener.Connection, edit pager: Pager?, request: Re
       ladder = engine.ladder(service) else return "ERR unknown_service"
       protocol.ladder_reply(ladder)
     }
-    :alert(service, message) => "OK {engine.open_page(service, message, SteadyClock.now())}"
+    :alert(service, message) => {
+      Lobby.expect_pages()
+      "OK {engine.open_page(service, message, SteadyClock.now())}"
+    }
     :status(id) => protocol.status_reply(engine.status(id), SteadyClock.now())
     :pager(responder, tier) => {
       if pager is not none { return "ERR already_a_pager" }

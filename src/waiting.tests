@@ -207,3 +207,39 @@ test "pagers that leave the line as pages arrive don't hold up those behind them
     }
   })
 }
+
+test "pagers that ask together each get a queued page, even with lines behind their WAITs" {
+  with_server(() => {
+    expect ask("LADDER db 1h") == "OK"
+    responders = ["ann", "bo", "cy"]
+    for responder in responders {
+      connect_pager(responder, 1)
+      expect ask("ALERT db down").starts_with("OK ")
+    }
+
+    set_disk_fault(:slow(200ms))
+    for responder in responders { expect write(responder, "WAIT\nSTATUS 9\n", 10ms) == "" }
+    wait(2s)
+    for index, responder in responders {
+      expect receive(responder) == "PAGE {index + 1} 1 3600 db down\nERR unknown_page"
+    }
+  })
+}
+
+test "while a slow disk holds up a pager's first try, a newcomer doesn't overtake it" {
+  with_server(() => {
+    expect ask("LADDER db 1h") == "OK"
+    expect ask("ALERT db down") == "OK 1"
+    for responder in ["ann", "bo", "cy"] { connect_pager(responder, 1) }
+
+    // ann takes the only page, so bo asks in vain. Page 2 opens before either has been told.
+    set_disk_fault(:slow(2s))
+    for responder in ["ann", "bo"] { expect write(responder, "WAIT\n") == "" }
+    expect write("monitor", "ALERT db slow\n") == ""
+    expect write("cy", "WAIT\n") == ""
+
+    expect receive("ann", 20s).starts_with("PAGE 1 ")
+    expect receive("bo", 20s).starts_with("PAGE 2 ")
+    expect receive("cy") == ""
+  })
+}
