@@ -1,26 +1,7 @@
 # Notes
 
 ## Open questions
-- **Should clients sign in?** The spec doesn't say so, and they don't. Anyone who can connect can
-  change a ladder, or take and acknowledge pages under any name, so listen on a private network.
-- **Does "a pager must acknowledge a page it has received" stop it from waiting for another?** Here
-  it doesn't, so a pager can ask for newer pages while one is unanswered. The sentence is taken to
-  mean that receiving a page doesn't settle it, and that only someone who was sent a page can
-  acknowledge it.
-- **Should a page go to every pager at its tier?** It goes to one. If that pager is stuck, or its
-  network has silently gone, the tier's other pagers hear nothing before the page moves on, even if
-  one is the same responder's new connection. A dead idle connection lasts 100 to 200 s.
-- **What if a ladder's top tier has no pager?** Its pages repeat there unseen, and count toward the
-  service's 1,000. Only an earlier recipient, or a pager that joins that tier, can clear them. They
-  could go to the lower tiers too.
-- **When does a tier's timeout start?** Here it starts when the page reaches the tier, and not when
-  a pager receives it. Otherwise a page would be stuck at a tier that has no pager.
-- **Should a tier's timeout stop while the disk is failing?** It doesn't. If saving an escalation
-  takes longer than the new tier's timeout, the page moves on, and that tier's pagers never get it.
-- **Is a tier shared by all services?** Here it is. Tiers are numbered from 1, and a pager at tier 2
-  gets every service's pages at tier 2.
-- **Should some connections be kept for alerts?** None are. If pagers take every connection, a
-  monitoring tool that connects gets `ERR busy` until one leaves.
+There are none.
 
 ## Rules that must always hold
 1. No page is lost. Until it's acknowledged, it's queued, or delivered with a deadline, even if the
@@ -36,9 +17,20 @@
 9. A page that nobody at its tier has been sent never moves back in that tier's queue.
 
 ## Other rules
+- Clients don't sign in. Anyone who can connect can change a ladder, or take and acknowledge pages
+  under any name.
+- No connections are kept for alerts. If pagers take them all, a monitoring tool gets `ERR busy`.
+- A pager may hold several pages, so it can ask for another while one is unanswered.
+- A page goes to one pager at a time. If that one is stuck, or its network has silently gone, the
+  tier's other pagers hear nothing before the timeout. A dead idle connection lasts 100 to 200 s.
+- A tier's timeout starts when the page reaches it, and runs while the disk is failing. So a page
+  can move on before any of that tier's pagers is sent it.
+- Tiers are shared by all services. A pager at tier 2 gets every service's pages at tier 2.
+- A page repeats at its top tier even if no pager is there, and counts toward its service's 1,000.
+  Only an earlier recipient, or a pager that joins that tier, can clear it.
 - A page keeps the ladder that it was opened on. A ladder can be replaced, but not removed.
 - Every alert opens a new page. One that's sent again after a lost reply pages twice.
-- A page goes to one pager at a time. A pager isn't told when its page moves on or is acknowledged.
+- A pager isn't told when its page moves on or is acknowledged.
 - A disconnect or a restart changes no page's deadline or place, and doesn't forget that it was sent.
 - A page whose deadline has come isn't offered until it has escalated or repeated, which takes a
   moment. A pager that asks just then gets the next page, if there is one.

@@ -7,6 +7,9 @@ Each tier has a queue. A page joins the back when it reaches the tier, and pages
 same moment go by id. A repeat gets a new deadline, and goes to the back only if it was sent to a
 pager during the timeout that has just ended.
 
+**Keep a pager at each ladder's top tier.** A page repeats there even if no pager is connected, and
+doesn't go back to the lower tiers, so it reaches nobody.
+
     stet build
     tmp/main --listen 127.0.0.1:7000 --data data
 
