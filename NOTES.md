@@ -31,7 +31,7 @@ There are none.
 - A page keeps the ladder that it was opened on. A ladder can be replaced, but not removed.
 - Every alert opens a new page. One that's sent again after a lost reply pages twice.
 - A pager isn't told when its page moves on or is acknowledged.
-- A disconnect or a restart changes no page's deadline or place, and doesn't forget that it was sent.
+- A disconnect or a restart changes no page's deadline or place, nor forgets that it was sent.
 - A page whose deadline has come isn't offered until it has escalated or repeated, which takes a
   moment. A pager that asks just then gets the next page, if there is one.
 - In data from a build that didn't record whether a page was sent, a page counts as sent in its
@@ -42,9 +42,11 @@ There are none.
   the line arrives.
 - How many connections fit depends on the process's limits on open files and memory. A pager isn't
   dropped to make room for a new client.
-- A pager is waiting until its `WAIT` has been answered. So while pages are arriving, one that's next
-  in line and sends another line can get `NONE`, though its tier has pages for both.
+- A pager is waiting until its `WAIT` has been answered. So while pages are arriving, one that's
+  next in line and sends another line can get `NONE`, though its tier has pages for both.
 - If a page and a line arrive together, the `WAIT` gets either reply. After `NONE` it took no page.
+- A line behind a `WAIT` that has just begun, or is being given a page, waits for any write to the
+  disk that's under way.
 - Part of a line doesn't end a blocked `WAIT`, however long or slow it is.
 - A pager that closes its sending side has disconnected.
 - An `ACK` that reached the server counts, even if the connection is then closed or reset, unless it

@@ -77,8 +77,8 @@ Of the rules, in src/board.stet:
   again at the top one. Nothing else changes a page's tier or deadline.
 - A pager whose turn has come gets a page exactly when its tier has one queued with time left. Of
   those, it gets the first in the queue, and the deadline is still ahead, if only just.
-- A page's place in the queue changes only at a timeout, when it climbs, or repeats after it was sent
-  during that timeout. It counts as sent from a delivery until then, even if its pager is released.
+- A page's place in the queue changes only at a timeout, when it climbs, or repeats after it was
+  sent during that timeout. A delivery counts until the timeout, even if its pager is released.
 - So long as the clock goes forward, neither an alert nor a timeout puts another page ahead of one
   that's waiting at its tier and hasn't been sent.
 - Releasing a pager queues all the pages that it holds, and no others. Only that or a timeout takes
@@ -96,8 +96,8 @@ Of the code around them:
   was due.
 - Once a request has been parsed, only an `ACK` acknowledges, only the page that it names, and only
   in its pager's name. Only a `WAIT` asks for a page, and only at its pager's tier.
-- A `WAIT` that has blocked asks for a page only when it's first in its tier's line. Joining a line
-  puts a pager at the back, and leaving it keeps the others in order.
+- Apart from one try as it joins, a `WAIT` asks for a page only when it's first in its tier's line.
+  Joining a line puts a pager at the back, and leaving it keeps the others in order.
 - A wait that ends with no page and no error has taken none.
 
 The proofs take the time that they're given, and stop at the calls that carry a command or a query
@@ -109,7 +109,6 @@ to the engine.
 - That a pager is in line for just as long as it waits, and is woken when its turn comes.
 - That a `WAIT` that needn't block gets its page, and doesn't overtake a pager that began before it.
 - That a line ends a blocked `WAIT`, and that an `ACK` counts even if its connection is then closed.
-  So "an `ACK` sent in time stops the escalation" is proved only from when the engine gets it.
 - That whatever was confirmed survives a crash, a power failure or a bad disk.
 - Parsing requests, setting up a pager, carrying commands and queries to the engine, and wording and
   sending the replies.

@@ -243,3 +243,26 @@ test "while a slow disk holds up a pager's first try, a newcomer doesn't overtak
     expect receive("cy") == ""
   })
 }
+
+test "an ACK that's sent in time stops the escalation, even while a slow disk holds up the WAIT" {
+  with_server(() => {
+    expect ask("LADDER db 10s 1h") == "OK"
+    expect ask("LADDER web 1h") == "OK"
+    connect_pager("ann", 1)
+    block_pager("bo", 2)
+    deadline = Clock.monotonic() + 10s
+    expect ask("ALERT db down") == "OK 1"
+    expect send("ann", "WAIT").starts_with("PAGE 1 ")
+
+    // Her WAIT is behind this write, or is being given its page, when the deadline comes.
+    set_disk_fault(:slow(4s))
+    wait(deadline - Clock.monotonic() - each(1s, 3s, 6s))
+    _ = write("monitor", each("ALERT web down\n", "LADDER api 1h\n"))
+    _ = write("ann", "WAIT\n")
+    wait(deadline - Clock.monotonic() - 500ms)
+    _ = write("ann", "ACK 1\n")
+
+    expect receive("bo", 1m) == ""
+    expect ask("STATUS 1") == "OK acknowledged ann"
+  })
+}
