@@ -33,8 +33,12 @@ pub fn wait_for_line_or(
     })
   }
 
-  outcome = connection.wait_for(key, 0s, () => false)
-  if outcome is :peer_closed and not has_line(connection) { fail listener.EndReason.closed }
+  if net.read_would_block(connection.socket) { return }
+  size_before = connection.buffered_size()
+  _ = connection.wait_for(key, 0s, () => false)
+
+  // `wait_for` reports a close only once, and an earlier WAIT may have been the one to hear of it.
+  if connection.buffered_size() == size_before { fail listener.EndReason.closed }
 }
 
 // What reached the server before a connection was reset. The listener won't read any of it.

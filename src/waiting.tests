@@ -110,6 +110,14 @@ test "part of a line doesn't end a WAIT, however long ago either began" {
   })
 }
 
+test "a line that takes minutes to arrive still ends a blocked WAIT, and is handled" {
+  with_server(() => {
+    page_ann_and_block()
+    for part in ["AC", "K 1"] { expect write("ann", part, 2m) == "" }
+    expect write("ann", "\n") == "NONE\nOK\n"
+  })
+}
+
 test "a WAIT with part of a line behind it holds back no reply, and still times out" {
   with_server(() => {
     connect_pager("ann", 1)
@@ -123,7 +131,8 @@ test "a pager that disconnects partway through a line leaves the line, and gives
   with_server(() => {
     page_ann_and_block()
     block_pager("bo", 1)
-    expect write("ann", "ACK 1") == ""
+    expect write("ann", "WA") == ""
+    _ = write("ann", each("", "IT\nAC"), 0s)
     close("ann")
     expect receive("bo").starts_with("PAGE 1 1 ")
   })

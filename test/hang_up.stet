@@ -46,6 +46,25 @@ fn misspeak_and_hang_up(port: net.Port, before: Str, after: Str) -> Text {
   id
 }
 
+// Takes a page, and has the end of one line, part of another and a close all arrive at once.
+fn hang_up_mid_line(port: net.Port, server: exec.Child) -> Text {
+  var pager = Client(port)
+  pager.check("PAGER ann 1", "OK")
+  id = take_page(edit pager)
+  pager.tell("WAIT\nWA")
+  _ = tasks.sleep(100ms)
+
+  if Exec.signal(server, :stop, false) is not :done { panic("the server didn't pause") }
+  _ = tasks.sleep(50ms)
+  pager.tell("IT\nAC")
+  pager.stop_sending()
+  if Exec.signal(server, :cont, false) is not :done { panic("the server didn't resume") }
+
+  if pager.receive() != "NONE" { panic("the WAIT didn't end") }
+  pager.check_closed()
+  id
+}
+
 // Returns the page's status, once the server has finished with the pager that held it.
 fn final_status(edit monitor: Client, id: Str) -> Text {
   for _ in 0..3_000 {
@@ -80,6 +99,9 @@ fn main() {
     if not final_status(edit monitor, id).starts_with("OK queued ") { panic("page {id} was lost") }
     if not monitor.ask("WAIT").starts_with("PAGE {id} ") { panic("page {id} wasn't offered again") }
   }
+
+  id = hang_up_mid_line(port, server)
+  if not final_status(edit monitor, id).starts_with("OK queued ") { panic("page {id} was lost") }
 
   if exec.stop(server, :term, 30s) is not :exited(0) { panic("the server didn't stop cleanly") }
 }

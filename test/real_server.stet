@@ -14,8 +14,10 @@ pub fn Client.new(port: net.Port) -> Client {
 
 pub fn Client.ask(edit self, request: Str) -> Text {
   @lines.send("{request}\n")
-  @lines.read_line(2 * max_line_size).utf8_lossy()
+  @receive()
 }
+
+pub fn Client.receive(edit self) -> Text { @lines.read_line(2 * max_line_size).utf8_lossy() }
 
 // Sends exactly `text`, and reads no reply.
 pub fn Client.tell(self, text: Str) { @socket.add(text) }
