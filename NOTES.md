@@ -1,20 +1,26 @@
 # Notes
 
 ## Open questions
-There are none.
+- Should cleared pages count toward a service's 1,000? They're open, so they do. If nobody at tier 1
+  acknowledges, a trouble that comes and goes can leave one there each time. Tier 2 never hears of
+  them, and in the end they leave no room for that service's next alert.
 
 ## Rules that must always hold
 1. No page is lost. Until it's acknowledged, it's queued, or delivered with a deadline, even if the
-   server crashes.
+   server crashes. Only an `ACK` settles a page, even a cleared one.
 2. A page is acknowledged at most once, and whoever tries again is told who was first.
 3. Nobody silences a page that they weren't sent.
 4. If nobody answers within a tier's timeout, the page goes to the next tier, and never sooner. At
-   the top tier it repeats.
+   the top tier it repeats. The only exception is a cleared page, which repeats at its tier, unless
+   it was cleared and raised again during that timeout.
 5. A page's tier never goes down.
 6. If my pager disconnects before I acknowledge a page, the page is offered again.
 7. A pager only gets pages for its tier, and the one that has waited longest gets the next.
 8. If I acknowledge a page in time, it doesn't escalate, even if my pager was waiting for another.
 9. A page that nobody at its tier has been sent never moves back in that tier's queue.
+10. A `RAISE` that gives `OK` leaves its trouble either quiet or with exactly one raised page.
+11. Nobody makes a trouble quiet by acknowledging a page that told them it had cleared.
+12. Repeating a `RAISE` never puts off or hurries a page's deadline.
 
 ## Other rules
 - Clients don't sign in. Anyone who can connect can change a ladder, or take and acknowledge pages
@@ -29,8 +35,13 @@ There are none.
 - A page repeats at its top tier even if no pager is there, and counts toward its service's 1,000.
   Only an earlier recipient, or a pager that joins that tier, can clear it.
 - A page keeps the ladder that it was opened on. A ladder can be replaced, but not removed.
-- Every alert opens a new page. One that's sent again after a lost reply pages twice.
-- A pager isn't told when its page moves on or is acknowledged.
+- Every `ALERT` opens a new page. One that's sent again after a lost reply pages twice.
+- A pager isn't told when its page moves on, is acknowledged, is cleared or gets a new message.
+- A page that was cleared and raised again climbs at its next deadline, even if it has been sent as
+  `cleared` by then. If it's still cleared at the deadline after that, it repeats.
+- A `CLEAR` or a `RAISE` that comes after a page's deadline, but before the page has escalated or
+  repeated, counts as coming before the deadline.
+- A trouble whose quiet time is up doesn't count toward its service's 1,000 quiet troubles.
 - A disconnect or a restart changes no page's deadline or place, nor forgets that it was sent.
 - A page whose deadline has come isn't offered until it has escalated or repeated, which takes a
   moment. A pager that asks just then gets the next page, if there is one.
@@ -39,7 +50,7 @@ There are none.
 - A responder can acknowledge after the deadline, or from another connection with the same name. A
   page remembers the latest 1,000 responders that it was sent to.
 - A responder counts as sent a page once the delivery is saved, even if the connection drops before
-  the line arrives.
+  the line arrives. That goes for being sent it as `cleared` too.
 - How many connections fit depends on the process's limits on open files and memory. A pager isn't
   dropped to make room for a new client.
 - A pager is waiting until its `WAIT` has been answered. So while pages are arriving, one that's
@@ -58,9 +69,12 @@ There are none.
 - Setting the machine's clock while the server runs changes no deadline, even after a restart. But
   if it's set while the server is down, or in the second before a crash, that looks like time that
   has passed. Forward, a page may climb one tier early. Back, it waits up to one more timeout.
+  A quiet time likewise ends early, or lasts up to one more quiet time.
 - While the disk is full, no page is opened, delivered, acknowledged or escalated. While it's
   stalled or failing, a change that was under way may still be saved later, with its original time.
   Open pages carry on once it works.
-- Who acknowledged each page is kept forever. The page's service and message aren't.
+- While the disk or memory is full, any `RAISE` gets `ERR unavailable`, even one that opens no page.
+- Who acknowledged each page is kept forever. The page's service and message aren't, though a
+  trouble's service and key are kept for as long as it's quiet.
 - Names are case-sensitive. In a message, a control character becomes a space, and a byte that isn't
   UTF-8 becomes U+FFFD.
