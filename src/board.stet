@@ -5,6 +5,8 @@ import bytes { Bytes }
 import ./page { Holder, Page }
 import ./terms { Ladder, Name, PageId, SessionId, Tier }
 
+part troubles
+
 const max_services = 10_000
 
 // Most commands look at every open page, which is quick for this many.
@@ -30,6 +32,8 @@ pub type Board {
   pub readonly next_id: PageId = 1,
   // How far the clock that timed these pages is ahead of the machine's.
   pub readonly clock_offset: Duration = 0s,
+  // The open page that a RAISE would use, for each service and key that has one.
+  pub readonly trouble_pages: Map<(Name, Name), PageId> = Map(),
 }
   // A page is open or acknowledged, and never both. Its id isn't used again.
   claim every id, _ in @open { id < @next_id and not @acknowledged.has(id) }
@@ -40,16 +44,25 @@ pub type Board {
   claim every method {
     every id, was in old @open {
       if @open.get(id) is some(page) {
-        page.service == was.service and page.message == was.message and page.ladder == was.ladder
+        page.service == was.service
+          and page.ladder == was.ladder
+          and page.trouble?.key == was.trouble?.key
       } else {
         @acknowledged.get(id) is some(responder) and was.recipients.has(responder)
       }
     }
   }
 
-  // Only an acknowledgment settles a page, and only an alert opens one.
+  // Only a RAISE changes a message.
+  claim every method except [raise] {
+    every id, was in old @open {
+      if @open.get(id) is some(page) { page.message == was.message }
+    }
+  }
+
+  // Only an acknowledgment settles a page, and only an alert or a RAISE opens one.
   claim every method except [acknowledge] { identical(@acknowledged, old @acknowledged) }
-  claim every method except [open_page] {
+  claim every method except [open_page, raise] {
     @next_id == old @next_id and every id, _ in @open { (old @open).has(id) }
   }
 
@@ -163,6 +176,7 @@ pub fn Board.open_page(edit self, service: Name, message: Text, now: Moment) -> 
       and not page.was_sent
       and page.holder is none
       and page.recipients.is_empty()
+      and page.trouble is none
   }
 
   // It goes ahead of no page that was there already.
@@ -335,6 +349,7 @@ pub fn Board.acknowledge(edit self, id: PageId, responder: Name) {
   page = @open.get(id) else fail Refusal.unknown_page
   if not page.recipients.has(responder) { fail Refusal.not_received }
 
+  if page.trouble is some(trouble) { _ = @trouble_pages.swap_remove((page.service, trouble.key)) }
   _ = @open.swap_remove(id)
   @acknowledged[id] = responder
 }

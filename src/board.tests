@@ -23,6 +23,19 @@ test "a noisy service leaves room for the others, until the board is full" {
   expect board.open_page("service-10", "down", start) fails :too_many_pages
 }
 
+test "on a full board, a RAISE is refused only if it would open a page, and then changes nothing" {
+  var board = Board.new()
+  for i in 0..=10 { board.set_ladder("service-{i}", [5m]) }
+  for i in 0..10_000 {
+    _ = board.raise("service-{i % 10}", "key-{i}", "down", start)
+  }
+
+  before = board
+  expect board.raise(each("service-0", "service-10"), "new", "down", start) fails :too_many_pages
+  expect board == before
+  expect board.raise("service-0", "key-0", "still down", start) == 1
+}
+
 test "a page remembers its latest 1,000 recipients, each once" {
   var page = Page("db", "down", [5m], start)
   for i in 0..1_000 {

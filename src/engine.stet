@@ -15,10 +15,11 @@ pub type Command =
   | release(sessions: Set<SessionId>)
   | escalate(now: Moment)
   | set_clock_offset(offset: Duration)
+  | raise(service: Name, key: Name, message: Text, now: Moment)
 
 pub Command is Bytes
 
-pub type Answer = done | opened(PageId) | delivered(Delivery)
+pub type Answer = done | opened(PageId) | raised(PageId) | delivered(Delivery)
 
 pub type Query =
   | ladder(service: Name)
@@ -43,7 +44,9 @@ pub fn run(folder: Path, serve: concurrent fn() fails error.Error) {
 }
 
 // When memory is short, new work is refused, and the pages that are already open carry on.
-fn may_grow(command: Command) -> Bool { command is :set_ladder(_, _) | :open_page(_, _, _) }
+fn may_grow(command: Command) -> Bool {
+  command is :set_ladder(_, _) | :open_page(_, _, _) | :raise(_, _, _, _)
+}
 
 // A waiting pager may ask in vain many times, and that needn't be written to the log.
 fn precheck(board: Board, command: Command) {
@@ -69,8 +72,16 @@ fn execute(edit board: Board, command: Command) -> Answer {
     } else {
       board.open.get(id) is some(page)
         and page.service == was.service
-        and page.message == was.message
         and page.ladder == was.ladder
+        and page.trouble?.key == was.trouble?.key
+    }
+  }
+
+  // Its message only changes when its own trouble is raised.
+  claim every id, was in old board.open {
+    if board.open.get(id) is some(page) and page.message != was.message {
+      command is :raise(service, key, message, _)
+        and (was.service, was.trouble?.key, page.message) == (service, key, message)
     }
   }
 
@@ -144,6 +155,9 @@ fn execute(edit board: Board, command: Command) -> Answer {
         and delivery.page.holder == holder
       :acknowledge(id, responder) => board.acknowledged.get(id) == responder
       :set_clock_offset(offset) => board.clock_offset == offset
+      :raise(service, key, message, _) => result is :raised(id)
+        and board.open.get(id) is some(page)
+        and (page.service, page.trouble?.key, page.message) == (service, key, message)
       :release(_) | :escalate(_) => true
     }
   }
@@ -155,6 +169,7 @@ fn execute(edit board: Board, command: Command) -> Answer {
       :open_page(service, message, now) => Board.open_page(_, service, message, now) failed _
       :deliver(tier, holder, now) => Board.deliver(_, tier, holder, now) failed _
       :acknowledge(id, responder) => Board.acknowledge(_, id, responder) failed _
+      :raise(service, key, message, now) => Board.raise(_, service, key, message, now) failed _
       :release(_) | :escalate(_) | :set_clock_offset(_) => false
     }
   }
@@ -170,6 +185,7 @@ fn execute(edit board: Board, command: Command) -> Answer {
     :release(sessions) => board.release(sessions)
     :escalate(now) => board.escalate(now)
     :set_clock_offset(offset) => board.set_clock_offset(offset)
+    :raise(service, key, message, now) => return :raised(board.raise(service, key, message, now))
   }
 
   :done
@@ -214,6 +230,12 @@ pub fn escalate(now: Moment) { _ = state_machine.execute(Engine, :escalate(now))
 
 pub fn set_clock_offset(offset: Duration) {
   _ = state_machine.execute(Engine, :set_clock_offset(offset))
+}
+
+pub fn raise(service: Name, key: Name, message: Text, now: Moment) -> PageId {
+  :raised(id) =
+    state_machine.execute(Engine, :raise(service, key, message, now)) else wrong_answer()
+  id
 }
 
 // ## Queries

@@ -40,6 +40,7 @@ fn open_and_answer_pages() {
 test "when memory is short, only new ladders and pages are refused" {
   now = Moment.epoch()
   expect may_grow(each(:set_ladder("db", [5m]), :open_page("db", "down", now)))
+  expect may_grow(:raise("db", "disk", "full", now))
   expect not may_grow(:deliver(1, Holder { responder: "ann", session: 1 }, now))
   expect not may_grow(each(:acknowledge(1, "ann"), :release(Set.of([1])), :escalate(now)))
   expect not may_grow(:set_clock_offset(1h))

@@ -35,6 +35,7 @@ claim never uses state_machine.execute except [
   engine.release,
   engine.escalate,
   engine.set_clock_offset,
+  engine.raise,
 ]
 
 data Options is cli.Cli {

@@ -10,6 +10,9 @@ const max_recipients = 1_000
 // The pager that a page is delivered to.
 pub data Holder { responder: Name, session: SessionId }
 
+// What a page that was opened by a RAISE knows of its trouble.
+pub data Trouble { key: Name }
+
 pub type Page {
   pub readonly service: Name,
   pub readonly message: Text,
@@ -21,6 +24,7 @@ pub type Page {
   pub readonly was_sent: Bool = false,       // Whether it has been delivered during this timeout.
   pub readonly holder: Holder? = none,       // This is none while the page is queued.
   pub readonly recipients: List<Name> = [],  // Who it has been delivered to, with the latest last.
+  pub readonly trouble: Trouble? = none,     // This is none for an ALERT's page.
 } where tier <= ladder.size
   // So a restarted clock, which starts at or after every `since`, puts new pages at the back.
   claim @joined <= @since
@@ -61,6 +65,11 @@ pub PageV1 is Bytes
 pub fn Page.new(service: Name, message: Text, ladder: Ladder, now: Moment) -> Page {
   Page { service, message, ladder, joined: now, since: now }
 }
+
+// Makes a page that has just been opened into a trouble's page.
+pub fn Page.set_key(edit self, key: Name) { @trouble = Trouble { key } }
+
+pub fn Page.raise_again(edit self, message: Text) { @message = message }
 
 pub fn Page.deadline(self) -> Moment { @since + @ladder[@tier - 1] }
 

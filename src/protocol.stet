@@ -10,6 +10,7 @@ pub type Request =
   | set_ladder(service: Name, ladder: Ladder)
   | show_ladder(service: Name)
   | alert(service: Name, message: Text)
+  | raise(service: Name, key: Name, message: Text)
   | status(PageId)
   | pager(responder: Name, tier: Tier)
   | wait(timeout: Duration)
@@ -18,6 +19,7 @@ pub type Request =
 pub fn parse(line: [u8]) -> Request? {
   (verb, rest) = first_word(line)
   if verb == "ALERT" { return parse_alert(rest) }
+  if verb == "RAISE" { return parse_raise(rest) }
 
   words = (try line.utf8()).words().list()
   match words {
@@ -39,16 +41,28 @@ fn first_word(text: [u8]) -> ([u8], [u8]) {
   (trimmed[..end], trimmed[end..].trim())
 }
 
+fn parse_alert(text: [u8]) -> Request? {
+  (service, message) = first_word(text)
+  :alert(try parse_name(service), parse_message(message))
+}
+
+fn parse_raise(text: [u8]) -> Request? {
+  (service, rest) = first_word(text)
+  (key, message) = first_word(rest)
+  :raise(try parse_name(service), try parse_name(key), parse_message(message))
+}
+
+fn parse_name(word: [u8]) -> Name? { Name.of(try word.utf8()) }
+
 // An alert is too important to refuse for an odd byte in its message. But the message is shown on a
 // responder's screen, so what isn't safe to print becomes a space.
-fn parse_alert(text: [u8]) -> Request? {
-  (service, raw_message) = first_word(text)
+fn parse_message(text: [u8]) -> Text {
   var message = ""
-  for char in raw_message.utf8_lossy().chars {
+  for char in text.utf8_lossy().chars {
     message.push_char(if char.is_unsafe_to_print() { ' ' } else { char })
   }
 
-  :alert(try Name.of(try service.utf8()), message)
+  message
 }
 
 fn parse_id(word: Str) -> PageId? { PageId.of(try word.parse_digits(10)) }
@@ -86,8 +100,10 @@ pub fn status_reply(status: Status, now: Moment) -> Text {
 
 pub fn page_reply(delivery: Delivery, now: Moment) -> Text {
   page = delivery.page
-  head = "PAGE {delivery.id} {page.tier} {seconds_left(page, now)} {page.service}"
-  if page.message.is_empty() { head } else { "{head} {page.message}" }
+  var line = "PAGE {delivery.id} {page.tier} {seconds_left(page, now)} {page.service}"
+  if page.trouble is some(trouble) { line.add(" raised {trouble.key}") }
+  if not page.message.is_empty() { line.add(" {page.message}") }
+  line
 }
 
 // This is rounded up, and is 0 once the deadline has come.

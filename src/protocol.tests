@@ -3,6 +3,9 @@ expect parse("  LADDER   café ") == :show_ladder("café")
 expect parse("ALERT db disk  is full ") == :alert("db", "disk  is full")
 expect parse("ALERT db") == :alert("db", "")
 expect parse("ALERT") is none
+expect parse("RAISE db  disk  95%  full ") == :raise("db", "disk", "95%  full")
+expect parse("RAISE db disk") == :raise("db", "disk", "")
+expect parse(each("RAISE", "RAISE db", "RAISE db  ")) is none
 expect parse("STATUS 12") == :status(12)
 expect parse("STATUS {each("0", "-1", "x", "1 2", "9223372036854775808")}") is none
 expect parse("PAGER ann 32") == :pager("ann", 32)
@@ -14,6 +17,7 @@ expect parse("ACK 7") == :acknowledge(7)
 test "an alert's message is made safe to print" {
   expect parse("ALERT\tdb a\rPAGE 7\u{1b}[2J") == :alert("db", "a PAGE 7 [2J")
   expect parse(concat(["ALERT db caf", [0xe9]])) == :alert("db", "caf\u{fffd}")
+  expect parse(concat(["RAISE db k a\rcaf", [0xe9]])) == :raise("db", "k", "a caf\u{fffd}")
 }
 
 test "a ladder has 1 to 32 tiers, of a second or more" {
@@ -25,6 +29,12 @@ test "a ladder has 1 to 32 tiers, of a second or more" {
 test "a name is one printable word of up to 64 bytes" {
   expect parse("LADDER {"x".repeat(64)}") is :show_ladder(_)
   expect parse("LADDER {each("x".repeat(65), "a\u{1b}[2J", "a\u{2028}b", "")}") is none
+}
+
+test "a key follows the rules for a name" {
+  expect parse("RAISE db {"x".repeat(64)} full") is :raise(_, _, _)
+  expect parse("RAISE db {each("x".repeat(65), "a\u{1b}[2J", "a\u{2028}b")} full") is none
+  expect parse(concat(["RAISE db caf", [0xe9]])) is none
 }
 
 test "any bytes can be parsed" (line: List<u8>) { _ = parse(line) }

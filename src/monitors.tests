@@ -1,0 +1,67 @@
+// Troubles, as monitors and pagers see them.
+import tasks
+import server/scenarios { power_loss, send_sigterm, start, wait }
+import ./clients { ask, block_pager, connect_pager, receive, send, with_server }
+
+with scenarios
+
+// Raises a trouble on a ladder of three tiers, and delivers its page to ann.
+fn raise_to_ann() {
+  expect ask("LADDER db 5m 10m 2m") == "OK"
+  expect ask("RAISE db disk full") == "OK 1"
+  connect_pager("ann", 1)
+  expect send("ann", "WAIT") == "PAGE 1 1 300 db raised disk full"
+}
+
+fn restart() {
+  if each(true, false) { power_loss() } else { send_sigterm() }
+  start([])
+}
+
+// ## Raising
+
+test "each service and key has one page, which keeps its place and has the latest message" {
+  with_server(() => {
+    expect ask("RAISE db disk") == "ERR unknown_service"
+    for service in ["db", "web"] { expect ask("LADDER {service} 5m") == "OK" }
+    expect ask("RAISE db disk 80% full") == "OK 1"
+    expect ask("RAISE db Disk slow") == "OK 2"
+    expect ask("RAISE web disk") == "OK 3"
+    expect ask("ALERT db disk") == "OK 4"
+    wait(1m)
+    expect ask("RAISE db Disk") == "OK 2"
+    expect ask("RAISE db disk 95% full") == "OK 1"
+
+    restart()
+    expect ask("RAISE web disk") == "OK 3"
+    connect_pager("ann", 1)
+    expect send("ann", "WAIT") == "PAGE 1 1 240 db raised disk 95% full"
+    expect send("ann", "WAIT") == "PAGE 2 1 240 db raised Disk"
+    expect send("ann", "WAIT") == "PAGE 3 1 240 web raised disk"
+    expect send("ann", "WAIT") == "PAGE 4 1 240 db disk"
+  })
+}
+
+test "a repeated RAISE leaves the page with its pager, and doesn't move its deadline" {
+  with_server(() => {
+    block_pager("bo", 2)
+    raise_to_ann()
+    expect send("ann", "WAIT") == ""
+    expect receive("ann", 4m) == ""
+    expect ask("RAISE db disk fuller") == "OK 1"
+    expect ask("STATUS 1") == "OK delivered 1 59 ann"
+
+    expect receive("bo", 58s) == ""
+    expect receive("bo", 2s) == "PAGE 1 2 600 db raised disk fuller"
+    expect receive("ann") == ""
+  })
+}
+
+test "monitors that raise one trouble together open one page" {
+  with_server(() => {
+    expect ask("LADDER db 5m") == "OK"
+    replies = simulate(only: [], () => tasks.map_index(3, i => send("monitor-{i}", "RAISE db k")))
+    expect replies == ["OK 1", "OK 1", "OK 1"]
+    expect ask("STATUS 2") == "ERR unknown_page"
+  })
+}
