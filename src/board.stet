@@ -128,11 +128,20 @@ pub type Board {
 
 pub Board is Bytes { is_saved = true }
 
-// The claims say these two in their own words, so that a slip in Page's methods can't change them.
+// The claims say these in their own words, so that a slip in Page's methods can't change them.
 pub spec fn timeout_ends(page: Page) -> Moment { page.since + page.ladder[page.tier - 1] }
 
 pub spec fn is_queued_in_time(page: Page, now: Moment) -> Bool {
   page.holder is none and now < timeout_ends(page)
+}
+
+// A page climbs unless it's at the top, or is cleared and hasn't come back during this timeout.
+pub spec fn tier_after_timeout(page: Page) -> Int {
+  if page.trouble is some(trouble) and trouble.state != :raised and not trouble.came_back {
+    page.tier
+  } else {
+    min(page.tier + 1, page.ladder.size)
+  }
 }
 
 // Whether one page is ahead of another in the same tier's queue.
@@ -270,6 +279,11 @@ pub fn Board.deliver(edit self, tier: Tier, holder: Holder, now: Moment) -> Deli
     first_or_later(before, holder.responder, at)
   }
 
+  // A responder is about to be told that the trouble is over, so a RAISE will need a new page.
+  if @open[id].trouble is some(trouble) and trouble.state is :cleared {
+    _ = @trouble_pages.swap_remove((@open[id].service, trouble.key))
+  }
+
   @open[id].deliver(holder)
   Delivery { id, page: @open[id] }
 }
@@ -349,7 +363,10 @@ pub fn Board.acknowledge(edit self, id: PageId, responder: Name) {
   page = @open.get(id) else fail Refusal.unknown_page
   if not page.recipients.has(responder) { fail Refusal.not_received }
 
-  if page.trouble is some(trouble) { _ = @trouble_pages.swap_remove((page.service, trouble.key)) }
+  if page.trouble is some(trouble) and trouble.state is not :cleared_for_good {
+    _ = @trouble_pages.swap_remove((page.service, trouble.key))
+  }
+
   _ = @open.swap_remove(id)
   @acknowledged[id] = responder
 }
@@ -374,12 +391,12 @@ pub fn Board.release(edit self, sessions: Set<SessionId>) {
 }
 
 pub fn Board.escalate(edit self, now: Moment) {
-  // A page whose tier has timed out is queued afresh at the next one, or at the top one again. The
+  // A page whose tier has timed out is queued afresh at the next one, or at the same one again. The
   // others are left alone. A repeat goes to the back only if it was sent.
   claim every id, was in old @open {
     @open.get(id) is some(page)
       and if now >= timeout_ends(was) {
-        page.tier == min(was.tier + 1, was.ladder.size)
+        page.tier == tier_after_timeout(was)
           and page.joined == (if page.tier > was.tier or was.was_sent { now } else { was.joined })
           and page.since == now
           and not page.was_sent

@@ -66,6 +66,19 @@ test "a page that repeats goes behind the others at its tier only if it was sent
   expect board.next_on_offer(1, start + 5m) == if was_sent { 2 } else { 1 }
 }
 
+test "a cleared page that repeats below the top goes behind the others only if it was sent" {
+  var board = Board.new()
+  board.set_ladder("db", [5m, 5m])
+  _ = board.raise("db", "disk", "old", start)
+  _ = board.open_page("db", "new", start + 1m)
+  was_sent = each(true, false)
+  if was_sent { _ = board.deliver(1, ann, start + 2m) }
+  board.clear("db", "disk")
+
+  board.escalate(start + 5m)
+  expect board.next_on_offer(1, start + 5m) == if was_sent { 2 } else { 1 }
+}
+
 // A Board with three of version 1's pages, on a ladder of 5m, opened a minute apart. Page 1 was
 // sent to ann and has repeated at 5m, and then page 2 was sent to bo's session 8.
 const version_1_board = """

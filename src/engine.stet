@@ -3,7 +3,9 @@
 import bytes { Bytes }
 import error
 import server/state_machine
-import ./board { Board, Delivery, Outlook, Refusal, Status, is_queued_in_time, timeout_ends }
+import ./board {
+  Board, Delivery, Outlook, Refusal, Status, is_queued_in_time, tier_after_timeout, timeout_ends,
+}
 import ./page { Holder }
 import ./terms { Ladder, Name, PageId, SessionId, Tier }
 
@@ -16,6 +18,7 @@ pub type Command =
   | escalate(now: Moment)
   | set_clock_offset(offset: Duration)
   | raise(service: Name, key: Name, message: Text, now: Moment)
+  | clear(service: Name, key: Name)
 
 pub Command is Bytes
 
@@ -95,7 +98,7 @@ fn execute(edit board: Board, command: Command) -> Answer {
   claim every id, was in old board.open {
     if board.open.get(id) is some(page) {
       if command is :escalate(now) and now >= timeout_ends(was) {
-        page.tier == min(was.tier + 1, was.ladder.size) and page.since == now
+        page.tier == tier_after_timeout(was) and page.since == now
       } else {
         page.tier == was.tier and page.since == was.since
       }
@@ -158,6 +161,7 @@ fn execute(edit board: Board, command: Command) -> Answer {
       :raise(service, key, message, _) => result is :raised(id)
         and board.open.get(id) is some(page)
         and (page.service, page.trouble?.key, page.message) == (service, key, message)
+      :clear(service, key) => Board.clear(_, service, key) returned _
       :release(_) | :escalate(_) => true
     }
   }
@@ -170,6 +174,7 @@ fn execute(edit board: Board, command: Command) -> Answer {
       :deliver(tier, holder, now) => Board.deliver(_, tier, holder, now) failed _
       :acknowledge(id, responder) => Board.acknowledge(_, id, responder) failed _
       :raise(service, key, message, now) => Board.raise(_, service, key, message, now) failed _
+      :clear(service, key) => Board.clear(_, service, key) failed _
       :release(_) | :escalate(_) | :set_clock_offset(_) => false
     }
   }
@@ -186,6 +191,7 @@ fn execute(edit board: Board, command: Command) -> Answer {
     :escalate(now) => board.escalate(now)
     :set_clock_offset(offset) => board.set_clock_offset(offset)
     :raise(service, key, message, now) => return :raised(board.raise(service, key, message, now))
+    :clear(service, key) => board.clear(service, key)
   }
 
   :done
@@ -237,6 +243,8 @@ pub fn raise(service: Name, key: Name, message: Text, now: Moment) -> PageId {
     state_machine.execute(Engine, :raise(service, key, message, now)) else wrong_answer()
   id
 }
+
+pub fn clear(service: Name, key: Name) { _ = state_machine.execute(Engine, :clear(service, key)) }
 
 // ## Queries
 

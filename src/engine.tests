@@ -43,7 +43,7 @@ test "when memory is short, only new ladders and pages are refused" {
   expect may_grow(:raise("db", "disk", "full", now))
   expect not may_grow(:deliver(1, Holder { responder: "ann", session: 1 }, now))
   expect not may_grow(each(:acknowledge(1, "ann"), :release(Set.of([1])), :escalate(now)))
-  expect not may_grow(:set_clock_offset(1h))
+  expect not may_grow(each(:set_clock_offset(1h), :clear("db", "disk")))
 }
 
 test "at every step, whatever fails, each unacknowledged page is on the disk" {

@@ -36,6 +36,7 @@ claim never uses state_machine.execute except [
   engine.escalate,
   engine.set_clock_offset,
   engine.raise,
+  engine.clear,
 ]
 
 data Options is cli.Cli {

@@ -65,3 +65,77 @@ test "monitors that raise one trouble together open one page" {
     expect ask("STATUS 2") == "ERR unknown_page"
   })
 }
+
+// ## Clearing
+
+test "a CLEAR touches no other trouble's page, nor an ALERT's" {
+  with_server(() => {
+    expect ask("CLEAR db disk") == "ERR unknown_service"
+    raise_to_ann()
+    expect ask("LADDER web 5m") == "OK"
+    expect ask("ALERT db disk") == "OK 2"
+    expect ask("RAISE db cpu") == "OK 3"
+    expect ask("RAISE web disk") == "OK 4"
+    for key in ["disk", "disk", "nothing"] { expect ask("CLEAR db {key}") == "OK" }
+
+    expect ask("STATUS 1") == "OK delivered 1 299 ann"
+    expect send("ann", "WAIT") == "PAGE 2 1 300 db disk"
+    expect send("ann", "WAIT") == "PAGE 3 1 300 db raised cpu"
+    expect send("ann", "WAIT") == "PAGE 4 1 300 web raised disk"
+    expect send("ann", "WAIT") == ""
+  })
+}
+
+test "a cleared page repeats at its tier until it's acknowledged" {
+  with_server(() => {
+    block_pager("bo", 2)
+    raise_to_ann()
+    expect ask("RAISE db disk fuller") == "OK 1"  // It wasn't cleared, so it hasn't come back.
+    expect ask("CLEAR db disk") == "OK"
+    for _ in 0..3 {
+      expect send("ann", "WAIT") == ""
+      expect receive("ann", 298s) == ""
+      expect receive("ann", 2s) == "PAGE 1 1 300 db cleared disk fuller"
+    }
+
+    expect send("ann", "ACK 1") == "OK"
+    expect receive("bo") == ""
+  })
+}
+
+test "a page that came back climbs once, even if it's cleared again and a pager is told so" {
+  with_server(() => {
+    raise_to_ann()
+    expect ask("CLEAR db disk") == "OK"
+    expect ask("RAISE db disk again") == "OK 1"
+    expect ask("CLEAR db disk") == "OK"
+    restart()
+    if each(true, false) {
+      connect_pager("cy", 1)
+      expect send("cy", "WAIT") == "PAGE 1 1 300 db cleared disk again"
+    }
+
+    block_pager("bo", 2)
+    expect receive("bo", 5m) == "PAGE 1 2 600 db cleared disk again"
+    expect send("bo", "WAIT") == ""
+    expect receive("bo", 10m) == "PAGE 1 2 600 db cleared disk again"
+  })
+}
+
+test "once a page has been sent as cleared, a RAISE opens another, which the old one leaves alone" {
+  with_server(() => {
+    expect ask("LADDER db 5m 10m") == "OK"
+    expect ask("RAISE db disk full") == "OK 1"
+    expect ask("CLEAR db disk") == "OK"
+    connect_pager("ann", 1)
+    expect send("ann", "WAIT") == "PAGE 1 1 300 db cleared disk full"
+    expect ask("RAISE db disk again") == "OK 2"
+
+    restart()
+    connect_pager("bo", 1)
+    expect send("bo", "WAIT") == "PAGE 1 1 300 db cleared disk full"
+    expect send("bo", "ACK 1") == "OK"
+    expect ask("RAISE db disk still") == "OK 2"
+    expect send("bo", "WAIT") == "PAGE 2 1 300 db raised disk still"
+  })
+}

@@ -10,8 +10,15 @@ const max_recipients = 1_000
 // The pager that a page is delivered to.
 pub data Holder { responder: Name, session: SessionId }
 
+// A page is cleared for good once a pager has been sent it as cleared.
+pub type State = raised | cleared | cleared_for_good
+
 // What a page that was opened by a RAISE knows of its trouble.
-pub data Trouble { key: Name }
+pub data Trouble {
+  key: Name,
+  state: State = :raised,
+  came_back: Bool = false,  // Whether it was cleared and then raised again, during this timeout.
+}
 
 pub type Page {
   pub readonly service: Name,
@@ -69,7 +76,17 @@ pub fn Page.new(service: Name, message: Text, ladder: Ladder, now: Moment) -> Pa
 // Makes a page that has just been opened into a trouble's page.
 pub fn Page.set_key(edit self, key: Name) { @trouble = Trouble { key } }
 
-pub fn Page.raise_again(edit self, message: Text) { @message = message }
+pub fn Page.raise_again(edit self, message: Text) {
+  @message = message
+  if edit @trouble is some(trouble) and trouble.state is :cleared {
+    trouble.state = :raised
+    trouble.came_back = true
+  }
+}
+
+pub fn Page.clear(edit self) {
+  if edit @trouble is some(trouble) and trouble.state is :raised { trouble.state = :cleared }
+}
 
 pub fn Page.deadline(self) -> Moment { @since + @ladder[@tier - 1] }
 
@@ -85,19 +102,32 @@ pub fn Page.deliver(edit self, holder: Holder) {
   @recipients.retain(name => name != holder.responder)
   if @recipients.size >= max_recipients { @recipients.remove(0) }
   @recipients.push(holder.responder)
+  if edit @trouble is some(trouble) and trouble.state is :cleared {
+    trouble.state = :cleared_for_good
+  }
 }
 
 // The deadline stays here too, so a pager that keeps disconnecting can't put off the escalation.
 pub fn Page.requeue(edit self) { @holder = none }
 
-// Queues the page at the next tier, or again at the top one. The new timeout runs from now, and not
+// A cleared page stays at its tier, unless its trouble came back during this timeout. Otherwise one
+// that comes and goes could be clear at every deadline, and never climb.
+fn Page.should_climb(self) -> Bool {
+  if @tier == @ladder.size { return false }
+  trouble = @trouble else return true
+  trouble.state is :raised or trouble.came_back
+}
+
+// Queues the page at the next tier, or again at this one. The new timeout runs from now, and not
 // from the old deadline, so no tier is skipped after the server has been down.
 pub fn Page.escalate(edit self, now: Moment) {
   require @is_due(now)
 
   // A repeat that no pager was sent keeps its place, or pages that were sent could bury it.
-  if @tier < @ladder.size or @was_sent { @joined = now }
-  if @tier < @ladder.size { @tier += 1 }
+  climbs = @should_climb()
+  if climbs or @was_sent { @joined = now }
+  if climbs { @tier += 1 }
+  if edit @trouble is some(trouble) { trouble.came_back = false }
   @since = now
   @was_sent = false
   @holder = none

@@ -11,6 +11,7 @@ pub type Request =
   | show_ladder(service: Name)
   | alert(service: Name, message: Text)
   | raise(service: Name, key: Name, message: Text)
+  | clear(service: Name, key: Name)
   | status(PageId)
   | pager(responder: Name, tier: Tier)
   | wait(timeout: Duration)
@@ -25,6 +26,7 @@ pub fn parse(line: [u8]) -> Request? {
   match words {
     ["LADDER", service] => :show_ladder(try Name.of(service))
     ["LADDER", service, ..] => :set_ladder(try Name.of(service), try parse_ladder(words[2..]))
+    ["CLEAR", service, key] => :clear(try Name.of(service), try Name.of(key))
     ["STATUS", id] => :status(try parse_id(id))
     ["PAGER", name, tier] => :pager(try Name.of(name), try Tier.of(try tier.parse_digits(10)))
     ["WAIT"] => :wait(forever)
@@ -101,7 +103,10 @@ pub fn status_reply(status: Status, now: Moment) -> Text {
 pub fn page_reply(delivery: Delivery, now: Moment) -> Text {
   page = delivery.page
   var line = "PAGE {delivery.id} {page.tier} {seconds_left(page, now)} {page.service}"
-  if page.trouble is some(trouble) { line.add(" raised {trouble.key}") }
+  if page.trouble is some(trouble) {
+    line.add(" {if trouble.state is :raised { "raised" } else { "cleared" }} {trouble.key}")
+  }
+
   if not page.message.is_empty() { line.add(" {page.message}") }
   line
 }

@@ -6,6 +6,8 @@ expect parse("ALERT") is none
 expect parse("RAISE db  disk  95%  full ") == :raise("db", "disk", "95%  full")
 expect parse("RAISE db disk") == :raise("db", "disk", "")
 expect parse(each("RAISE", "RAISE db", "RAISE db  ")) is none
+expect parse("CLEAR db disk") == :clear("db", "disk")
+expect parse(each("CLEAR db", "CLEAR db disk full", "CLEAR db {"x".repeat(65)}")) is none
 expect parse("STATUS 12") == :status(12)
 expect parse("STATUS {each("0", "-1", "x", "1 2", "9223372036854775808")}") is none
 expect parse("PAGER ann 32") == :pager("ann", 32)

@@ -103,6 +103,10 @@ fn respond(edit connection: listener.Connection, edit pager: Pager?, request: Re
       Lobby.expect_pages()
       "OK {engine.raise(service, key, message, SteadyClock.now())}"
     }
+    :clear(service, key) => {
+      engine.clear(service, key)
+      "OK"
+    }
     :status(id) => protocol.status_reply(engine.status(id), SteadyClock.now())
     :pager(responder, tier) => {
       if pager is not none { return "ERR already_a_pager" }

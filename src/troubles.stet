@@ -14,3 +14,8 @@ pub fn Board.raise(edit self, service: Name, key: Name, message: Text, now: Mome
   @trouble_pages[(service, key)] = id
   id
 }
+
+pub fn Board.clear(edit self, service: Name, key: Name) {
+  if not @ladders.has(service) { fail Refusal.unknown_service }
+  if @trouble_pages.get((service, key)) is some(id) { @open[id].clear() }
+}
