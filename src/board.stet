@@ -3,7 +3,8 @@ must only panic explicitly
 
 import bytes { Bytes }
 import ./page { Holder, Page }
-import ./terms { Ladder, Name, PageId, SessionId, Tier }
+import ./quiet { Quiet, QuietTroubles }
+import ./terms { Ladder, Name, PageId, SessionId, Tier, Timeout }
 
 part troubles
 
@@ -34,6 +35,8 @@ pub type Board {
   pub readonly clock_offset: Duration = 0s,
   // The open page that a RAISE would use, for each service and key that has one.
   pub readonly trouble_pages: Map<(Name, Name), PageId> = Map(),
+  pub readonly quiet_times: Map<Name, Timeout> = Map(),  // For the services that have set one.
+  pub readonly quiet: Map<Name, QuietTroubles> = Map(),  // By service.
 }
   // A page is open or acknowledged, and never both. Its id isn't used again.
   claim every id, _ in @open { id < @next_id and not @acknowledged.has(id) }
@@ -336,7 +339,7 @@ pub fn Board.next_on_offer(self, tier: Tier, now: Moment) -> PageId? {
 
 // It doesn't matter who holds the page now. A responder who answers late, or after reconnecting,
 // has still seen it.
-pub fn Board.acknowledge(edit self, id: PageId, responder: Name) {
+pub fn Board.acknowledge(edit self, id: PageId, responder: Name, now: Moment) {
   claim succeeds == ((old @open).get(id) is some(page) and page.recipients.has(responder))
   claim if succeeds { @acknowledged.get(id) == responder and not @open.has(id) }
   claim if fails { identical(self, old self) }
@@ -365,6 +368,10 @@ pub fn Board.acknowledge(edit self, id: PageId, responder: Name) {
 
   if page.trouble is some(trouble) and trouble.state is not :cleared_for_good {
     _ = @trouble_pages.swap_remove((page.service, trouble.key))
+    if trouble.state is :raised {
+      quiet = Quiet { id, since: now, until: now + quiet_time_in(@quiet_times, page.service) }
+      @quiet.get_or_insert(page.service, QuietTroubles()).add(trouble.key, quiet)
+    }
   }
 
   _ = @open.swap_remove(id)

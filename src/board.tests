@@ -107,3 +107,58 @@ test "a timeout that runs past the end of time doesn't wrap around" {
   board.escalate(start + 24h * 365_000)
   expect board.open[1].tier == 1
 }
+
+// Raises one of db's troubles, and has ann acknowledge its page.
+fn Board.make_quiet(edit self, key: Name, now: Moment) {
+  id = @raise("db", key, "", now)
+  expect @deliver(1, ann, now).id == id
+  @acknowledge(id, "ann", now)
+}
+
+test "a trouble is quiet until the very moment that its time is up" {
+  var board = Board.new()
+  board.set_ladder("db", [5m])
+  board.make_quiet("disk", start)
+
+  before = board
+  expect board.raise("db", "disk", "fuller", start + 1h - 1us) == 1 and board == before
+  expect board.raise("db", "disk", "fuller", start + 1h) == 2
+}
+
+test "one quiet trouble too many forgets the one that was acknowledged earliest" {
+  var board = Board.new()
+  board.set_ladder("db", [5m])
+
+  // The first to be acknowledged has neither the lowest id nor the earliest end.
+  for key in ["late", "early"] {
+    _ = board.raise("db", key, "", start)
+    _ = board.deliver(1, ann, start)
+  }
+
+  board.acknowledge(2, "ann", start)
+  board.set_quiet_time("db", 1m)
+  board.acknowledge(1, "ann", start)
+
+  // One that has ended or been cleared takes up no room.
+  board.set_quiet_time("db", 1s)
+  board.make_quiet("brief", start)
+  board.set_quiet_time("db", 1h)
+  for i in 0..997 { board.make_quiet("key-{i}", start) }
+  now = start + 1s
+  board.clear("db", "key-0")
+  for key in ["a", "b"] { board.make_quiet(key, now) }
+  expect board.raise("db", "early", "", now) == 2
+
+  board.make_quiet("c", now)
+  expect board.raise("db", "late", "", now) == 1
+  expect board.raise("db", "early", "", now) == 1_004
+}
+
+test "a quiet time that runs past the end of time doesn't wrap around, and can be saved" {
+  var board = Board.new()
+  board.set_ladder("db", [5m])
+  board.set_quiet_time("db", Duration.from_ms(Int.max_value()))
+  board.make_quiet("disk", start + 1h)
+  board = bytes.try_decode<Board>(bytes.encode(board)) else panic("it doesn't open")
+  expect board.raise("db", "disk", "", start + 24h * 365_000) == 1
+}

@@ -7,18 +7,20 @@ import ./board {
   Board, Delivery, Outlook, Refusal, Status, is_queued_in_time, tier_after_timeout, timeout_ends,
 }
 import ./page { Holder }
-import ./terms { Ladder, Name, PageId, SessionId, Tier }
+import ./terms { Ladder, Name, PageId, SessionId, Tier, Timeout }
 
 pub type Command =
   | set_ladder(service: Name, ladder: Ladder)
   | open_page(service: Name, message: Text, now: Moment)
   | deliver(tier: Tier, holder: Holder, now: Moment)
-  | acknowledge(id: PageId, responder: Name)
+  | acknowledge(id: PageId, responder: Name)  // This is only in the logs of earlier builds.
   | release(sessions: Set<SessionId>)
   | escalate(now: Moment)
   | set_clock_offset(offset: Duration)
   | raise(service: Name, key: Name, message: Text, now: Moment)
   | clear(service: Name, key: Name)
+  | set_quiet_time(service: Name, time: Timeout)
+  | acknowledge_at(id: PageId, responder: Name, now: Moment)
 
 pub Command is Bytes
 
@@ -30,6 +32,7 @@ pub type Query =
   | outlook(now: Moment)
   | latest_time
   | clock_offset
+  | quiet_time(service: Name)
 
 pub type Finding =
   | ladder(Ladder?)
@@ -37,6 +40,7 @@ pub type Finding =
   | outlook(Outlook)
   | latest_time(Moment?)
   | clock_offset(Duration)
+  | quiet_time(Timeout?)
 
 pub shared port Engine = state_machine.Machine<Board, Command, Query, Answer, Refusal, Finding>
 
@@ -48,7 +52,7 @@ pub fn run(folder: Path, serve: concurrent fn() fails error.Error) {
 
 // When memory is short, new work is refused, and the pages that are already open carry on.
 fn may_grow(command: Command) -> Bool {
-  command is :set_ladder(_, _) | :open_page(_, _, _) | :raise(_, _, _, _)
+  command is :set_ladder(_, _) | :open_page(_, _, _) | :raise(_, _, _, _) | :set_quiet_time(_, _)
 }
 
 // A waiting pager may ask in vain many times, and that needn't be written to the log.
@@ -69,6 +73,7 @@ fn execute(edit board: Board, command: Command) -> Answer {
   // A page stays open until there's an acknowledgment of that very page, by someone it was sent to.
   claim every id, was in old board.open {
     if command is :acknowledge(acknowledged, responder)
+          | :acknowledge_at(acknowledged, responder, _)
         and acknowledged == id
         and was.recipients.has(responder) {
       succeeds and not board.open.has(id) and board.acknowledged.get(id) == responder
@@ -90,7 +95,8 @@ fn execute(edit board: Board, command: Command) -> Answer {
 
   // The first acknowledgment stands, and whoever tries again is told whose it was.
   claim every id, first in old board.acknowledged { board.acknowledged.get(id) == first }
-  claim if command is :acknowledge(id, _) and (old board.acknowledged).get(id) is some(first) {
+  claim if command is :acknowledge(id, _) | :acknowledge_at(id, _, _)
+      and (old board.acknowledged).get(id) is some(first) {
     fails :already_acknowledged(name) and name == first
   }
 
@@ -156,12 +162,14 @@ fn execute(edit board: Board, command: Command) -> Answer {
         and board.open.get(delivery.id) == delivery.page
         and delivery.page.tier == tier
         and delivery.page.holder == holder
-      :acknowledge(id, responder) => board.acknowledged.get(id) == responder
+      :acknowledge(id, responder) | :acknowledge_at(id, responder, _) =>
+        board.acknowledged.get(id) == responder
       :set_clock_offset(offset) => board.clock_offset == offset
       :raise(service, key, message, _) => result is :raised(id)
         and board.open.get(id) is some(page)
         and (page.service, page.trouble?.key, page.message) == (service, key, message)
       :clear(service, key) => Board.clear(_, service, key) returned _
+      :set_quiet_time(service, time) => board.quiet_times.get(service) == time
       :release(_) | :escalate(_) => true
     }
   }
@@ -172,9 +180,11 @@ fn execute(edit board: Board, command: Command) -> Answer {
       :set_ladder(service, ladder) => Board.set_ladder(_, service, ladder) failed _
       :open_page(service, message, now) => Board.open_page(_, service, message, now) failed _
       :deliver(tier, holder, now) => Board.deliver(_, tier, holder, now) failed _
-      :acknowledge(id, responder) => Board.acknowledge(_, id, responder) failed _
+      :acknowledge(id, responder) | :acknowledge_at(id, responder, _) =>
+        Board.acknowledge(_, id, responder, _) failed _
       :raise(service, key, message, now) => Board.raise(_, service, key, message, now) failed _
       :clear(service, key) => Board.clear(_, service, key) failed _
+      :set_quiet_time(service, time) => Board.set_quiet_time(_, service, time) failed _
       :release(_) | :escalate(_) | :set_clock_offset(_) => false
     }
   }
@@ -186,12 +196,15 @@ fn execute(edit board: Board, command: Command) -> Answer {
     :set_ladder(service, ladder) => board.set_ladder(service, ladder)
     :open_page(service, message, now) => return :opened(board.open_page(service, message, now))
     :deliver(tier, holder, now) => return :delivered(board.deliver(tier, holder, now))
-    :acknowledge(id, responder) => board.acknowledge(id, responder)
+    // The builds that logged no time had no troubles, and only a trouble's page needs it.
+    :acknowledge(id, responder) => board.acknowledge(id, responder, Moment.epoch())
+    :acknowledge_at(id, responder, now) => board.acknowledge(id, responder, now)
     :release(sessions) => board.release(sessions)
     :escalate(now) => board.escalate(now)
     :set_clock_offset(offset) => board.set_clock_offset(offset)
     :raise(service, key, message, now) => return :raised(board.raise(service, key, message, now))
     :clear(service, key) => board.clear(service, key)
+    :set_quiet_time(service, time) => board.set_quiet_time(service, time)
   }
 
   :done
@@ -204,6 +217,7 @@ fn look_up(board: Board, query: Query) -> Finding {
     :outlook(now) => :outlook(board.outlook(now))
     :latest_time => :latest_time(board.latest_time())
     :clock_offset => :clock_offset(board.clock_offset)
+    :quiet_time(service) => :quiet_time(board.quiet_time(service))
   }
 }
 
@@ -226,8 +240,8 @@ pub fn deliver(tier: Tier, holder: Holder, now: Moment) -> Delivery {
   delivery
 }
 
-pub fn acknowledge(id: PageId, responder: Name) {
-  _ = state_machine.execute(Engine, :acknowledge(id, responder))
+pub fn acknowledge(id: PageId, responder: Name, now: Moment) {
+  _ = state_machine.execute(Engine, :acknowledge_at(id, responder, now))
 }
 
 pub fn release(sessions: Set<SessionId>) { _ = state_machine.execute(Engine, :release(sessions)) }
@@ -245,6 +259,10 @@ pub fn raise(service: Name, key: Name, message: Text, now: Moment) -> PageId {
 }
 
 pub fn clear(service: Name, key: Name) { _ = state_machine.execute(Engine, :clear(service, key)) }
+
+pub fn set_quiet_time(service: Name, time: Timeout) {
+  _ = state_machine.execute(Engine, :set_quiet_time(service, time))
+}
 
 // ## Queries
 
@@ -270,5 +288,10 @@ pub fn latest_time() -> Moment? {
 
 pub fn clock_offset() -> Duration {
   :clock_offset(found) = state_machine.look_up(Engine, :clock_offset) else wrong_answer()
+  found
+}
+
+pub fn quiet_time(service: Name) -> Timeout? {
+  :quiet_time(found) = state_machine.look_up(Engine, :quiet_time(service)) else wrong_answer()
   found
 }

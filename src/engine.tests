@@ -32,7 +32,7 @@ fn open_and_answer_pages() {
   first = deliver(1, Holder { responder: "ann", session: 1 }, now)
   _ = deliver(1, Holder { responder: "bo", session: 2 }, now)
   Promises.remove(first.id)
-  acknowledge(first.id, "ann")
+  acknowledge(first.id, "ann", now)
   release(Set.of([2]))
   escalate(now + 5m)
 }
@@ -40,9 +40,9 @@ fn open_and_answer_pages() {
 test "when memory is short, only new ladders and pages are refused" {
   now = Moment.epoch()
   expect may_grow(each(:set_ladder("db", [5m]), :open_page("db", "down", now)))
-  expect may_grow(:raise("db", "disk", "full", now))
+  expect may_grow(each(:raise("db", "disk", "full", now), :set_quiet_time("db", 1h)))
   expect not may_grow(:deliver(1, Holder { responder: "ann", session: 1 }, now))
-  expect not may_grow(each(:acknowledge(1, "ann"), :release(Set.of([1])), :escalate(now)))
+  expect not may_grow(each(:acknowledge_at(1, "ann", now), :release(Set.of([1])), :escalate(now)))
   expect not may_grow(each(:set_clock_offset(1h), :clear("db", "disk")))
 }
 

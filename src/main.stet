@@ -37,6 +37,7 @@ claim never uses state_machine.execute except [
   engine.set_clock_offset,
   engine.raise,
   engine.clear,
+  engine.set_quiet_time,
 ]
 
 data Options is cli.Cli {

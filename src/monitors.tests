@@ -13,8 +13,9 @@ fn raise_to_ann() {
   expect send("ann", "WAIT") == "PAGE 1 1 300 db raised disk full"
 }
 
-fn restart() {
+fn restart(downtime: Duration = 0s) {
   if each(true, false) { power_loss() } else { send_sigterm() }
+  wait(downtime)
   start([])
 }
 
@@ -137,5 +138,62 @@ test "once a page has been sent as cleared, a RAISE opens another, which the old
     expect send("bo", "ACK 1") == "OK"
     expect ask("RAISE db disk still") == "OK 2"
     expect send("bo", "WAIT") == "PAGE 2 1 300 db raised disk still"
+  })
+}
+
+// ## Quiet times
+
+test "a quiet time starts as an hour, and outlasts a new ladder and a restart" {
+  with_server(() => {
+    for request in ["QUIET db", "QUIET db 1m"] { expect ask(request) == "ERR unknown_service" }
+    for service in ["db", "web"] { expect ask("LADDER {service} 5m") == "OK" }
+    expect ask("QUIET db") == "OK 1h0m0s"
+    expect ask("QUIET db 90s") == "OK"
+    expect ask("LADDER db 1m") == "OK"
+
+    restart()
+    expect ask("QUIET db") == "OK 1m30s"
+    expect ask("QUIET web") == "OK 1h0m0s"
+  })
+}
+
+test "a quiet time runs from the ACK, whatever is set or raised later, even while it's down" {
+  with_server(() => {
+    raise_to_ann()
+    expect ask("QUIET db 2m") == "OK"
+    wait(1m)
+    expect send("ann", "ACK 1") == "OK"
+    expect ask("QUIET db {each("1s", "1h")}") == "OK"
+    restart(downtime: 1m)
+
+    block_pager("bo", 1)
+    expect receive("bo", 57s) == ""
+    expect ask("RAISE db disk") == "OK 1"
+    expect receive("bo", 2s) == ""
+    expect ask("RAISE db disk") == "OK 2"
+    expect receive("bo") == "PAGE 2 1 300 db raised disk"
+  })
+}
+
+test "a trouble isn't quiet if it's cleared before its ACK, or after" {
+  with_server(() => {
+    raise_to_ann()
+    for request in each(["CLEAR db disk", "ACK 1"], ["ACK 1", "CLEAR db disk"]) {
+      expect send("ann", request) == "OK"
+    }
+
+    restart()
+    expect ask("RAISE db disk") == "OK 2"
+  })
+}
+
+test "a trouble that came back before anyone was told it had cleared is made quiet by an ACK" {
+  with_server(() => {
+    raise_to_ann()
+    expect ask("CLEAR db disk") == "OK"
+    expect ask("RAISE db disk") == "OK 1"
+    expect send("ann", "ACK 1") == "OK"
+    expect ask("RAISE db disk") == "OK 1"
+    expect ask("STATUS 1") == "OK acknowledged ann"
   })
 }

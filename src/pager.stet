@@ -95,7 +95,7 @@ fn Pager.take_turn(self) -> Delivery? {
 
 pub fn Pager.acknowledge(self, id: PageId) {
   // A pager only acknowledges in its own responder's name.
-  claim before engine.acknowledge(_, responder) { responder == @holder.responder }
+  claim before engine.acknowledge(_, responder, _) { responder == @holder.responder }
 
-  engine.acknowledge(id, @holder.responder)
+  engine.acknowledge(id, @holder.responder, SteadyClock.now())
 }

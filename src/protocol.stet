@@ -12,6 +12,8 @@ pub type Request =
   | alert(service: Name, message: Text)
   | raise(service: Name, key: Name, message: Text)
   | clear(service: Name, key: Name)
+  | set_quiet_time(service: Name, timeout: Timeout)
+  | show_quiet_time(service: Name)
   | status(PageId)
   | pager(responder: Name, tier: Tier)
   | wait(timeout: Duration)
@@ -27,6 +29,8 @@ pub fn parse(line: [u8]) -> Request? {
     ["LADDER", service] => :show_ladder(try Name.of(service))
     ["LADDER", service, ..] => :set_ladder(try Name.of(service), try parse_ladder(words[2..]))
     ["CLEAR", service, key] => :clear(try Name.of(service), try Name.of(key))
+    ["QUIET", service] => :show_quiet_time(try Name.of(service))
+    ["QUIET", service, timeout] => :set_quiet_time(try Name.of(service), try parse_timeout(timeout))
     ["STATUS", id] => :status(try parse_id(id))
     ["PAGER", name, tier] => :pager(try Name.of(name), try Tier.of(try tier.parse_digits(10)))
     ["WAIT"] => :wait(forever)
@@ -84,8 +88,8 @@ pub fn refusal_reply(refusal: Refusal) -> Text {
   "ERR {refusal}"
 }
 
-pub fn ladder_reply(ladder: Ladder) -> Text {
-  "OK " + ladder.map(timeout => time.format_duration(timeout)).join(" ")
+pub fn timeouts_reply(timeouts: [Timeout]) -> Text {
+  "OK " + timeouts.map(timeout => time.format_duration(timeout)).join(" ")
 }
 
 pub fn status_reply(status: Status, now: Moment) -> Text {

@@ -71,7 +71,7 @@ fn finish_acknowledgments(edit connection: listener.Connection, edit pager: Page
 
 fn respond(edit connection: listener.Connection, edit pager: Pager?, request: Request) -> Text {
   // Only an ACK acknowledges, and only the page that it names. It's confirmed once that's done.
-  claim before engine.acknowledge(id, _) { request == :acknowledge(id) }
+  claim before engine.acknowledge(id, _, _) { request == :acknowledge(id) }
   claim if request is :acknowledge(id) and succeeds and result == "OK" {
     engine.acknowledge(id) returned _
   }
@@ -93,7 +93,7 @@ fn respond(edit connection: listener.Connection, edit pager: Pager?, request: Re
     }
     :show_ladder(service) => {
       ladder = engine.ladder(service) else return "ERR unknown_service"
-      protocol.ladder_reply(ladder)
+      protocol.timeouts_reply(ladder)
     }
     :alert(service, message) => {
       Lobby.expect_pages()
@@ -106,6 +106,14 @@ fn respond(edit connection: listener.Connection, edit pager: Pager?, request: Re
     :clear(service, key) => {
       engine.clear(service, key)
       "OK"
+    }
+    :set_quiet_time(service, time) => {
+      engine.set_quiet_time(service, time)
+      "OK"
+    }
+    :show_quiet_time(service) => {
+      time = engine.quiet_time(service) else return "ERR unknown_service"
+      protocol.timeouts_reply([time])
     }
     :status(id) => protocol.status_reply(engine.status(id), SteadyClock.now())
     :pager(responder, tier) => {

@@ -2,14 +2,18 @@
 // times.
 part of board
 
-// Returns the id of the trouble's page, and only opens one if it has none.
+const default_quiet_time = 1h
+
+// Returns the id of the trouble's page, and only opens one if it has none and isn't quiet.
 pub fn Board.raise(edit self, service: Name, key: Name, message: Text, now: Moment) -> PageId {
+  if @quiet.get(service)?.find(key, now) is some(id) { return id }
   if @trouble_pages.get((service, key)) is some(id) {
     @open[id].raise_again(message)
     return id
   }
 
   id = @open_page(service, message, now)
+  if edit @quiet.get(service) is some(troubles) { troubles.forget(key) }  // Its time may be up.
   @open[id].set_key(key)
   @trouble_pages[(service, key)] = id
   id
@@ -18,4 +22,19 @@ pub fn Board.raise(edit self, service: Name, key: Name, message: Text, now: Mome
 pub fn Board.clear(edit self, service: Name, key: Name) {
   if not @ladders.has(service) { fail Refusal.unknown_service }
   if @trouble_pages.get((service, key)) is some(id) { @open[id].clear() }
+  if edit @quiet.get(service) is some(troubles) { troubles.forget(key) }
+}
+
+pub fn Board.set_quiet_time(edit self, service: Name, time: Timeout) {
+  if not @ladders.has(service) { fail Refusal.unknown_service }
+  @quiet_times[service] = time
+}
+
+// Returns none if the service has no ladder.
+pub fn Board.quiet_time(self, service: Name) -> Timeout? {
+  if @ladders.has(service) { quiet_time_in(@quiet_times, service) } else { none }
+}
+
+fn quiet_time_in(times: Map<Name, Timeout>, service: Name) -> Timeout {
+  times.get(service) else default_quiet_time
 }

@@ -1,0 +1,40 @@
+// One service's quiet troubles, which a RAISE doesn't page anyone about.
+must only panic explicitly
+
+import bytes { Bytes }
+import ./terms { Name, PageId }
+
+const max_quiet_troubles = 1_000
+
+// The page that was acknowledged, when that was, and when the quiet time is up.
+pub data Quiet { id: PageId, since: Moment, until: Moment }
+
+pub type QuietTroubles {
+  // The one that was acknowledged earliest is first. Quiet times vary, so it may not end first.
+  pub readonly by_key: Map<Name, Quiet> = Map(),
+}
+
+pub QuietTroubles is Bytes
+
+pub fn QuietTroubles.new() -> QuietTroubles { QuietTroubles {} }
+
+// Returns the acknowledged page's id, if the trouble is still quiet.
+pub fn QuietTroubles.find(self, key: Name, now: Moment) -> PageId? {
+  quiet = try @by_key.get(key)
+  if now < quiet.until { quiet.id } else { none }
+}
+
+pub fn QuietTroubles.add(edit self, key: Name, quiet: Quiet) {
+  @forget_ended(quiet.since)
+  if @by_key.size >= max_quiet_troubles { @forget(@by_key.key_at(0)) }
+  @by_key[key] = quiet
+}
+
+pub fn QuietTroubles.forget(edit self, key: Name) {
+  // `swap_remove` would change the order.
+  if @by_key.has(key) { @by_key.retain((other, _) => other != key) }
+}
+
+pub fn QuietTroubles.forget_ended(edit self, now: Moment) {
+  @by_key.retain((_, quiet) => now < quiet.until)
+}
