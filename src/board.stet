@@ -447,21 +447,26 @@ pub fn Board.status(self, id: PageId) -> Status {
   :acknowledged(@acknowledged.get(id) else return :unknown)
 }
 
-// Returns the latest time at which an open page's timeout began.
+// Returns the latest time at which an open page's timeout or a quiet time began.
 pub fn Board.latest_time(self) -> Moment? {
   claim every _, page in @open { result is some(latest) and page.since <= latest }
   claim if result is some(latest) {
-    any _, page in @open { page.since == latest }
+    (any _, page in @open { page.since == latest }) or any _, troubles in @quiet {
+      any _, quiet in troubles.by_key { quiet.since == latest }
+    }
   }
 
-  @open.map((_, page) => page.since).max()
+  timeouts = @open.map((_, page) => page.since)
+  quiet_times = @quiet.filter_map((_, troubles) => troubles.latest_time())
+  (timeouts + quiet_times).max()
 }
 
-// What the dispatcher needs to know about the open pages.
+// What the dispatcher needs to know about the open pages and the quiet troubles.
 pub data Outlook {
   ready_tiers: Set<Tier> = Set(),   // the tiers that have a page on offer
   holders: Set<SessionId> = Set(),  // the sessions that hold a page
   next_deadline: Moment? = none,
+  next_quiet_end: Moment? = none,
 }
 
 pub fn Board.outlook(self, now: Moment) -> Outlook {
@@ -486,7 +491,7 @@ pub fn Board.outlook(self, now: Moment) -> Outlook {
     any _, page in @open { timeout_ends(page) == next }
   }
 
-  var outlook = Outlook {}
+  var outlook = Outlook { next_quiet_end: @next_quiet_end() }
   for _, page in @open {
     if page.is_on_offer(now) { _ = outlook.ready_tiers.add(page.tier) }
     if page.holder is some(holder) { _ = outlook.holders.add(holder.session) }

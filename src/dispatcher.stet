@@ -1,5 +1,6 @@
 // The server's background work. It watches the Board, wakes the pagers that have a page, takes
-// pages back from those that have disconnected, and escalates the pages whose time is up.
+// pages back from those that have disconnected, escalates the pages whose time is up, and forgets
+// the troubles whose quiet time is.
 import tasks
 import server/state_machine
 import ./engine
@@ -26,7 +27,7 @@ pub fn run() {
   }
 }
 
-// Returns the earliest deadline that it saw.
+// Returns the earliest deadline or end of a quiet time that it saw.
 fn dispatch() -> Moment? {
   // Pages are only taken back from pagers that have gone, and only escalated by the steady clock.
   claim before engine.release(sessions) {
@@ -34,12 +35,20 @@ fn dispatch() -> Moment? {
   }
 
   claim before engine.escalate(at) { last SteadyClock.now returned at }
+  claim before engine.end_quiet_times(at) { last SteadyClock.now returned at }
 
   // A round that succeeds has run the timers if one was due, and released each pager that had gone.
   claim if succeeds {
     any engine.outlook(at) returned seen {
-      result == seen.next_deadline
-        and (if result is some(due) and due <= at { engine.escalate(at) returned _ })
+      (if seen.next_deadline is some(due) {
+        result is some(next) and next <= due and (due > at or engine.escalate(at) returned _)
+      })
+        and (if seen.next_quiet_end is some(end) {
+          result is some(next)
+            and next <= end
+            and (end > at or engine.end_quiet_times(at) returned _)
+        })
+        and (result == seen.next_deadline or result == seen.next_quiet_end)
     }
   }
 
@@ -72,5 +81,7 @@ fn dispatch() -> Moment? {
     engine.escalate(now)
   }
 
-  outlook.next_deadline
+  quiet_end = outlook.next_quiet_end else return outlook.next_deadline
+  if quiet_end <= now { engine.end_quiet_times(now) }
+  min(outlook.next_deadline else quiet_end, quiet_end)
 }

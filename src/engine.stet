@@ -21,6 +21,7 @@ pub type Command =
   | clear(service: Name, key: Name)
   | set_quiet_time(service: Name, time: Timeout)
   | acknowledge_at(id: PageId, responder: Name, now: Moment)
+  | end_quiet_times(now: Moment)
 
 pub Command is Bytes
 
@@ -170,7 +171,7 @@ fn execute(edit board: Board, command: Command) -> Answer {
         and (page.service, page.trouble?.key, page.message) == (service, key, message)
       :clear(service, key) => Board.clear(_, service, key) returned _
       :set_quiet_time(service, time) => board.quiet_times.get(service) == time
-      :release(_) | :escalate(_) => true
+      :release(_) | :escalate(_) | :end_quiet_times(_) => true
     }
   }
 
@@ -185,7 +186,7 @@ fn execute(edit board: Board, command: Command) -> Answer {
       :raise(service, key, message, now) => Board.raise(_, service, key, message, now) failed _
       :clear(service, key) => Board.clear(_, service, key) failed _
       :set_quiet_time(service, time) => Board.set_quiet_time(_, service, time) failed _
-      :release(_) | :escalate(_) | :set_clock_offset(_) => false
+      :release(_) | :escalate(_) | :set_clock_offset(_) | :end_quiet_times(_) => false
     }
   }
 
@@ -205,6 +206,7 @@ fn execute(edit board: Board, command: Command) -> Answer {
     :raise(service, key, message, now) => return :raised(board.raise(service, key, message, now))
     :clear(service, key) => board.clear(service, key)
     :set_quiet_time(service, time) => board.set_quiet_time(service, time)
+    :end_quiet_times(now) => board.end_quiet_times(now)
   }
 
   :done
@@ -263,6 +265,8 @@ pub fn clear(service: Name, key: Name) { _ = state_machine.execute(Engine, :clea
 pub fn set_quiet_time(service: Name, time: Timeout) {
   _ = state_machine.execute(Engine, :set_quiet_time(service, time))
 }
+
+pub fn end_quiet_times(now: Moment) { _ = state_machine.execute(Engine, :end_quiet_times(now)) }
 
 // ## Queries
 

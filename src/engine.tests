@@ -43,7 +43,7 @@ test "when memory is short, only new ladders and pages are refused" {
   expect may_grow(each(:raise("db", "disk", "full", now), :set_quiet_time("db", 1h)))
   expect not may_grow(:deliver(1, Holder { responder: "ann", session: 1 }, now))
   expect not may_grow(each(:acknowledge_at(1, "ann", now), :release(Set.of([1])), :escalate(now)))
-  expect not may_grow(each(:set_clock_offset(1h), :clear("db", "disk")))
+  expect not may_grow(each(:set_clock_offset(1h), :clear("db", "disk"), :end_quiet_times(now)))
 }
 
 test "at every step, whatever fails, each unacknowledged page is on the disk" {

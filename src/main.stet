@@ -18,6 +18,7 @@ import ./talk
 // Only the dispatcher takes a page back or runs the timers, so no client's request can.
 claim never uses engine.release except [dispatcher.dispatch]
 claim never uses engine.escalate except [dispatcher.dispatch]
+claim never uses engine.end_quiet_times except [dispatcher.dispatch]
 claim never uses dispatcher.dispatch except [dispatcher.run]
 
 // A page is only acknowledged or delivered by way of the functions whose claims say when it may be.
@@ -38,6 +39,7 @@ claim never uses state_machine.execute except [
   engine.raise,
   engine.clear,
   engine.set_quiet_time,
+  engine.end_quiet_times,
 ]
 
 data Options is cli.Cli {

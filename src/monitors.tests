@@ -1,6 +1,8 @@
 // Troubles, as monitors and pagers see them.
 import tasks
-import server/scenarios { power_loss, send_sigterm, start, wait }
+import server/scenarios {
+  count_files_containing, move_clock, power_loss, send_sigterm, start, wait,
+}
 import ./clients { ask, block_pager, connect_pager, receive, send, with_server }
 
 with scenarios
@@ -195,5 +197,65 @@ test "a trouble that came back before anyone was told it had cleared is made qui
     expect send("ann", "ACK 1") == "OK"
     expect ask("RAISE db disk") == "OK 1"
     expect ask("STATUS 1") == "OK acknowledged ann"
+  })
+}
+
+// Makes db's disk quiet for a minute.
+fn make_quiet() {
+  raise_to_ann()
+  expect ask("QUIET db 1m") == "OK"
+  expect send("ann", "ACK 1") == "OK"
+}
+
+test "setting the machine's clock doesn't change when a quiet time is up" {
+  with_server(() => {
+    make_quiet()
+    move_clock(each(-24h, 24h))
+    wait(58s)
+    restart()
+    expect ask("RAISE db disk") == "OK 1"
+    wait(2s)
+    expect ask("RAISE db disk") == "OK 2"
+  })
+}
+
+test "a clock that's set back while the server is down adds at most one more quiet time" {
+  with_server(() => {
+    make_quiet()
+    power_loss()
+    move_clock(-24h)
+    start([])
+    expect ask("RAISE db disk") == "OK 1"
+    wait(1m)
+    expect ask("RAISE db disk") == "OK 2"
+  })
+}
+
+test "a forgotten trouble stays forgotten, even if the server restarts with its clock set back" {
+  with_server(() => {
+    make_quiet()
+    wait(1m)
+    power_loss()
+    move_clock(-24h)
+    start([])
+    expect ask("RAISE db disk") == "OK 2"
+  })
+}
+
+test "a trouble's key leaves the disk once its quiet time is up" {
+  with_server(() => {
+    expect ask("LADDER db 5m") == "OK"
+    connect_pager("ann", 1)
+    for index, (key, time) in [("slow-replica", "1h"), ("lost-backup", "1m")] {
+      expect ask("QUIET db {time}") == "OK"
+      expect ask("RAISE db {key}") == "OK {index + 1}"
+      expect send("ann", "WAIT").starts_with("PAGE ")
+      expect send("ann", "ACK {index + 1}") == "OK"
+    }
+
+    wait(1m)
+    send_sigterm()
+    expect count_files_containing("slow-replica") > 0
+    expect count_files_containing("lost-backup") == 0
   })
 }

@@ -16,7 +16,7 @@ pub shared port SteadyClock = Stopwatch { now }
 pub type Stopwatch { start_date: Moment, start_time: MonotonicTime }
 
 // If the machine's clock was set back while the server was down, this still starts no earlier than
-// any open page's timeout did.
+// any open page's timeout did, or any trouble's quiet time.
 pub fn start() -> Stopwatch {
   not_before = engine.latest_time()
   offset = engine.clock_offset()

@@ -25,6 +25,17 @@ pub fn Board.clear(edit self, service: Name, key: Name) {
   if edit @quiet.get(service) is some(troubles) { troubles.forget(key) }
 }
 
+// A RAISE doesn't depend on this having run. But without it a trouble would be kept forever, and
+// would be quiet again if the server started with its clock set back.
+pub fn Board.end_quiet_times(edit self, now: Moment) {
+  for _, edit troubles in @quiet { troubles.forget_ended(now) }
+  @quiet.retain((_, troubles) => not troubles.by_key.is_empty())
+}
+
+fn Board.next_quiet_end(self) -> Moment? {
+  @quiet.filter_map((_, troubles) => troubles.next_end).min()
+}
+
 pub fn Board.set_quiet_time(edit self, service: Name, time: Timeout) {
   if not @ladders.has(service) { fail Refusal.unknown_service }
   @quiet_times[service] = time
