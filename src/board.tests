@@ -122,6 +122,8 @@ test "a trouble is quiet until the very moment that its time is up" {
 
   before = board
   expect board.raise("db", "disk", "fuller", start + 1h - 1us) == 1 and board == before
+  expect board.troubles("db", start + 1h - 1us) == [Listing { key: "disk", id: 1, is_quiet: true }]
+  expect board.troubles("db", start + 1h) == []
   expect board.raise("db", "disk", "fuller", start + 1h) == 2
 }
 

@@ -4,7 +4,8 @@ import bytes { Bytes }
 import error
 import server/state_machine
 import ./board {
-  Board, Delivery, Outlook, Refusal, Status, is_queued_in_time, tier_after_timeout, timeout_ends,
+  Board, Delivery, Listing, Outlook, Refusal, Status, is_queued_in_time, tier_after_timeout,
+  timeout_ends,
 }
 import ./page { Holder }
 import ./terms { Ladder, Name, PageId, SessionId, Tier, Timeout }
@@ -34,6 +35,7 @@ pub type Query =
   | latest_time
   | clock_offset
   | quiet_time(service: Name)
+  | troubles(service: Name, now: Moment)
 
 pub type Finding =
   | ladder(Ladder?)
@@ -42,6 +44,7 @@ pub type Finding =
   | latest_time(Moment?)
   | clock_offset(Duration)
   | quiet_time(Timeout?)
+  | troubles(List<Listing>?)
 
 pub shared port Engine = state_machine.Machine<Board, Command, Query, Answer, Refusal, Finding>
 
@@ -220,6 +223,7 @@ fn look_up(board: Board, query: Query) -> Finding {
     :latest_time => :latest_time(board.latest_time())
     :clock_offset => :clock_offset(board.clock_offset)
     :quiet_time(service) => :quiet_time(board.quiet_time(service))
+    :troubles(service, now) => :troubles(board.troubles(service, now))
   }
 }
 
@@ -297,5 +301,10 @@ pub fn clock_offset() -> Duration {
 
 pub fn quiet_time(service: Name) -> Timeout? {
   :quiet_time(found) = state_machine.look_up(Engine, :quiet_time(service)) else wrong_answer()
+  found
+}
+
+pub fn troubles(service: Name, now: Moment) -> List<Listing>? {
+  :troubles(found) = state_machine.look_up(Engine, :troubles(service, now)) else wrong_answer()
   found
 }

@@ -259,3 +259,27 @@ test "a trouble's key leaves the disk once its quiet time is up" {
     expect count_files_containing("lost-backup") == 0
   })
 }
+
+// ## Listing
+
+test "TROUBLES lists just that service's raised pages and quiet troubles, lowest id first" {
+  with_server(() => {
+    expect ask("TROUBLES db") == "ERR unknown_service"
+    for service in ["db", "web"] { expect ask("LADDER {service} 5m") == "OK" }
+    expect ask("TROUBLES db") == "OK"
+
+    connect_pager("ann", 1)
+    for index, trouble in ["db e", "db d", "db c", "db b", "db a", "web x", "web y"] {
+      expect ask("RAISE {trouble}") == "OK {index + 1}"
+      expect send("ann", "WAIT").starts_with("PAGE {index + 1} ")
+    }
+
+    expect ask("ALERT db z") == "OK 8"
+    expect ask("CLEAR db b") == "OK"
+    for id in [3, 1, 6] { expect send("ann", "ACK {id}") == "OK" }
+
+    restart()
+    expect ask("TROUBLES db") == "OK e 1 quiet d 2 paging c 3 quiet a 5 paging"
+    expect ask("TROUBLES web") == "OK x 6 quiet y 7 paging"
+  })
+}

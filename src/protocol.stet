@@ -1,6 +1,6 @@
 // Reads a client's line as a request, and words the replies. README.md describes the protocol.
 import time
-import ./board { Delivery, Refusal, Status }
+import ./board { Delivery, Listing, Refusal, Status }
 import ./page { Page }
 import ./terms { Ladder, Name, PageId, Tier, Timeout }
 
@@ -14,6 +14,7 @@ pub type Request =
   | clear(service: Name, key: Name)
   | set_quiet_time(service: Name, timeout: Timeout)
   | show_quiet_time(service: Name)
+  | troubles(service: Name)
   | status(PageId)
   | pager(responder: Name, tier: Tier)
   | wait(timeout: Duration)
@@ -31,6 +32,7 @@ pub fn parse(line: [u8]) -> Request? {
     ["CLEAR", service, key] => :clear(try Name.of(service), try Name.of(key))
     ["QUIET", service] => :show_quiet_time(try Name.of(service))
     ["QUIET", service, timeout] => :set_quiet_time(try Name.of(service), try parse_timeout(timeout))
+    ["TROUBLES", service] => :troubles(try Name.of(service))
     ["STATUS", id] => :status(try parse_id(id))
     ["PAGER", name, tier] => :pager(try Name.of(name), try Tier.of(try tier.parse_digits(10)))
     ["WAIT"] => :wait(forever)
@@ -90,6 +92,15 @@ pub fn refusal_reply(refusal: Refusal) -> Text {
 
 pub fn timeouts_reply(timeouts: [Timeout]) -> Text {
   "OK " + timeouts.map(timeout => time.format_duration(timeout)).join(" ")
+}
+
+pub fn troubles_reply(listings: [Listing]) -> Text {
+  var line = "OK"
+  for listing in listings {
+    line.add(" {listing.key} {listing.id} {if listing.is_quiet { "quiet" } else { "paging" }}")
+  }
+
+  line
 }
 
 pub fn status_reply(status: Status, now: Moment) -> Text {

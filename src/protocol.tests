@@ -11,6 +11,8 @@ expect parse(each("CLEAR db", "CLEAR db disk full", "CLEAR db {"x".repeat(65)}")
 expect parse("QUIET db") == :show_quiet_time("db")
 expect parse("QUIET db 1h30m") == :set_quiet_time("db", 90m)
 expect parse(each("QUIET", "QUIET db 0s", "QUIET db 999ms", "QUIET db 1m 1m")) is none
+expect parse("TROUBLES db") == :troubles("db")
+expect parse(each("TROUBLES", "TROUBLES db disk")) is none
 expect parse("STATUS 12") == :status(12)
 expect parse("STATUS {each("0", "-1", "x", "1 2", "9223372036854775808")}") is none
 expect parse("PAGER ann 32") == :pager("ann", 32)

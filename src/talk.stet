@@ -21,6 +21,9 @@ pub const options: listener.Options = listener.Options {
   limits: tasks.Limits { cpu: :per_slice(10s), memory: 1 << 20 },
 }
 
+// What it takes to list 1,000 raised pages and 1,000 quiet troubles, with the longest keys.
+const troubles_reply_memory = 768 << 10
+
 pub fn handle_connection(edit connection: listener.Connection) {
   var pager: Pager? = none
   last_reply = answer_requests(edit connection, edit pager) catch :aborted {
@@ -114,6 +117,11 @@ fn respond(edit connection: listener.Connection, edit pager: Pager?, request: Re
     :show_quiet_time(service) => {
       time = engine.quiet_time(service) else return "ERR unknown_service"
       protocol.timeouts_reply([time])
+    }
+    :troubles(service) => {
+      connection.reserve_memory(troubles_reply_memory)
+      listings = engine.troubles(service, SteadyClock.now()) else return "ERR unknown_service"
+      protocol.troubles_reply(listings)
     }
     :status(id) => protocol.status_reply(engine.status(id), SteadyClock.now())
     :pager(responder, tier) => {

@@ -49,3 +49,27 @@ pub fn Board.quiet_time(self, service: Name) -> Timeout? {
 fn quiet_time_in(times: Map<Name, Timeout>, service: Name) -> Timeout {
   times.get(service) else default_quiet_time
 }
+
+pub data Listing { key: Name, id: PageId, is_quiet: Bool }
+
+// Lists a service's raised pages and quiet troubles, lowest id first. Returns none if it has no
+// ladder.
+pub fn Board.troubles(self, service: Name, now: Moment) -> List<Listing>? {
+  if not @ladders.has(service) { return none }
+
+  var listings = List<Listing>()
+  for id, page in @open {
+    if page.trouble is some(trouble) and trouble.state is :raised and page.service == service {
+      listings.push(Listing { key: trouble.key, id, is_quiet: false })
+    }
+  }
+
+  if @quiet.get(service) is some(troubles) {
+    for key, quiet in troubles.by_key {
+      if now < quiet.until { listings.push(Listing { key, id: quiet.id, is_quiet: true }) }
+    }
+  }
+
+  listings.sort_by(listing => listing.id)
+  listings
+}

@@ -5,6 +5,9 @@ import server/listener
 
 pub const max_line_size = 4_096
 
+// A reply to TROUBLES is the longest.
+const max_reply_size = 200_000
+
 pub unique type Client { socket: net.Conn, lines: listener.Connection }
 
 pub fn Client.new(port: net.Port) -> Client {
@@ -17,7 +20,7 @@ pub fn Client.ask(edit self, request: Str) -> Text {
   @receive()
 }
 
-pub fn Client.receive(edit self) -> Text { @lines.read_line(2 * max_line_size).utf8_lossy() }
+pub fn Client.receive(edit self) -> Text { @lines.read_line(max_reply_size).utf8_lossy() }
 
 // Sends exactly `text`, and reads no reply.
 pub fn Client.tell(self, text: Str) { @socket.add(text) }
