@@ -24,6 +24,9 @@ fn Shape.minutes(self) -> List<Int> {
   }
 }
 
+type Key = disk | cpu
+type QuietMinutes = Int where 1 <= it <= 2
+
 type Id = Int where 1 <= it <= 3
 
 // What a pager can send in one go, whether or not it's blocked.
@@ -33,6 +36,9 @@ type Requests = List<Request> where it.size <= 3
 type Step =
   | set_ladder(Service, Shape)
   | alert(Service)
+  | raise(Service, Key, has_message: Bool)
+  | clear(Service, Key)
+  | set_quiet_time(Service, QuietMinutes)
   | block(Responder)
   | acknowledge(Responder, Id)
   | send(Responder, Requests)
@@ -48,6 +54,7 @@ type Steps = List<Step> where it.size <= 24
 data ModelPage {
   id: Int,
   service: Service,
+  message: Text,
   timeouts: List<Int>,
   minutes_left: Int,
   tier: Int = 1,
@@ -55,20 +62,75 @@ data ModelPage {
   seen_by: List<Responder> = [],
   was_sent_this_timeout: Bool = false,
   acknowledger: Responder? = none,
+  key: Key? = none,
+  is_cleared: Bool = false,
+  was_sent_as_cleared: Bool = false,
+  must_climb: Bool = false,
+  quiet_minutes_left: Int = 0,
 }
 
 // The pages are in the order that they joined their queues, and the pagers in the order they
 // blocked.
 type Model {
   ladders: Map<Service, Shape> = Map(),
+  quiet_minutes: Map<Service, Int> = Map(),
   pages: List<ModelPage> = [],
   blocked: List<Responder> = [],
 }
 
-fn Model.alert(edit self, service: Service) -> Text {
+fn Model.open_page(edit self, service: Service, key: Key?, message: Text) -> Text {
   timeouts = (@ladders.get(service) else return "ERR unknown_service").minutes()
-  @pages.push(ModelPage { id: @pages.size + 1, service, timeouts, minutes_left: timeouts[0] })
-  "OK {@pages.size}"
+  id = @pages.size + 1
+  @pages.push(ModelPage { id, service, key, message, timeouts, minutes_left: timeouts[0] })
+  "OK {id}"
+}
+
+fn Model.raise(edit self, service: Service, key: Key, message: Text) -> Text {
+  for edit page in @pages {
+    if page.service != service or page.key != key { continue }
+    if page.quiet_minutes_left > 0 { return "OK {page.id}" }
+    if page.acknowledger is none and not page.was_sent_as_cleared {
+      page.message = message
+      if page.is_cleared { page.must_climb = true }
+      page.is_cleared = false
+      return "OK {page.id}"
+    }
+  }
+
+  @open_page(service, key, message)
+}
+
+fn Model.clear(edit self, service: Service, key: Key) -> Text {
+  for edit page in @pages {
+    if page.service != service or page.key != key { continue }
+    page.is_cleared = true
+    page.quiet_minutes_left = 0
+  }
+
+  if @ladders.has(service) { "OK" } else { "ERR unknown_service" }
+}
+
+fn Model.set_quiet_time(edit self, service: Service, minutes: Int) -> Text {
+  if not @ladders.has(service) { return "ERR unknown_service" }
+  @quiet_minutes[service] = minutes
+  "OK"
+}
+
+fn Model.show_quiet_time(self, service: Service) -> Text {
+  if not @ladders.has(service) { return "ERR unknown_service" }
+  "OK {@quiet_minutes.get(service) else return "OK 1h0m0s"}m0s"
+}
+
+fn Model.show_troubles(self, service: Service) -> Text {
+  if not @ladders.has(service) { return "ERR unknown_service" }
+  var reply = "OK"
+  for page in @pages.filter(page => page.service == service).sorted_by(page => page.id) {
+    key = page.key else continue
+    if page.quiet_minutes_left > 0 { reply.add(" {key} {page.id} quiet") }
+    if page.acknowledger is none and not page.is_cleared { reply.add(" {key} {page.id} paging") }
+  }
+
+  reply
 }
 
 fn Model.show_ladder(self, service: Service) -> Text {
@@ -88,6 +150,10 @@ fn Model.acknowledge(edit self, responder: Responder, id: Int) -> Text {
   if page.acknowledger is some(first) { return "ERR already_acknowledged {first}" }
   if not page.seen_by.has(responder) { return "ERR not_received" }
   page.acknowledger = responder
+  if page.key is not none and not page.is_cleared {
+    page.quiet_minutes_left = @quiet_minutes.get(page.service) else 60
+  }
+
   "OK"
 }
 
@@ -114,10 +180,12 @@ fn Model.handle(edit self, responder: Responder, request: Request) -> List<Text>
 fn Model.pass_a_minute(edit self) {
   for edit page in @pages {
     page.minutes_left -= 1
+    if page.quiet_minutes_left > 0 { page.quiet_minutes_left -= 1 }
 
     // A repeat that wasn't sent keeps its place.
-    is_repeat = page.minutes_left == 0 and page.tier == page.timeouts.size
+    is_repeat = page.minutes_left == 0 and page.next_tier() == page.tier
     if is_repeat and not page.was_sent_this_timeout {
+      page.must_climb = false
       page.minutes_left = page.timeouts[page.tier - 1]
     }
   }
@@ -125,15 +193,20 @@ fn Model.pass_a_minute(edit self) {
   timed_out = @pages.filter(page => page.minutes_left == 0).sorted_by(page => page.id)
   @pages.retain(page => page.minutes_left > 0)
   for page in timed_out {
-    tier = min(page.tier + 1, page.timeouts.size)
+    tier = page.next_tier()
     @pages.push(ModelPage {
       ..page,
       tier,
       minutes_left: page.timeouts[tier - 1],
       holder: none,
       was_sent_this_timeout: false,
+      must_climb: false,
     })
   }
+}
+
+fn ModelPage.next_tier(self) -> Int {
+  if @is_cleared and not @must_climb { @tier } else { min(@tier + 1, @timeouts.size) }
 }
 
 // Gives queued pages to blocked pagers, and returns who got which.
@@ -146,6 +219,7 @@ fn Model.deliver(edit self) -> List<(Responder, ModelPage)> {
     page.holder = responder
     page.seen_by.push(responder)
     page.was_sent_this_timeout = true
+    if page.is_cleared { page.was_sent_as_cleared = true }
     deliveries.push((responder, page))
   }
 
@@ -158,7 +232,11 @@ fn ModelPage.status(self) -> Text {
   "OK delivered {@tier} {@minutes_left}m {holder}"
 }
 
-fn ModelPage.line(self) -> Text { "PAGE {@id} {@tier} {@minutes_left}m {@service} alert {@id}" }
+fn ModelPage.line(self) -> Text {
+  state = if @is_cleared { "cleared" } else { "raised" }
+  trouble = if @key is some(key) { " {state} {key}" } else { "" }
+  "PAGE {@id} {@tier} {@minutes_left}m {@service}{trouble} {@message}".trim_end()
+}
 
 // Rounds the seconds in a PAGE or STATUS reply up to whole minutes, as in "2m".
 fn in_minutes(reply: Str) -> Text {
@@ -183,8 +261,16 @@ fn take_step(edit model: Model, step: Step) {
       expect ask("LADDER {service} {timeouts}") == "OK"
     }
     :alert(service) => {
-      reply = ask("ALERT {service} alert {model.pages.size + 1}")
-      expect reply == model.alert(service)
+      message = "alert {model.pages.size + 1}"
+      expect ask("ALERT {service} {message}") == model.open_page(service, none, message)
+    }
+    :raise(service, key, has_message) => {
+      message = if has_message { "at {Clock.now()}" } else { "" }
+      expect ask("RAISE {service} {key} {message}") == model.raise(service, key, message)
+    }
+    :clear(service, key) => expect ask("CLEAR {service} {key}") == model.clear(service, key)
+    :set_quiet_time(service, minutes) => {
+      expect ask("QUIET {service} {minutes}m") == model.set_quiet_time(service, minutes)
     }
     :block(responder) => if not model.blocked.has(responder) {
       model.blocked.push(responder)
@@ -227,6 +313,15 @@ fn reconnect(edit model: Model, responder: Responder) {
   connect_pager(responder.name, responder.tier)
 }
 
+// The requests go together, so that they take no longer than one.
+fn compare_service(model: Model, service: Service) {
+  lines = "LADDER {service}\nQUIET {service}\nTROUBLES {service}\n"
+  replies = write_bytes("operator", lines, 100ms).bytes().utf8_lossy()
+  close("operator")
+  expect replies.lines()
+    == [model.show_ladder(service), model.show_quiet_time(service), model.show_troubles(service)]
+}
+
 fn compare_with_model(steps: [Step]) {
   with_server(() => {
     var model = Model {}
@@ -240,7 +335,7 @@ fn compare_with_model(steps: [Step]) {
       }
 
       for page in model.pages { expect in_minutes(ask("STATUS {page.id}")) == page.status() }
-      for service in Service.all { expect ask("LADDER {service}") == model.show_ladder(service) }
+      for service in Service.all { compare_service(model, service) }
     }
   })
 }
@@ -282,4 +377,39 @@ const repeating_start: List<Step> = [
 
 test "a server with repeating pages agrees with the model" (steps: Steps) with scenarios {
   compare_with_model(repeating_start + steps)
+}
+
+// These steps are all about one trouble and its pagers, so that a few of them get a long way.
+type TroubleStep =
+  | raise
+  | clear
+  | ann_waits
+  | cy_waits
+  | ann_acknowledges(Id)
+  | ann_drops
+  | minute
+  | crash
+
+type TroubleSteps = List<TroubleStep> where it.size <= 24
+
+table TroubleStep.step(self) -> Step {
+  :raise                => :raise(:db, :disk, true)
+  :clear                => :clear(:db, :disk)
+  :ann_waits            => :block(:ann)
+  :cy_waits             => :block(:cy)
+  :ann_acknowledges(id) => :acknowledge(:ann, id)
+  :ann_drops            => :drop(:ann)
+  :minute               => :minute
+  :crash                => :crash
+}
+
+const trouble_start: List<Step> = [
+  :set_ladder(:db, :tall),
+  :set_quiet_time(:db, 2),
+  :raise(:db, :disk, false),
+  :block(:ann),
+]
+
+test "a trouble that comes and goes agrees with the model" (steps: TroubleSteps) with scenarios {
+  compare_with_model(trouble_start + steps.map(step => step.step()))
 }
