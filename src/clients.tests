@@ -1,5 +1,5 @@
 // What scenes use to start the real main, on a simulated network, disk and clock, and to call it.
-import server/scenarios { close, write_bytes_until }
+import server/scenarios { close, wait, write_bytes_until }
 import ./main
 
 pub fn with_server(scene: fn()) {
@@ -32,6 +32,8 @@ pub fn block_pager(responder: Str, tier: Int) {
   connect_pager(responder, tier)
   expect send(responder, "WAIT") == ""
 }
+
+pub fn wait_until(time: MonotonicTime) { wait(time - Clock.monotonic()) }
 
 fn exchange(connection: Str, text: Str, timeout: Duration) -> Text {
   reply = write_bytes_until(connection, text, timeout, sofar => sofar.bytes().ends_with("\n"))

@@ -4,7 +4,7 @@ import server/scenarios {
   checkpoint, close, count_files_containing, kill, move_clock, power_loss, send_sigterm,
   set_disk_fault, start, wait, write_bytes,
 }
-import ./clients { ask, block_pager, connect_pager, receive, send, with_server }
+import ./clients { ask, block_pager, connect_pager, receive, send, wait_until, with_server }
 
 with scenarios
 
@@ -535,8 +535,6 @@ fn page_di_then_alert() -> MonotonicTime {
   expect ask("ALERT api new") == "OK 2"
   began
 }
-
-fn wait_until(time: MonotonicTime) { wait(time - Clock.monotonic()) }
 
 test "a page that nobody has seen goes before a repeat" {
   with_server(() => {

@@ -1,0 +1,152 @@
+// One night's troubles, in order, on one server.
+import server/scenarios { close, kill, start, write_bytes }
+import ./clients { ask, connect_pager, receive, send, wait_until, with_server }
+
+test "monitors raise and clear troubles through a night" with scenarios {
+  with_server(() => {
+    open_ten_pages()
+    repeats_share_a_page()
+    acknowledged_troubles_are_quiet()
+    troubles_outlast_a_kill()
+    repeats_do_not_put_off_a_climb()
+    a_cleared_page_does_not_climb()
+    a_page_that_came_back_climbs()
+    a_service_fills_up()
+    odd_requests_are_answered()
+  })
+}
+
+fn take_and_acknowledge(id: Int) {
+  expect send("flo", "WAIT").starts_with("PAGE {id} ")
+  expect send("flo", "ACK {id}") == "OK"
+}
+
+// Leaves flo holding pages 9 and 10.
+fn open_ten_pages() {
+  for ladder in ["db 2s 1h", "web 1h", "api 2s"] { expect ask("LADDER {ladder}") == "OK" }
+  connect_pager("flo", 1)
+  for id in 1..=10 { expect ask("ALERT web down") == "OK {id}" }
+  for id in 1..=8 { take_and_acknowledge(id) }
+  for id in 9..=10 { expect send("flo", "WAIT").starts_with("PAGE {id} ") }
+}
+
+fn repeats_share_a_page() {
+  for id in 9..=10 { expect send("flo", "ACK {id}") == "OK" }
+  expect ask("RAISE web disk 80% full") == "OK 11"
+  expect ask("RAISE web cpu") == "OK 12"
+  expect ask("RAISE web disk 95% full") == "OK 11"
+  expect ask("ALERT web disk") == "OK 13"
+  expect send("flo", "WAIT") == "PAGE 11 1 3600 web raised disk 95% full"
+  expect send("flo", "WAIT") == "PAGE 12 1 3600 web raised cpu"
+  expect send("flo", "WAIT") == "PAGE 13 1 3600 web disk"
+  expect ask("TROUBLES web") == "OK disk 11 paging cpu 12 paging"
+}
+
+fn acknowledged_troubles_are_quiet() {
+  expect ask("QUIET web") == "OK 1h0m0s"
+  for id in 12..=13 { expect send("flo", "ACK {id}") == "OK" }
+  expect ask("QUIET web 2s") == "OK"
+
+  began = Clock.monotonic()
+  expect send("flo", "ACK 11") == "OK"
+  wait_until(began + 1s)
+  expect ask("RAISE web disk") == "OK 11"
+  expect ask("TROUBLES web") == "OK disk 11 quiet cpu 12 quiet"
+  wait_until(began + 2.5s)
+  expect ask("TROUBLES web") == "OK cpu 12 quiet"
+  expect ask("RAISE web disk 99% full") == "OK 14"
+}
+
+fn troubles_outlast_a_kill() {
+  kill()
+  close("flo")
+  start([])
+  expect ask("QUIET web") == "OK 2s"
+  expect ask("RAISE web cpu") == "OK 12"
+  expect ask("RAISE web disk") == "OK 14"
+  for _ in 0..2 { expect ask("CLEAR web cpu") == "OK" }
+  expect ask("RAISE web cpu") == "OK 15"
+
+  connect_pager("flo", 1)
+  page = send("flo", "WAIT")
+  expect page.starts_with("PAGE 14 ") and page.ends_with(" web raised disk")
+  expect send("flo", "WAIT").starts_with("PAGE 15 ")
+  expect ask("CLEAR web disk") == "OK"
+  expect send("flo", "ACK 14") == "OK"
+  expect ask("RAISE web disk") == "OK 16"
+  expect send("flo", "WAIT").starts_with("PAGE 16 ")
+  for id in 15..=16 { expect send("flo", "ACK {id}") == "OK" }
+}
+
+fn repeats_do_not_put_off_a_climb() {
+  connect_pager("bo", 2)
+  expect send("bo", "WAIT") == ""
+  began = Clock.monotonic()
+  for time in [0s, 1s, 1.5s] {
+    wait_until(began + time)
+    expect ask("RAISE db disk full") == "OK 17"
+  }
+
+  expect receive_at("bo", began + 2s) == "PAGE 17 2 3600 db raised disk full"
+  expect send("bo", "ACK 17") == "OK"
+}
+
+// Returns a line that arrives within moments of `time`, and not before.
+fn receive_at(responder: Str, time: MonotonicTime) -> Text {
+  expect receive(responder, time - 10ms - Clock.monotonic()) == ""
+  receive(responder, 100ms)
+}
+
+fn a_cleared_page_does_not_climb() {
+  expect send("bo", "WAIT") == ""
+  began = Clock.monotonic()
+  expect ask("RAISE db lag high") == "OK 18"
+  expect send("flo", "WAIT").starts_with("PAGE 18 ")
+  _ = write_bytes("flo", "WAIT\n", 0s)
+  wait_until(began + 500ms)
+  expect ask("CLEAR db lag") == "OK"
+  expect receive_at("flo", began + 2s) == "PAGE 18 1 2 db cleared lag high"
+
+  wait_until(began + 2.5s)
+  expect ask("RAISE db lag higher") == "OK 19"
+  expect send("flo", "ACK 18") == "OK"
+  expect ask("TROUBLES db") == "OK disk 17 quiet lag 19 paging"
+  expect receive_at("bo", began + 4.5s) == "PAGE 19 2 3600 db raised lag higher"
+  expect send("bo", "ACK 19") == "OK"
+}
+
+fn a_page_that_came_back_climbs() {
+  expect send("bo", "WAIT") == ""
+  began = Clock.monotonic()
+  for _ in 0..2 {
+    expect ask("RAISE db link") == "OK 20"
+    expect ask("CLEAR db link") == "OK"
+  }
+
+  expect receive_at("bo", began + 2s) == "PAGE 20 2 3600 db cleared link"
+  expect send("bo", "ACK 20") == "OK"
+}
+
+fn a_service_fills_up() {
+  expect ask("LADDER big 1h") == "OK"
+  for i in 1..=1_000 { expect send("monitor", "RAISE big k{i}") == "OK {20 + i}" }
+  expect ask("RAISE big k1001") == "ERR too_many_pages"
+  expect ask("RAISE big k1") == "OK 21"
+  for id in 21..=1_020 { take_and_acknowledge(id) }
+
+  expect ask("RAISE big k1001") == "OK 1021"
+  take_and_acknowledge(1_021)
+  expect ask("RAISE big k2") == "OK 22"
+  expect ask("RAISE big k1") == "OK 1022"
+  take_and_acknowledge(1_022)
+}
+
+fn odd_requests_are_answered() {
+  for request in ["RAISE nope k", "CLEAR nope k", "QUIET nope", "TROUBLES nope"] {
+    expect ask(request) == "ERR unknown_service"
+  }
+
+  for request in ["CLEAR api k", "TROUBLES api"] { expect ask(request) == "OK" }
+  reply = write_bytes("careless", "RAISE api\n", 1s)
+  expect reply.bytes() == "ERR bad_request\n" and reply.is_closed()
+}
