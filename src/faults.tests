@@ -120,3 +120,61 @@ test "whatever fails, a page escalates, and its tier doesn't go back" {
     expect wait_for_page("cy").starts_with("PAGE 1 2 ")
   })
 }
+
+test "whatever fails, a confirmed RAISE leaves one raised page, and a confirmed ACK one quiet trouble" {
+  with_server(() => {
+    expect ask("LADDER db 1h") == "OK"
+    expect ask("RAISE db cpu") == "OK 1"
+    connect_pager("ann", 1)
+    expect send("ann", "WAIT").starts_with("PAGE 1 ")
+
+    requests = [("ann", "ACK 1"), ("first", "RAISE db disk"), ("second", "RAISE db disk")]
+    replies = simulate(() => tasks.map(requests, ((client, request)) => send(client, request)))
+
+    troubles = ask("TROUBLES db")
+    is_acknowledged = ask("STATUS 1") == "OK acknowledged ann"
+    if replies[0] == "OK" { expect is_acknowledged }
+    expect troubles.trim_suffix(" disk 2 paging")
+      == if is_acknowledged { "OK cpu 1 quiet" } else { "OK cpu 1 paging" }
+    for reply in replies[1..] {
+      if reply.starts_with("OK") {
+        expect reply == "OK 2" and troubles.ends_with(" disk 2 paging")
+      }
+    }
+  })
+}
+
+test "whatever fails, acknowledging a page that said it had cleared makes nothing quiet" {
+  with_server(() => {
+    expect ask("LADDER db 1h") == "OK"
+    expect ask("RAISE db disk") == "OK 1"
+    expect ask("CLEAR db disk") == "OK"
+    connect_pager("ann", 1)
+
+    // The trouble comes back just as ann asks for its page.
+    requests = [("ann", "WAIT"), ("monitor", "RAISE db disk")]
+    replies = simulate(() => tasks.map(requests, ((client, request)) => send(client, request)))
+    if not replies[0].ends_with(" db cleared disk") { return }
+    if replies[1].starts_with("OK") { expect replies[1] == "OK 2" }
+
+    expect ask("RAISE db disk") == "OK 2"
+    expect send("phone", "PAGER ann 1") == "OK"
+    expect send("phone", "ACK 1") == "OK"
+    expect ask("TROUBLES db") == "OK disk 2 paging"
+  })
+}
+
+test "when a CLEAR races with an ACK, the trouble isn't left quiet" {
+  with_server(() => {
+    expect ask("LADDER db 1h") == "OK"
+    expect ask("RAISE db disk") == "OK 1"
+    connect_pager("ann", 1)
+    expect send("ann", "WAIT").starts_with("PAGE 1 ")
+
+    requests = [("ann", "ACK 1"), ("monitor", "CLEAR db disk")]
+    replies =
+      simulate(only: [], () => tasks.map(requests, ((client, request)) => send(client, request)))
+    expect replies == ["OK", "OK"]
+    expect ask("RAISE db disk") == "OK 2"
+  })
+}

@@ -1,7 +1,7 @@
 // Troubles, as monitors and pagers see them.
 import tasks
 import server/scenarios {
-  count_files_containing, move_clock, power_loss, send_sigterm, start, wait,
+  count_files_containing, move_clock, power_loss, send_sigterm, set_disk_fault, start, wait,
 }
 import ./clients { ask, block_pager, connect_pager, receive, send, with_server }
 
@@ -257,6 +257,27 @@ test "a trouble's key leaves the disk once its quiet time is up" {
     send_sigterm()
     expect count_files_containing("slow-replica") > 0
     expect count_files_containing("lost-backup") == 0
+  })
+}
+
+test "while the disk is full, no trouble changes, but a quiet time still ends" {
+  with_server(() => {
+    make_quiet()
+    expect ask("RAISE db cpu hot") == "OK 2"
+    set_disk_fault(:full)
+    for request in ["RAISE db cpu hotter", "RAISE db link", "CLEAR db cpu", "QUIET db 1h"] {
+      expect ask(request) == "ERR unavailable"
+    }
+
+    expect ask("TROUBLES db") == "OK disk 1 quiet cpu 2 paging"
+    wait(1m)
+    expect ask("TROUBLES db") == "OK cpu 2 paging"
+
+    set_disk_fault(:ok)
+    wait(10s)
+    expect ask("QUIET db") == "OK 1m0s"
+    expect send("ann", "WAIT").ends_with(" db raised cpu hot")
+    expect ask("RAISE db disk") == "OK 3"
   })
 }
 
