@@ -37,6 +37,8 @@ pub type Board {
   pub readonly trouble_pages: Map<(Name, Name), PageId> = Map(),
   pub readonly quiet_times: Map<Name, Timeout> = Map(),  // For the services that have set one.
   pub readonly quiet: Map<Name, QuietTroubles> = Map(),  // By service.
+  // No quiet time ends before this. The dispatcher reads it after every command.
+  pub readonly next_quiet_end: Moment? = none,
 }
   // A page is open or acknowledged, and never both. Its id isn't used again.
   claim every id, _ in @open { id < @next_id and not @acknowledged.has(id) }
@@ -371,6 +373,7 @@ pub fn Board.acknowledge(edit self, id: PageId, responder: Name, now: Moment) {
     if trouble.state is :raised {
       quiet = Quiet { id, since: now, until: now + quiet_time_in(@quiet_times, page.service) }
       @quiet.get_or_insert(page.service, QuietTroubles()).add(trouble.key, quiet)
+      @next_quiet_end = min(@next_quiet_end else quiet.until, quiet.until)
     }
   }
 
@@ -491,7 +494,7 @@ pub fn Board.outlook(self, now: Moment) -> Outlook {
     any _, page in @open { timeout_ends(page) == next }
   }
 
-  var outlook = Outlook { next_quiet_end: @next_quiet_end() }
+  var outlook = Outlook { next_quiet_end: @next_quiet_end }
   for _, page in @open {
     if page.is_on_offer(now) { _ = outlook.ready_tiers.add(page.tier) }
     if page.holder is some(holder) { _ = outlook.holders.add(holder.session) }

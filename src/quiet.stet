@@ -12,7 +12,7 @@ pub data Quiet { id: PageId, since: Moment, until: Moment }
 pub type QuietTroubles {
   // The one that was acknowledged earliest is first. Quiet times vary, so it may not end first.
   pub readonly by_key: Map<Name, Quiet> = Map(),
-  // This saves looking through them all, which the dispatcher would do after every command.
+  // None of them ends before this, so there's no need to look through them until then.
   pub readonly next_end: Moment? = none,
 }
 
@@ -30,22 +30,19 @@ pub fn QuietTroubles.add(edit self, key: Name, quiet: Quiet) {
   @forget_ended(quiet.since)
   if @by_key.size >= max_quiet_troubles { @forget(@by_key.key_at(0)) }
   @by_key[key] = quiet
-  @next_end = earliest_end(@by_key)
+  @next_end = min(@next_end else quiet.until, quiet.until)
 }
 
 pub fn QuietTroubles.forget(edit self, key: Name) {
-  if not @by_key.has(key) { return }
-  @by_key.retain((other, _) => other != key)  // `swap_remove` would change the order.
-  @next_end = earliest_end(@by_key)
+  // `swap_remove` would change the order.
+  if @by_key.has(key) { @by_key.retain((other, _) => other != key) }
 }
 
 pub fn QuietTroubles.forget_ended(edit self, now: Moment) {
   if @next_end is some(end) and now < end { return }
   @by_key.retain((_, quiet) => now < quiet.until)
-  @next_end = earliest_end(@by_key)
+  @next_end = @by_key.map((_, quiet) => quiet.until).min()
 }
-
-fn earliest_end(by_key: Map<Name, Quiet>) -> Moment? { by_key.map((_, quiet) => quiet.until).min() }
 
 // Returns the latest time at which one of these was acknowledged.
 pub fn QuietTroubles.latest_time(self) -> Moment? { @by_key.map((_, quiet) => quiet.since).max() }

@@ -30,10 +30,7 @@ pub fn Board.clear(edit self, service: Name, key: Name) {
 pub fn Board.end_quiet_times(edit self, now: Moment) {
   for _, edit troubles in @quiet { troubles.forget_ended(now) }
   @quiet.retain((_, troubles) => not troubles.by_key.is_empty())
-}
-
-fn Board.next_quiet_end(self) -> Moment? {
-  @quiet.filter_map((_, troubles) => troubles.next_end).min()
+  @next_quiet_end = @quiet.filter_map((_, troubles) => troubles.next_end).min()
 }
 
 pub fn Board.set_quiet_time(edit self, service: Name, time: Timeout) {
