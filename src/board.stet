@@ -2,7 +2,7 @@
 must only panic explicitly
 
 import bytes { Bytes }
-import ./page { Holder, Page }
+import ./page { Holder, Page, Trouble }
 import ./quiet { Quiet, QuietTroubles }
 import ./terms { Ladder, Name, PageId, SessionId, Tier, Timeout }
 
@@ -44,8 +44,28 @@ pub type Board {
   claim every id, _ in @open { id < @next_id and not @acknowledged.has(id) }
   claim every id, _ in @acknowledged { id < @next_id }
 
-  // **No page is lost.** A page stays open, with the same alert, until it's acknowledged by someone
-  // who received it.
+  // **A trouble has at most one page** that isn't cleared for good, and then it isn't quiet.
+  claim every id, page in @open {
+    if page.trouble is some(trouble) and trouble.state is not :cleared_for_good {
+      @trouble_pages.get((page.service, trouble.key)) == id
+    }
+  }
+
+  claim every (service, key), id in @trouble_pages {
+    @open.get(id) is some(page)
+      and page.service == service
+      and page.trouble is some(trouble)
+      and trouble.key == key
+      and trouble.state is not :cleared_for_good
+      and not (@quiet.get(service) is some(troubles) and troubles.by_key.has(key))
+  }
+
+  claim every _, troubles in @quiet {
+    if troubles.next_end is some(end) { @next_quiet_end is some(next) and next <= end }
+  }
+
+  // **No page is lost.** A page stays open, for the same service and key, until it's acknowledged
+  // by someone who received it.
   claim every method {
     every id, was in old @open {
       if @open.get(id) is some(page) {
@@ -127,8 +147,29 @@ pub type Board {
     }
   }
 
-  // A ladder only changes when it's set, and so does the clock's offset.
+  // **A page that was sent as cleared stays cleared for good.**
+  claim every method {
+    every id, was in old @open {
+      if @open.get(id) is some(page) and was.trouble?.state == :cleared_for_good {
+        page.trouble?.state == :cleared_for_good
+      }
+    }
+  }
+
+  // Nothing else changes a page's trouble, or which troubles are quiet.
+  claim every method except [raise, clear, deliver, escalate] {
+    every id, was in old @open {
+      if @open.get(id) is some(page) { page.trouble == was.trouble }
+    }
+  }
+
+  claim every method except [raise, clear, acknowledge, end_quiet_times] {
+    identical(@quiet, old @quiet)
+  }
+
+  // A ladder only changes when it's set, and so do a quiet time and the clock's offset.
   claim every method except [set_ladder] { identical(@ladders, old @ladders) }
+  claim every method except [set_quiet_time] { identical(@quiet_times, old @quiet_times) }
   claim every method except [set_clock_offset] { @clock_offset == old @clock_offset }
 
 pub Board is Bytes { is_saved = true }
@@ -237,6 +278,17 @@ pub fn Board.deliver(edit self, tier: Tier, holder: Holder, now: Moment) -> Deli
       and result.page.holder == holder
       and result.page.was_sent
       and now < timeout_ends(result.page) == timeout_ends(was)
+  }
+
+  // A page that goes out as cleared is cleared for good. Sending it changes nothing else about its
+  // trouble.
+  claim if succeeds {
+    if (old @open)[result.id].trouble is some(was) {
+      result.page.trouble
+        == Trouble { ..was, state: if was.state is :raised { :raised } else { :cleared_for_good } }
+    } else {
+      result.page.trouble is none
+    }
   }
 
   // No page is passed over for one that's behind it in the queue.
@@ -364,6 +416,32 @@ pub fn Board.acknowledge(edit self, id: PageId, responder: Name, now: Moment) {
     if (old @open).has(id) { fails :not_received } else { fails :unknown_page }
   }
 
+  // A raised page's trouble is quiet from now, for the time that its service has now.
+  claim if succeeds
+      and (old @open).get(id) is some(page)
+      and page.trouble is some(trouble)
+      and trouble.state is :raised {
+    quiet_in(self, page.service, trouble.key) is some(quiet)
+      and (quiet.id, quiet.since) == (id, now)
+      and quiet.until == now + (@quiet_times.get(page.service) else 1h)
+  }
+
+  // **No other trouble becomes quiet,** and a cleared page or an ALERT's makes none quiet.
+  claim every service: Name, key: Name {
+    quiet_in(self, service, key) is none
+      or quiet_in(self, service, key) == quiet_in(old self, service, key)
+      or (succeeds and is_raised((old @open)[id], service, key))
+  }
+
+  // Another trouble stays quiet, unless this makes one too many for its service.
+  claim every service: Name, key: Name {
+    if is_quiet(old self, service, key, now) and not is_quiet(self, service, key, now) {
+      (old @open)[id].service == service
+        and (old @open)[id].trouble?.state == :raised
+        and (old @quiet)[service].by_key.size == 1_000
+    }
+  }
+
   if @acknowledged.get(id) is some(first) { fail Refusal.already_acknowledged(first) }
   page = @open.get(id) else fail Refusal.unknown_page
   if not page.recipients.has(responder) { fail Refusal.not_received }
@@ -412,6 +490,8 @@ pub fn Board.escalate(edit self, now: Moment) {
           and not page.was_sent
           and page.holder is none
           and page.recipients == was.recipients
+          and page.trouble?.state == was.trouble?.state
+          and page.trouble?.came_back != true
       } else {
         page == was
       }
@@ -453,6 +533,10 @@ pub fn Board.status(self, id: PageId) -> Status {
 // Returns the latest time at which an open page's timeout or a quiet time began.
 pub fn Board.latest_time(self) -> Moment? {
   claim every _, page in @open { result is some(latest) and page.since <= latest }
+  claim every _, troubles in @quiet {
+    every _, quiet in troubles.by_key { result is some(latest) and quiet.since <= latest }
+  }
+
   claim if result is some(latest) {
     (any _, page in @open { page.since == latest }) or any _, troubles in @quiet {
       any _, quiet in troubles.by_key { quiet.since == latest }
@@ -481,7 +565,14 @@ pub fn Board.outlook(self, now: Moment) -> Outlook {
       and next <= timeout_ends(page)
   }
 
-  // Nor is anything made up, which would have the dispatcher or a pager ask in vain without end.
+  // Nor is the end of any quiet time.
+  claim every _, troubles in @quiet {
+    every _, quiet in troubles.by_key {
+      result.next_quiet_end is some(next) and next <= quiet.until
+    }
+  }
+
+  // Nor is any page made up, which would have the dispatcher or a pager ask in vain without end.
   claim every tier in result.ready_tiers {
     any _, page in @open { page.tier == tier and is_queued_in_time(page, now) }
   }

@@ -4,8 +4,8 @@ import bytes { Bytes }
 import error
 import server/state_machine
 import ./board {
-  Board, Delivery, Listing, Outlook, Refusal, Status, is_queued_in_time, tier_after_timeout,
-  timeout_ends,
+  Board, Delivery, Listing, Outlook, Refusal, Status, is_queued_in_time, is_quiet, is_raised,
+  quiet_in, tier_after_timeout, timeout_ends,
 }
 import ./page { Holder }
 import ./terms { Ladder, Name, PageId, SessionId, Tier, Timeout }
@@ -154,6 +154,32 @@ fn execute(edit board: Board, command: Command) -> Answer {
     }
   }
 
+  // A trouble only becomes quiet when its raised page is acknowledged, and a page that goes out as
+  // cleared is never raised again.
+  claim every service: Name, key: Name {
+    if quiet_in(board, service, key) is some(quiet) and quiet_in(old board, service, key) != quiet {
+      command is :acknowledge(id, _) | :acknowledge_at(id, _, _)
+        and (old board.open).get(id) is some(was)
+        and is_raised(was, service, key)
+    }
+  }
+
+  claim if succeeds and result is :delivered(delivery) { delivery.page.trouble?.state != :cleared }
+  claim every id, was in old board.open {
+    if board.open.get(id) is some(page) and was.trouble?.state == :cleared_for_good {
+      page.trouble?.state == :cleared_for_good
+    }
+  }
+
+  // A raised page is only cleared by a CLEAR of its own trouble.
+  claim every id, was in old board.open {
+    if board.open.get(id) is some(page)
+        and was.trouble?.state == :raised
+        and page.trouble?.state != :raised {
+      command is :clear(service, key) and is_raised(was, service, key)
+    }
+  }
+
   // A command that isn't refused has done what it was asked, and its answer is true.
   claim if succeeds {
     match command {
@@ -169,10 +195,16 @@ fn execute(edit board: Board, command: Command) -> Answer {
       :acknowledge(id, responder) | :acknowledge_at(id, responder, _) =>
         board.acknowledged.get(id) == responder
       :set_clock_offset(offset) => board.clock_offset == offset
-      :raise(service, key, message, _) => result is :raised(id)
-        and board.open.get(id) is some(page)
-        and (page.service, page.trouble?.key, page.message) == (service, key, message)
-      :clear(service, key) => Board.clear(_, service, key) returned _
+      :raise(service, key, message, now) => result is :raised(id)
+        and if is_quiet(board, service, key, now) {
+          quiet_in(board, service, key)?.id == id
+        } else {
+          board.open.get(id) is some(page)
+            and is_raised(page, service, key)
+            and page.message == message
+        }
+      :clear(service, key) => quiet_in(board, service, key) is none
+        and every _, page in board.open { not is_raised(page, service, key) }
       :set_quiet_time(service, time) => board.quiet_times.get(service) == time
       :release(_) | :escalate(_) | :end_quiet_times(_) => true
     }

@@ -27,6 +27,9 @@ claim never uses engine.deliver except [Pager.wait_for_page]
 claim never uses Pager.acknowledge except [talk.respond]
 claim never uses Pager.wait_for_page except [talk.respond]
 
+// Nor is a trouble cleared any other way.
+claim never uses engine.clear except [talk.respond]
+
 // Nothing gets around those by sending the engine a command of its own.
 claim never uses state_machine.execute except [
   engine.set_ladder,

@@ -15,6 +15,8 @@ pub type QuietTroubles {
   // None of them ends before this, so there's no need to look through them until then.
   pub readonly next_end: Moment? = none,
 }
+  claim @by_key.size <= 1_000
+  claim every _, quiet in @by_key { @next_end is some(end) and end <= quiet.until }
 
 pub QuietTroubles is Bytes
 
@@ -27,6 +29,20 @@ pub fn QuietTroubles.find(self, key: Name, now: Moment) -> PageId? {
 }
 
 pub fn QuietTroubles.add(edit self, key: Name, quiet: Quiet) {
+  claim @by_key.get(key) == quiet
+  claim every other, kept in @by_key { other == key or (old @by_key).get(other) == kept }
+
+  // Another is only forgotten if its time is up, or it's the first of 1,000 whose time isn't.
+  claim every other, was in old @by_key {
+    still_quiet = (old @by_key).filter((_, each) => quiet.since < each.until)
+    other == key
+      or @by_key.has(other)
+      or was.until <= quiet.since
+      or ((old @by_key).size == 1_000
+        and still_quiet.size == 1_000
+        and other == still_quiet.key_at(0))
+  }
+
   @forget_ended(quiet.since)
   if @by_key.size >= max_quiet_troubles { @forget(@by_key.key_at(0)) }
   @by_key[key] = quiet
@@ -34,11 +50,22 @@ pub fn QuietTroubles.add(edit self, key: Name, quiet: Quiet) {
 }
 
 pub fn QuietTroubles.forget(edit self, key: Name) {
+  claim every other: Name {
+    @by_key.get(other) == if other == key { none } else { (old @by_key).get(other) }
+  }
+
   // `swap_remove` would change the order.
   if @by_key.has(key) { @by_key.retain((other, _) => other != key) }
 }
 
 pub fn QuietTroubles.forget_ended(edit self, now: Moment) {
+  claim every key: Name {
+    @by_key.get(key)
+      == if (old @by_key).get(key) is some(quiet) and now < quiet.until { quiet } else { none }
+  }
+
+  claim if @next_end is some(end) { now < end }
+
   if @next_end is some(end) and now < end { return }
   @by_key.retain((_, quiet) => now < quiet.until)
   @next_end = @by_key.map((_, quiet) => quiet.until).min()

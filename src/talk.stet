@@ -85,6 +85,15 @@ fn respond(edit connection: listener.Connection, edit pager: Pager?, request: Re
     any engine.open_page returned id { result == "OK {id}" }
   }
 
+  // So are a RAISE and a CLEAR, and nothing else raises or clears a trouble.
+  claim before engine.raise(service, key, message, _) { request == :raise(service, key, message) }
+  claim if request is :raise(_, _, _) and succeeds {
+    any engine.raise returned id { result == "OK {id}" }
+  }
+
+  claim before engine.clear(service, key) { request == :clear(service, key) }
+  claim if request is :clear(service, key) and succeeds { engine.clear(service, key) returned _ }
+
   // Only a request to set a ladder sets one, and only a WAIT takes a page.
   claim before engine.set_ladder(service, ladder) { request == :set_ladder(service, ladder) }
   claim before engine.deliver(_, _, _) { request is :wait(_) }

@@ -4,8 +4,92 @@ part of board
 
 const default_quiet_time = 1h
 
+// This may be one whose time is up, but that hasn't been removed yet.
+pub spec fn quiet_in(board: Board, service: Name, key: Name) -> Quiet? {
+  if board.quiet.get(service) is some(troubles) { troubles.by_key.get(key) } else { none }
+}
+
+pub spec fn is_quiet(board: Board, service: Name, key: Name, now: Moment) -> Bool {
+  quiet_in(board, service, key) is some(quiet) and now < quiet.until
+}
+
+pub spec fn is_raised(page: Page, service: Name, key: Name) -> Bool {
+  page.service == service
+    and page.trouble is some(trouble)
+    and trouble.key == key
+    and trouble.state is :raised
+}
+
+// Whether this is the trouble's page, and no pager has been sent it as cleared.
+spec fn is_current(page: Page, service: Name, key: Name) -> Bool {
+  page.service == service
+    and page.trouble is some(trouble)
+    and trouble.key == key
+    and trouble.state is not :cleared_for_good
+}
+
 // Returns the id of the trouble's page, and only opens one if it has none and isn't quiet.
 pub fn Board.raise(edit self, service: Name, key: Name, message: Text, now: Moment) -> PageId {
+  // **The trouble is left either quiet or with exactly one raised page.**
+  claim if succeeds {
+    (is_quiet(self, service, key, now) or @open.has(result)) and every id, page in @open {
+      is_raised(page, service, key) == (id == result and not is_quiet(self, service, key, now))
+    }
+  }
+
+  // It's only refused for an unknown service, or if it needs a page and there's no room.
+  claim succeeds
+    == (old @ladders.has(service)
+      and (is_quiet(old self, service, key, now)
+        or (any _, was in old @open { is_current(was, service, key) })
+        or (old @open.size < 10_000
+          and (old @open).count((_, page) => page.service == service) < 1_000)))
+  claim if fails { identical(self, old self) }
+
+  // A quiet trouble gets the acknowledged page's id, and nothing changes.
+  claim if succeeds and is_quiet(old self, service, key, now) {
+    quiet_in(self, service, key)?.id == result and identical(self, old self)
+  }
+
+  // A trouble that has a page keeps it, with the new message. No other page changes.
+  claim if succeeds {
+    every id, was in old @open {
+      if is_current(was, service, key) {
+        id == result
+          and @next_id == old @next_id
+          and @open[id].message == message
+          and @open[id].trouble?.came_back
+            == (was.trouble?.came_back == true or was.trouble?.state == :cleared)
+      } else {
+        @open.get(id) == was
+      }
+    }
+  }
+
+  // Any other gets one new page, just as an alert does.
+  claim every id, page in @open {
+    if not (old @open).has(id) {
+      succeeds
+        and id == result
+        and id == old @next_id
+        and (page.message, page.ladder, page.tier) == (message, @ladders[service], 1)
+        and page.joined == now
+        and page.since == now
+        and not page.was_sent
+        and page.holder is none
+        and page.recipients.is_empty()
+        and page.trouble == Trouble { key, state: :raised, came_back: false }
+    }
+  }
+
+  // It makes no trouble quiet, and ends no quiet time early.
+  claim every other_service: Name, other_key: Name {
+    quiet_in(self, other_service, other_key) == quiet_in(old self, other_service, other_key)
+      or (quiet_in(self, other_service, other_key) is none
+        and not is_quiet(old self, other_service, other_key, now))
+  }
+
+  if not @ladders.has(service) { fail Refusal.unknown_service }
   if @quiet.get(service)?.find(key, now) is some(id) { return id }
   if @trouble_pages.get((service, key)) is some(id) {
     @open[id].raise_again(message)
@@ -20,6 +104,25 @@ pub fn Board.raise(edit self, service: Name, key: Name, message: Text, now: Mome
 }
 
 pub fn Board.clear(edit self, service: Name, key: Name) {
+  claim succeeds == @ladders.has(service)
+  claim if fails { identical(self, old self) }
+
+  // The trouble's raised page becomes cleared, and no other page changes.
+  claim every id, was in old @open {
+    if succeeds and is_raised(was, service, key) and was.trouble is some(trouble) {
+      @open[id].trouble == Trouble { ..trouble, state: :cleared }
+    } else {
+      @open.get(id) == was
+    }
+  }
+
+  // If it was quiet it's forgotten, and no other trouble is.
+  claim if succeeds { quiet_in(self, service, key) is none }
+  claim every other_service: Name, other_key: Name {
+    (other_service == service and other_key == key)
+      or quiet_in(self, other_service, other_key) == quiet_in(old self, other_service, other_key)
+  }
+
   if not @ladders.has(service) { fail Refusal.unknown_service }
   if @trouble_pages.get((service, key)) is some(id) { @open[id].clear() }
   if edit @quiet.get(service) is some(troubles) { troubles.forget(key) }
@@ -28,12 +131,36 @@ pub fn Board.clear(edit self, service: Name, key: Name) {
 // A RAISE doesn't depend on this having run. But without it a trouble would be kept forever, and
 // would be quiet again if the server started with its clock set back.
 pub fn Board.end_quiet_times(edit self, now: Moment) {
+  // It forgets exactly the troubles whose time is up, and pages nobody.
+  claim every service: Name, key: Name {
+    quiet_in(self, service, key)
+      == if is_quiet(old self, service, key, now) { quiet_in(old self, service, key) } else { none }
+  }
+
+  claim identical(@open, old @open)
+
+  // The dispatcher won't find it due again straight away.
+  claim if @next_quiet_end is some(end) { now < end }
+
   for _, edit troubles in @quiet { troubles.forget_ended(now) }
+  prove every service, was in old @quiet {
+    @quiet.get(service) is some(troubles) and every key: Name {
+      troubles.by_key.get(key)
+        == if was.by_key.get(key) is some(quiet) and now < quiet.until { quiet } else { none }
+    }
+  }
+
   @quiet.retain((_, troubles) => not troubles.by_key.is_empty())
   @next_quiet_end = @quiet.filter_map((_, troubles) => troubles.next_end).min()
 }
 
 pub fn Board.set_quiet_time(edit self, service: Name, time: Timeout) {
+  claim succeeds == @ladders.has(service)
+  claim if succeeds { @quiet_times.get(service) == time } else { identical(self, old self) }
+  claim every other: Name {
+    other == service or @quiet_times.get(other) == (old @quiet_times).get(other)
+  }
+
   if not @ladders.has(service) { fail Refusal.unknown_service }
   @quiet_times[service] = time
 }
