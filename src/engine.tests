@@ -1,4 +1,5 @@
 // The engine on a fake disk, which a test can look into between any two steps.
+import codec
 import sim
 import system { FakeDisk }
 import tasks
@@ -70,4 +71,31 @@ test "at every step, whatever fails, each unacknowledged page is on the disk" {
       }
     })
   }
+}
+
+// What the last build without troubles saved: a Board with two alerts on a ladder of two tiers, the
+// first of them sent to ann, and the command that acknowledges it.
+const earlier_board = """
+  8597170b3cb9b069caeed464018a00004d19ab1c0021162cbb88c9bbcec958e991ef0200006143616e6e4161426462ea
+  0200a3e11100a3e11182a88f8fb10143616e6e0101028a00004d19ab1c0021162cbb88c9bbcec958e991ef0200006041
+  62426462ea0200a3e11100a3e111e00100030062426462ea0200a3e11100a3e11160
+  """
+const earlier_command = "c2e5030143616e6e"
+
+fn from_hex(text: Str) -> List<u8> {
+  codec.from_hex(text.replace("\n", "")) else panic("it's hex")
+}
+
+test "a snapshot and a log from before troubles still open, and their pages are alerts" {
+  var board = bytes.try_decode<Board>(from_hex(earlier_board)) else panic("it doesn't open")
+  command = bytes.try_decode<Command>(from_hex(earlier_command)) else panic("it doesn't open")
+  _ = execute(edit board, command)
+  expect board.status(1) == :acknowledged("ann")
+
+  now = Moment.epoch()
+  expect board.quiet_time("db") == 1h and board.troubles("db", now) == []
+  board.clear("db", "b")
+  expect board.raise("db", "b", "", now) == 3
+  board.escalate(now + 5m)
+  expect board.open[2].tier == 2
 }
