@@ -4,6 +4,9 @@
 - Should cleared pages count toward a service's 1,000? They're open, so they do. If nobody at tier 1
   acknowledges, a trouble that comes and goes can leave one there each time. Tier 2 never hears of
   them, and in the end they leave no room for that service's next alert.
+- Does "data that today's program saved still opens" include what it left in a crash? As with every
+  upgrade, that data is refused until it's started once with `DATA_NEW_RULES=1`, since the server
+  can't tell which build wrote it, and that isn't safe for older ones.
 
 ## Rules that must always hold
 1. No page is lost. Until it's acknowledged, it's queued, or delivered with a deadline, even if the

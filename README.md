@@ -1,7 +1,8 @@
 # oncall
 A TCP server that pages responders about alerts. Each service has a ladder of tiers, each with a
-timeout. A page starts at tier 1, and climbs whenever a timeout passes with no acknowledgment. At the
-top it repeats. If its pager disconnects, it's offered again.
+timeout. A page starts at tier 1, and climbs whenever a timeout passes with no acknowledgment. At
+the top it repeats. If its pager disconnects, it's offered again. A monitor that repeats its alerts
+can raise a trouble instead, which pages once, and clear it when it's over.
 
 Each tier has a queue. A page joins the back when it reaches the tier, and pages that join at the
 same moment go by id. A repeat gets a new deadline, and goes to the back only if it was sent to a
@@ -13,11 +14,12 @@ doesn't go back to the lower tiers, so it reaches nobody.
     stet build
     tmp/main --listen 127.0.0.1:7000 --data data
 
-Ladders and pages are saved in the `--data` folder before a client gets its reply. There's no sign-in
-or encryption, so listen only on a private network. Stop the server with SIGTERM before you replace
-it, since a new build won't start on data that another left in a crash. Don't override that with
-`DATA_NEW_RULES=1`, since builds that order pages differently would replay different deliveries. An
-older build may not read a newer one's data, so copy the folder if you may roll back.
+Ladders, pages and troubles are saved in the `--data` folder before a client gets its reply. There's
+no sign-in or encryption, so listen only on a private network. Stop the server with SIGTERM before
+you replace it, since a new build won't start on data that another left in a crash. Overriding that
+with `DATA_NEW_RULES=1` is safe only for data from the last build before troubles, since builds that
+order pages differently would replay different deliveries. An older build may not read a newer one's
+data, so copy the folder if you may roll back.
 
 Any line-based client will do. In another terminal, with bash:
 
@@ -31,19 +33,55 @@ Any line-based client will do. In another terminal, with bash:
     say ACK 1                # OK
     say ACK 1                # ERR already_acknowledged bo
 
+A monitor raises a trouble as often as it likes, and clears it:
+
+    say RAISE db lag 10s behind   # OK 2
+    say RAISE db lag 40s behind   # OK 2, the same page
+    say TROUBLES db               # OK lag 2 paging
+    say WAIT                      # PAGE 2 2 600 db raised lag 40s behind, after 3 s
+    say ACK 2                     # OK
+    say RAISE db lag 50s behind   # OK 2, and nobody is paged
+    say TROUBLES db               # OK lag 2 quiet
+    say CLEAR db lag              # OK
+    say TROUBLES db               # OK
+
+## Troubles
+A trouble is a service and a key. Its first `RAISE` opens a page, as `ALERT` does. While that page
+is open, another `RAISE` gives the same id and replaces the message, even with an empty one. Neither
+a `RAISE` nor a `CLEAR` changes a page's tier, deadline, place or pager, or sends it again.
+
+**Acknowledging a raised page makes its trouble quiet,** for the quiet time that its service has
+then, which starts as an hour. Meanwhile a `RAISE` gives that page's id, and changes nothing. When
+the time is up, or at a `CLEAR`, the trouble is forgotten, and the next `RAISE` opens a new page. A
+service has at most 1,000 quiet troubles, and one more forgets the one acknowledged earliest.
+
+**A `CLEAR` makes an open page cleared.** It then repeats at its tier in place of climbing, until
+it's acknowledged, and that starts no quiet time. A `RAISE` makes it raised again, and it then
+climbs at its next deadline, even if it's cleared again by then. But once a pager has been sent it
+as `cleared`, it stays cleared for good, and a `RAISE` opens a new page.
+
 ## The protocol
 A request is one line, and gets one line in reply. `seconds` is the time left until the page
-escalates or repeats. A `PAGE` line can be longer than its alert was, up to 13,000 bytes.
+escalates or repeats. A `PAGE` line can be longer than its alert was, up to 13,000 bytes, and a
+reply to `TROUBLES` up to 200,000.
 
 | Request | Reply | What it does |
 |-|-|-|
 | `LADDER service timeout…` | `OK` | Sets a timeout for each tier, such as `90s`, `5m` or `1h30m` |
 | `LADDER service` | `OK timeout…` | Shows a ladder |
 | `ALERT service [message]` | `OK id` | Opens a page |
+| `RAISE service key [message]` | `OK id` | Opens a page for a trouble, unless it has one or is quiet |
+| `CLEAR service key` | `OK` | Says that a trouble is over, even if there's nothing to clear |
+| `QUIET service timeout` | `OK` | Sets the quiet time for later `ACK`s. Replacing the ladder keeps it |
+| `QUIET service` | `OK timeout` | Shows the quiet time |
+| `TROUBLES service` | `OK`, then `key id paging` or `key id quiet` for each | Lists the raised pages and quiet troubles, lowest id first |
 | `STATUS id` | `OK queued tier seconds`, `OK delivered tier seconds name` or `OK acknowledged name` | Shows where a page is |
 | `PAGER name tier` | `OK` | Makes this connection a responder's pager |
 | `WAIT [timeout]` | `PAGE id tier seconds service [message]`, or `NONE` | Blocks for a page at the pager's tier. `NONE` means that the pager sent another line, the timeout passed or the server is stopping |
 | `ACK id` | `OK` | Acknowledges a page that this responder was sent |
+
+A trouble's page is sent as `PAGE id tier seconds service state key [message]`. The state is
+`raised` or `cleared`, as of that delivery.
 
 Requests are answered in order. Any whole line that's sent behind a blocked `WAIT` ends it with
 `NONE`, and is then handled as usual. So a pager can wait again as soon as it has a page, and send
@@ -56,25 +94,26 @@ doesn't block if its tier has a page queued and no other pager waiting.
 | `not_received` | This responder was never sent the page |
 | `unknown_service`, `unknown_page` | The service has no ladder, or no page has that id |
 | `not_a_pager`, `already_a_pager` | `PAGER` comes once, before `WAIT` or `ACK` |
-| `too_many_services`, `too_many_pages` | There's room for 10,000 ladders and 10,000 unacknowledged pages, of which one service can have 1,000 |
+| `too_many_services`, `too_many_pages` | There's room for 10,000 ladders and 10,000 unacknowledged pages, of which one service can have 1,000. A `RAISE` that opens no page needs no room |
 | `unavailable` | The disk or memory is full or failing. Nothing was done, so try again |
 | `uncertain` | The request may or may not have been saved |
-| `bad_request`, `too_long` | A request has at most 4,096 bytes, a name 64 and a ladder 32 tiers. A timeout is at least 1 s |
+| `bad_request`, `too_long` | A request has at most 4,096 bytes, a name or a key 64 and a ladder 32 tiers. A timeout is at least 1 s |
 | `busy` | The server has too many connections |
 
 The server closes the connection after any error in the last three rows.
 
 ## What's proved
-Of the rules, in src/board.stet:
+Of the rules, in src/board.stet and src/troubles.stet:
 - A page stays open, queued or delivered, until someone it was delivered to acknowledges that very
-  page. An acknowledgment changes no other page.
+  page, even if it's cleared. An acknowledgment changes no other page.
 - Only a delivery gives a responder the right to acknowledge a page. They keep it until the page has
   gone to 1,000 others after them, and their acknowledgment is accepted unless someone was first.
 - A page is acknowledged at most once, and a second try is refused with the first responder's name.
 - A page's tier never decreases, and goes up one at a time. That doesn't mean that someone at each
   tier is sent it.
 - When the timers run, exactly the pages whose timeout has passed are queued at the next tier, or
-  again at the top one. Nothing else changes a page's tier or deadline.
+  again at the top one. A cleared page is queued at the same tier, unless it was cleared and raised
+  again during that timeout. Nothing else changes a page's tier or deadline, not even a `RAISE`.
 - A pager whose turn has come gets a page exactly when its tier has one queued with time left. Of
   those, it gets the first in the queue, and the deadline is still ahead, if only just.
 - A page's place in the queue changes only at a timeout, when it climbs, or repeats after it was
@@ -86,16 +125,27 @@ Of the rules, in src/board.stet:
 - A ladder or an alert is accepted exactly when it's within the limits above and, for an alert, its
   service has a ladder. Setting a ladder changes no page and no other ladder. An alert opens one
   page, at tier 1, and changes no other.
+- A `RAISE` that's accepted leaves its trouble either quiet or with exactly one raised page. It
+  opens a page only if the trouble isn't quiet, and has no page but those that were sent as cleared.
+  It's refused only for an unknown service, or if it needs a page and there's no room, and then
+  changes nothing.
+- A `RAISE` or a `CLEAR` changes no page but its own trouble's, and leaves that one's place and
+  pager alone. After a `CLEAR`, the trouble is neither raised nor quiet.
+- Acknowledging a raised page makes its trouble quiet for its service's quiet time, and nothing else
+  makes one quiet. A page that was delivered while it was cleared is never raised again.
+- A trouble stays quiet until its time is up or it's cleared, unless its service has 1,000 and gains
+  another. It never has more.
 
 Of the code around them:
 - Every saved command (src/engine.stet) keeps the rules on when a page is settled, changes tier,
-  moves in its queue or leaves its pager. It's refused only if its rule refuses it, and then changes
-  nothing.
+  moves in its queue, leaves its pager or is cleared, and on what makes a trouble quiet. It's
+  refused only if its rule refuses it, and then changes nothing.
 - Only the dispatcher releases pagers or runs the timers. It releases only pagers that it found to
   have disconnected. A round that doesn't fail releases all of those, and runs the timers if a page
-  was due.
+  or the end of a quiet time was due.
 - Once a request has been parsed, only an `ACK` acknowledges, only the page that it names, and only
-  in its pager's name. Only a `WAIT` asks for a page, and only at its pager's tier.
+  in its pager's name. Only a `WAIT` asks for a page, and only at its pager's tier. Only a `CLEAR`
+  clears, and only the trouble that it names.
 - Apart from one try as it joins, a `WAIT` asks for a page only when it's first in its tier's line.
   Joining a line puts a pager at the back, and leaving it keeps the others in order.
 - A wait that ends with no page and no error has taken none.
@@ -109,17 +159,21 @@ to the engine.
 - That a pager is in line for just as long as it waits, and is woken when its turn comes.
 - That a `WAIT` that needn't block gets its page, and doesn't overtake a pager that began before it.
 - That a line ends a blocked `WAIT`, and that an `ACK` counts even if its connection is then closed.
+- That the quiet trouble that makes way is the one acknowledged earliest, and that a quiet time is
+  counted from the `ACK` by the steady clock.
+- What `TROUBLES` and `QUIET` show, and that a `PAGE` line says `cleared` just when its page is.
 - That whatever was confirmed survives a crash, a power failure or a bad disk.
 - Parsing requests, setting up a pager, carrying commands and queries to the engine, and wording and
   sending the replies.
 - That a full server answers `ERR busy`, and keeps its pagers.
 
 The tests run the whole server with simulated faults and races, and against a plain model that has
-two services and replaces their ladders. They also compare each tier's queue with a plain list, and
-open pages that an earlier build saved. test/run.stet runs the built program with 10,000 of the
-longest alerts, test/busy.stet with as many connections as it will take, and test/hang_up.stet with
+two services, replaces their ladders, and raises and clears their troubles. They also compare each
+tier's queue with a plain list, and open what earlier builds saved. test/run.stet runs the built
+program with 10,000 of the longest alerts, test/troubles.stet with 10,000 raised pages and 10,000
+quiet troubles, test/busy.stet with as many connections as it will take, and test/hang_up.stet with
 pagers that reset their connections.
 
 ## What's checked as it runs
-The limits on names, tiers and timeouts are checked as a request is parsed, and as saved data is
-loaded.
+The limits on names, keys, tiers and timeouts are checked as a request is parsed, and as saved data
+is loaded.

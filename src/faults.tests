@@ -121,7 +121,7 @@ test "whatever fails, a page escalates, and its tier doesn't go back" {
   })
 }
 
-test "whatever fails, a confirmed RAISE leaves one raised page, and a confirmed ACK one quiet trouble" {
+test "whatever fails, a confirmed RAISE leaves one page, and a confirmed ACK a quiet trouble" {
   with_server(() => {
     expect ask("LADDER db 1h") == "OK"
     expect ask("RAISE db cpu") == "OK 1"
