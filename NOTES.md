@@ -1,12 +1,10 @@
 # Notes
 
 ## Open questions
-- Should cleared pages count toward a service's 1,000? They're open, so they do. If nobody at tier 1
-  acknowledges, a trouble that comes and goes can leave one there each time. Tier 2 never hears of
-  them, and in the end they leave no room for that service's next alert.
-- Does "data that today's program saved still opens" include what it left in a crash? As with every
-  upgrade, that data is refused until it's started once with `DATA_NEW_RULES=1`, since the server
-  can't tell which build wrote it, and that isn't safe for older ones.
+- What should a page do when its ladder is replaced by one that ends below its tier? To repeat at
+  that ladder's top it would have to go down, which rule 5 forbids. So it repeats at its own tier,
+  with the timeout of the ladder's top. If that tier's pagers have left too, it reaches nobody, and
+  a tier that's then added below it doesn't help.
 
 ## Rules that must always hold
 1. No page is lost. Until it's acknowledged, it's queued, or delivered with a deadline, even if the
@@ -14,9 +12,10 @@
 2. A page is acknowledged at most once, and whoever tries again is told who was first.
 3. Nobody silences a page that they weren't sent.
 4. If nobody answers within a tier's timeout, the page goes to the next tier, and never sooner. At
-   the top tier it repeats. The only exception is a cleared page, which repeats at its tier, unless
-   it was cleared and raised again during that timeout.
-5. A page's tier never goes down.
+   the top of the ladder that its service has then, or above it, it repeats. The only exception is a
+   cleared page, which repeats at its tier, unless it was cleared and raised again during that
+   timeout.
+5. A page's tier never goes down, even if its ladder is shortened.
 6. If my pager disconnects before I acknowledge a page, the page is offered again.
 7. A pager only gets pages for its tier, and the one that has waited longest gets the next.
 8. If I acknowledge a page in time, it doesn't escalate, even if my pager was waiting for another.
@@ -24,6 +23,9 @@
 10. A `RAISE` that gives `OK` leaves its trouble either quiet or with exactly one raised page.
 11. Nobody makes a trouble quiet by acknowledging a page that told them it had cleared.
 12. Repeating a `RAISE` never puts off or hurries a page's deadline.
+13. Replacing a ladder never puts off or hurries a deadline that's already running.
+14. If I add a tier, a page that was already open reaches it, unless it's acknowledged or cleared
+    first, or the tier is taken away again. A page that's above that tier stays there, by rule 5.
 
 ## Other rules
 - Clients don't sign in. Anyone who can connect can change a ladder, or take and acknowledge pages
@@ -37,17 +39,21 @@
 - Tiers are shared by all services. A pager at tier 2 gets every service's pages at tier 2.
 - A page repeats at its top tier even if no pager is there, and counts toward its service's 1,000.
   Only an earlier recipient, or a pager that joins that tier, can clear it.
-- A page keeps the ladder that it was opened on. A ladder can be replaced, but not removed.
+- Cleared pages count toward the limits on open pages.
+- A ladder can be replaced, but not removed. That changes no open page until it times out. It then
+  goes by the ladder that its service has at that moment, for its tier and its new timeout.
 - Every `ALERT` opens a new page. One that's sent again after a lost reply pages twice.
 - A pager isn't told when its page moves on, is acknowledged, is cleared or gets a new message.
 - A page that was cleared and raised again climbs at its next deadline, even if it has been sent as
   `cleared` by then. If it's still cleared at the deadline after that, it repeats.
-- A `CLEAR` or a `RAISE` that comes after a page's deadline, but before the page has escalated or
-  repeated, counts as coming before the deadline.
+- A `CLEAR`, a `RAISE` or a `LADDER` that comes after a page's deadline, but before the page has
+  escalated or repeated, counts as coming before the deadline.
 - A trouble whose quiet time is up doesn't count toward its service's 1,000 quiet troubles.
 - A disconnect or a restart changes no page's deadline or place, nor forgets that it was sent.
 - A page whose deadline has come isn't offered until it has escalated or repeated, which takes a
   moment. A pager that asks just then gets the next page, if there is one.
+- Data from an earlier build need only open if that build was stopped cleanly. Its open pages keep
+  their deadlines, and then follow their services' ladders like any other.
 - In data from a build that didn't record whether a page was sent, a page counts as sent in its
   current timeout only if a pager held it.
 - A responder can acknowledge after the deadline, or from another connection with the same name. A
