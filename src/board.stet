@@ -44,6 +44,9 @@ pub type Board {
   claim every id, _ in @open { id < @next_id and not @acknowledged.has(id) }
   claim every id, _ in @acknowledged { id < @next_id }
 
+  // A page has a ladder to go by when it times out.
+  claim every _, page in @open { @ladders.has(page.service) }
+
   // **A trouble has at most one page** that isn't cleared for good, and then it isn't quiet.
   claim every id, page in @open {
     if page.trouble is some(trouble) and trouble.state is not :cleared_for_good {
@@ -69,9 +72,7 @@ pub type Board {
   claim every method {
     every id, was in old @open {
       if @open.get(id) is some(page) {
-        page.service == was.service
-          and page.ladder == was.ladder
-          and page.trouble?.key == was.trouble?.key
+        page.service == was.service and page.trouble?.key == was.trouble?.key
       } else {
         @acknowledged.get(id) is some(responder) and was.recipients.has(responder)
       }
@@ -103,10 +104,12 @@ pub type Board {
     }
   }
 
-  // Nothing that a client does can hurry a page's escalation, or put it off.
+  // Nothing that a client does can hurry a page's escalation, or put it off, not even a new ladder.
   claim every method except [escalate] {
     every id, was in old @open {
-      if @open.get(id) is some(page) { page.tier == was.tier and page.since == was.since }
+      if @open.get(id) is some(page) {
+        page.tier == was.tier and page.since == was.since and page.timeout == was.timeout
+      }
     }
   }
 
@@ -175,19 +178,25 @@ pub type Board {
 pub Board is Bytes { is_saved = true }
 
 // The claims say these in their own words, so that a slip in Page's methods can't change them.
-pub spec fn timeout_ends(page: Page) -> Moment { page.since + page.ladder[page.tier - 1] }
+pub spec fn timeout_ends(page: Page) -> Moment { page.since + page.timeout }
 
 pub spec fn is_queued_in_time(page: Page, now: Moment) -> Bool {
   page.holder is none and now < timeout_ends(page)
 }
 
-// A page climbs unless it's at the top, or is cleared and hasn't come back during this timeout.
-pub spec fn tier_after_timeout(page: Page) -> Int {
+// A page climbs if the ladder has a tier above it, unless it's cleared and hasn't come back during
+// this timeout.
+pub spec fn tier_after_timeout(page: Page, ladder: Ladder) -> Int {
   if page.trouble is some(trouble) and trouble.state != :raised and not trouble.came_back {
     page.tier
   } else {
-    min(page.tier + 1, page.ladder.size)
+    max(page.tier, min(page.tier + 1, ladder.size))
   }
+}
+
+// A tier above the ladder's top has the top's timeout.
+pub spec fn timeout_at(tier: Tier, ladder: Ladder) -> Duration {
+  ladder.get(tier - 1) else ladder[ladder.size - 1]
 }
 
 // Whether one page is ahead of another in the same tier's queue.
@@ -224,8 +233,8 @@ pub fn Board.open_page(edit self, service: Name, message: Text, now: Moment) -> 
       and @open.get(result) is some(page)
       and page.service == service
       and page.message == message
-      and page.ladder == @ladders[service]
       and page.tier == 1
+      and page.timeout == @ladders[service][0]
       and page.joined == now
       and page.since == now
       and not page.was_sent
@@ -479,12 +488,14 @@ pub fn Board.release(edit self, sessions: Set<SessionId>) {
 }
 
 pub fn Board.escalate(edit self, now: Moment) {
-  // A page whose tier has timed out is queued afresh at the next one, or at the same one again. The
-  // others are left alone. A repeat goes to the back only if it was sent.
+  // A page whose tier has timed out is queued afresh at the next one, or at the same one again, by
+  // the ladder that its service has now. The others are left alone. A repeat goes to the back only
+  // if it was sent.
   claim every id, was in old @open {
     @open.get(id) is some(page)
       and if now >= timeout_ends(was) {
-        page.tier == tier_after_timeout(was)
+        page.tier == tier_after_timeout(was, @ladders[was.service])
+          and page.timeout == timeout_at(page.tier, @ladders[was.service])
           and page.joined == (if page.tier > was.tier or was.was_sent { now } else { was.joined })
           and page.since == now
           and not page.was_sent
@@ -507,7 +518,7 @@ pub fn Board.escalate(edit self, now: Moment) {
   }
 
   for _, edit page in @open {
-    if page.is_due(now) { page.escalate(now) }
+    if page.is_due(now) { page.escalate(@ladders[page.service], now) }
   }
 }
 

@@ -100,6 +100,34 @@ test "pages that version 1 saved keep their order, and one that had a pager was 
   for id in order { expect board.deliver(1, ann, now).id == id }
 }
 
+// A Board with three of version 2's pages, all opened at the start, when the ladders were db 5m 10m
+// and web 4m. At 5m, db's page 1 climbed, and web's page 2 and db's cleared page 3 repeated. Then
+// ann was sent pages 1 and 2, and the ladders became db 1m 2m 3m and web 1h 20m.
+const version_2_board = """
+  8997170b3c364d10769ca9b9b069caeed422d866018b00004d19ab1c0021162c0747bb88c9bbcec958e991ef021b00a3
+  e1111b00a3e1116143616e6e4161e0426462ea0200a3e1110046c32382a88f8fb10143616e6e0201028b00004d19ab1c
+  0021162c0747bb88c9bbcec958e991ef02001b00a3e1116143616e6e4162e043776562ea01001c4e0e82a88f8fb10143
+  616e6e0101038b00004d19ab1c0021162c0747bb88c9bbcec958e991ef02001b00a3e11160416383c74a79a03ae5c01a
+  f4446469736b00426462ea0200a3e1110046c323e0010004e0606262426462446469736b030064426462ea0300879303
+  000e27070095ba0a43776562ea0200a493d6008c86476060
+  """
+
+test "pages that version 2 saved keep their deadlines, and then follow their services' ladders" {
+  saved = codec.from_hex(version_2_board.replace("\n", "")) else panic("it's hex")
+  var board = bytes.try_decode<Board>(saved) else panic("it doesn't open")
+  expect board.open.map((_, page) => (page.tier, page.joined - start, page.deadline() - start))
+    == [(2, 5m, 15m), (1, 0s, 9m), (1, 0s, 10m)]
+  expect board.open[2].holder == ann and board.open[2].recipients == ["ann"]
+  expect board.open[2].was_sent and not board.open[3].was_sent
+  expect board.open[3].message == "c"
+  expect board.open[3].trouble == Trouble { key: "disk", state: :cleared }
+
+  now = start + 15m
+  board.escalate(now)
+  expect board.open.map((_, page) => (page.tier, page.deadline() - now))
+    == [(3, 3m), (2, 20m), (1, 1m)]
+}
+
 test "a timeout that runs past the end of time doesn't wrap around" {
   var board = Board.new()
   board.set_ladder("db", [Duration.from_ms(Int.max_value()), 1s])

@@ -5,7 +5,7 @@ import error
 import server/state_machine
 import ./board {
   Board, Delivery, Listing, Outlook, Refusal, Status, is_queued_in_time, is_quiet, is_raised,
-  quiet_in, tier_after_timeout, timeout_ends,
+  quiet_in, tier_after_timeout, timeout_at, timeout_ends,
 }
 import ./page { Holder }
 import ./terms { Ladder, Name, PageId, SessionId, Tier, Timeout }
@@ -84,7 +84,6 @@ fn execute(edit board: Board, command: Command) -> Answer {
     } else {
       board.open.get(id) is some(page)
         and page.service == was.service
-        and page.ladder == was.ladder
         and page.trouble?.key == was.trouble?.key
     }
   }
@@ -105,12 +104,16 @@ fn execute(edit board: Board, command: Command) -> Answer {
   }
 
   // A page's tier and deadline change when the timers find that its time is up, and only then.
+  // It then goes by the ladder that its service has.
   claim every id, was in old board.open {
     if board.open.get(id) is some(page) {
       if command is :escalate(now) and now >= timeout_ends(was) {
-        page.tier == tier_after_timeout(was) and page.since == now
+        (old board.ladders).get(was.service) is some(ladder)
+          and page.tier == tier_after_timeout(was, ladder)
+          and page.since == now
+          and page.timeout == timeout_at(page.tier, ladder)
       } else {
-        page.tier == was.tier and page.since == was.since
+        page.tier == was.tier and page.since == was.since and page.timeout == was.timeout
       }
     }
   }

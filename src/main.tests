@@ -398,12 +398,31 @@ test "a late acknowledgment counts, and a late disconnect leaves the page with i
   })
 }
 
-test "a page keeps the ladder that it was opened on" {
+test "a page keeps its deadline when its ladder is replaced, and then goes by the new one" {
   with_server(() => {
     page_ann()
-    expect ask("LADDER db 1s") == "OK"
+    expect ask("LADDER db {each("1s", "1h")} 20m") == "OK"
+    block_pager("bo", 2)
+    expect receive("bo", 298s) == ""
+    expect receive("bo", 2s) == "PAGE 1 2 1200 db down"
+  })
+}
+
+test "a page above a shortened ladder repeats at its own tier, until the ladder grows past it" {
+  with_server(() => {
+    page_ann()
     block_pager("bo", 2)
     expect receive("bo", 5m) == "PAGE 1 2 600 db down"
+    expect ask("LADDER db 1m") == "OK"
+    expect send("bo", "WAIT") == ""
+    expect receive("bo", 10m) == "PAGE 1 2 60 db down"
+
+    if each(true, false) { power_loss() } else { send_sigterm() }
+    start([])
+    expect ask("STATUS 1") == "OK queued 2 60"
+    expect ask("LADDER db 1m 2m 3m") == "OK"
+    block_pager("di", 3)
+    expect receive("di", 1m) == "PAGE 1 3 180 db down"
   })
 }
 

@@ -24,6 +24,11 @@ fn Shape.minutes(self) -> List<Int> {
   }
 }
 
+// A page that's above the ladder's top repeats as often as one at the top.
+fn Shape.minutes_at(self, tier: Int) -> Int {
+  @minutes().first_items(tier).last() else panic("tiers start at 1")
+}
+
 type Key = disk | cpu
 type QuietMinutes = Int where 1 <= it <= 2
 
@@ -55,7 +60,6 @@ data ModelPage {
   id: Int,
   service: Service,
   message: Text,
-  timeouts: List<Int>,
   minutes_left: Int,
   tier: Int = 1,
   holder: Responder? = none,
@@ -81,7 +85,7 @@ type Model {
 fn Model.open_page(edit self, service: Service, key: Key?, message: Text) -> Text {
   timeouts = (@ladders.get(service) else return "ERR unknown_service").minutes()
   id = @pages.size + 1
-  @pages.push(ModelPage { id, service, key, message, timeouts, minutes_left: timeouts[0] })
+  @pages.push(ModelPage { id, service, key, message, minutes_left: timeouts[0] })
   "OK {id}"
 }
 
@@ -183,21 +187,23 @@ fn Model.pass_a_minute(edit self) {
     if page.quiet_minutes_left > 0 { page.quiet_minutes_left -= 1 }
 
     // A repeat that wasn't sent keeps its place.
-    is_repeat = page.minutes_left == 0 and page.next_tier() == page.tier
+    shape = @ladders[page.service]
+    is_repeat = page.minutes_left == 0 and page.next_tier(shape) == page.tier
     if is_repeat and not page.was_sent_this_timeout {
       page.must_climb = false
-      page.minutes_left = page.timeouts[page.tier - 1]
+      page.minutes_left = shape.minutes_at(page.tier)
     }
   }
 
   timed_out = @pages.filter(page => page.minutes_left == 0).sorted_by(page => page.id)
   @pages.retain(page => page.minutes_left > 0)
   for page in timed_out {
-    tier = page.next_tier()
+    shape = @ladders[page.service]
+    tier = page.next_tier(shape)
     @pages.push(ModelPage {
       ..page,
       tier,
-      minutes_left: page.timeouts[tier - 1],
+      minutes_left: shape.minutes_at(tier),
       holder: none,
       was_sent_this_timeout: false,
       must_climb: false,
@@ -205,8 +211,9 @@ fn Model.pass_a_minute(edit self) {
   }
 }
 
-fn ModelPage.next_tier(self) -> Int {
-  if @is_cleared and not @must_climb { @tier } else { min(@tier + 1, @timeouts.size) }
+fn ModelPage.next_tier(self, shape: Shape) -> Int {
+  if @is_cleared and not @must_climb { return @tier }
+  if shape.minutes().size > @tier { @tier + 1 } else { @tier }
 }
 
 // Gives queued pages to blocked pagers, and returns who got which.
@@ -345,8 +352,8 @@ test "the server agrees with a plain model" (steps: Steps) with scenarios {
   compare_with_model([Step.set_ladder(:db, :medium), :alert(:db)] + steps)
 }
 
-// Generated steps seldom get this far by themselves. There are three pages on three ladders, two of
-// them delivered, and the first has outlived its service's ladder.
+// Generated steps seldom get this far by themselves. There are three pages, two of them
+// delivered, and the first is above the top of its service's new ladder.
 const busy_start: List<Step> = [
   :set_ladder(:db, :tall),
   :set_ladder(:web, :medium),

@@ -2,7 +2,7 @@
 must only panic explicitly
 
 import bytes { Bytes }
-import ./terms { Ladder, Name, SessionId, Tier }
+import ./terms { Ladder, Name, SessionId, Tier, Timeout }
 
 // A page can repeat without end, so there's a limit to how many of its recipients it remembers.
 const max_recipients = 1_000
@@ -23,27 +23,60 @@ pub data Trouble {
 pub type Page {
   pub readonly service: Name,
   pub readonly message: Text,
-  // The service's ladder when the page was opened. A later, shorter one can't lower its tier.
-  pub readonly ladder: Ladder,
   pub readonly tier: Tier = 1,
   pub readonly joined: Moment,               // When it last went to the back of a tier's queue.
   pub readonly since: Moment,                // When this tier's timeout began.
+  pub readonly timeout: Timeout,             // How long it lasts, even if the ladder is replaced.
   pub readonly was_sent: Bool = false,       // Whether it has been delivered during this timeout.
   pub readonly holder: Holder? = none,       // This is none while the page is queued.
   pub readonly recipients: List<Name> = [],  // Who it has been delivered to, with the latest last.
   pub readonly trouble: Trouble? = none,     // This is none for an ALERT's page.
-} where tier <= ladder.size
+}
   // So a restarted clock, which starts at or after every `since`, puts new pages at the back.
   claim @joined <= @since
 
 pub Page is Bytes {
   is_saved = true
+  version = 3
+
+  // Version 2 kept the whole ladder that the page was opened on.
+  fn upgrade(take old: PageV2) -> Page {
+    Page {
+      service: old.service,
+      message: old.message,
+      tier: old.tier,
+      joined: old.joined,
+      since: old.since,
+      timeout: old.ladder[old.tier - 1],
+      was_sent: old.was_sent,
+      holder: old.holder,
+      recipients: old.recipients,
+      trouble: old.trouble,
+    }
+  }
+}
+
+type PageV2 {
+  service: Name,
+  message: Text,
+  ladder: Ladder,
+  tier: Tier = 1,
+  joined: Moment,
+  since: Moment,
+  was_sent: Bool = false,
+  holder: Holder? = none,
+  recipients: List<Name> = [],
+  trouble: Trouble? = none,
+} where tier <= ladder.size
+  claim @joined <= @since
+
+pub PageV2 is Bytes {
   version = 2
 
   // Version 1 queued pages by `since`. It didn't record when one was sent, so a page that has no
   // pager is taken to be unseen, and keeps its place.
-  fn upgrade(take old: PageV1) -> Page {
-    Page {
+  fn upgrade(take old: PageV1) -> PageV2 {
+    PageV2 {
       service: old.service,
       message: old.message,
       ladder: old.ladder,
@@ -70,7 +103,7 @@ data PageV1 {
 pub PageV1 is Bytes
 
 pub fn Page.new(service: Name, message: Text, ladder: Ladder, now: Moment) -> Page {
-  Page { service, message, ladder, joined: now, since: now }
+  Page { service, message, joined: now, since: now, timeout: ladder[0] }
 }
 
 // Makes a page that has just been opened into a trouble's page.
@@ -88,7 +121,7 @@ pub fn Page.clear(edit self) {
   if edit @trouble is some(trouble) and trouble.state is :raised { trouble.state = :cleared }
 }
 
-pub fn Page.deadline(self) -> Moment { @since + @ladder[@tier - 1] }
+pub fn Page.deadline(self) -> Moment { @since + @timeout }
 
 pub fn Page.is_due(self, now: Moment) -> Bool { now >= @deadline() }
 
@@ -112,23 +145,26 @@ pub fn Page.requeue(edit self) { @holder = none }
 
 // A cleared page stays at its tier, unless its trouble came back during this timeout. Otherwise one
 // that comes and goes could be clear at every deadline, and never climb.
-fn Page.should_climb(self) -> Bool {
-  if @tier == @ladder.size { return false }
+fn Page.should_climb(self, ladder: Ladder) -> Bool {
+  if @tier >= ladder.size { return false }
   trouble = @trouble else return true
   trouble.state is :raised or trouble.came_back
 }
 
-// Queues the page at the next tier, or again at this one. The new timeout runs from now, and not
-// from the old deadline, so no tier is skipped after the server has been down.
-pub fn Page.escalate(edit self, now: Moment) {
+// Queues the page at the ladder's next tier, or again at this one. The new timeout runs from now,
+// and not from the old deadline, so no tier is skipped after the server has been down.
+pub fn Page.escalate(edit self, ladder: Ladder, now: Moment) {
   require @is_due(now)
 
   // A repeat that no pager was sent keeps its place, or pages that were sent could bury it.
-  climbs = @should_climb()
+  climbs = @should_climb(ladder)
   if climbs or @was_sent { @joined = now }
   if climbs { @tier += 1 }
   if edit @trouble is some(trouble) { trouble.came_back = false }
   @since = now
   @was_sent = false
   @holder = none
+
+  // A tier never goes down, so a page can be above a shortened ladder. It takes the top's timeout.
+  @timeout = ladder[min(@tier, ladder.size) - 1]
 }

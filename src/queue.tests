@@ -17,18 +17,32 @@ fn Shape.ladder(self) -> Ladder {
   }
 }
 
-type Step = alert(Shape) | deliver(LowTier) | disconnect | restart | second | outage
+// Each service starts with the ladder that it's named after.
+type Step =
+  | alert(service: Shape)
+  | set_ladder(service: Shape, to: Shape)
+  | deliver(LowTier)
+  | disconnect
+  | restart
+  | second
+  | outage
+
 type Steps = List<Step> where it.size <= 30
 
-data Entry { id: PageId, ladder: Ladder, joined: Moment, deadline: Moment, was_sent: Bool = false }
+data Entry { id: PageId, service: Shape, joined: Moment, deadline: Moment, was_sent: Bool = false }
 
-type Queues { tiers: List<List<Entry>> = [[], []] }
+type Queues { ladders: Map<Shape, Ladder> = Map(), tiers: List<List<Entry>> = [[], []] }
+
+fn Queues.timeout(self, service: Shape, tier: Int) -> Duration {
+  @ladders[service].first_items(tier).last() else panic("tiers start at 1")
+}
 
 // Puts a page at the back, but ahead of those with higher ids that joined at the same moment.
-fn Queues.join(edit self, tier: Int, id: PageId, ladder: Ladder, now: Moment) {
+fn Queues.join(edit self, tier: Int, id: PageId, service: Shape, now: Moment) {
+  deadline = now + @timeout(service, tier)
   edit queue = @tiers[tier - 1]
   place = queue.find_where(other => other.joined == now and other.id > id) else queue.size
-  queue.insert(place, Entry { id, ladder, joined: now, deadline: now + ladder[tier - 1] })
+  queue.insert(place, Entry { id, service, joined: now, deadline })
 }
 
 fn Queues.run_timers(edit self, now: Moment) {
@@ -38,19 +52,19 @@ fn Queues.run_timers(edit self, now: Moment) {
     for entry in @tiers[tier - 1] {
       if now < entry.deadline {
         stayers.push(entry)
-      } else if tier < entry.ladder.size {
+      } else if tier < @ladders[entry.service].size {
         movers.push((tier + 1, entry))
       } else if entry.was_sent {
         movers.push((tier, entry))
       } else {
-        stayers.push(Entry { ..entry, deadline: now + entry.ladder[tier - 1] })
+        stayers.push(Entry { ..entry, deadline: now + @timeout(entry.service, tier) })
       }
     }
 
     @tiers[tier - 1] = stayers
   }
 
-  for (tier, entry) in movers { @join(tier, entry.id, entry.ladder, now) }
+  for (tier, entry) in movers { @join(tier, entry.id, entry.service, now) }
 }
 
 const ann = Holder { responder: "ann", session: 1 }
@@ -67,11 +81,12 @@ fn order_on(take board: Board, tier: Tier, now: Moment) -> List<PageId> {
 
 test "a page only moves back in its tier's queue after it has been sent" (steps: Steps) {
   var board = Board.new(), queues = Queues {}, now = Moment.epoch()
-  for step in steps {
+  for step in Shape.all.map(shape => Step.set_ladder(shape, shape)) + steps {
     match step {
-      :alert(shape) => {
-        board.set_ladder("db", shape.ladder())
-        queues.join(1, board.open_page("db", "down", now), shape.ladder(), now)
+      :alert(service) => queues.join(1, board.open_page(service.name, "down", now), service, now)
+      :set_ladder(service, shape) => {
+        board.set_ladder(service.name, shape.ladder())
+        queues.ladders[service] = shape.ladder()
       }
       :deliver(tier) => {
         delivery = board.deliver(tier, ann, now) catch :nothing_queued { continue }

@@ -72,7 +72,7 @@ pub fn Board.raise(edit self, service: Name, key: Name, message: Text, now: Mome
       succeeds
         and id == result
         and id == old @next_id
-        and (page.message, page.ladder, page.tier) == (message, @ladders[service], 1)
+        and (page.message, page.tier, page.timeout) == (message, 1, @ladders[service][0])
         and page.joined == now
         and page.since == now
         and not page.was_sent
