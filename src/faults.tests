@@ -2,7 +2,7 @@
 // fails and its disk breaks.
 import tasks
 import server/scenarios { checkpoint, close, kill, send_sigterm, start, wait }
-import ./clients { ask, block_pager, connect_pager, receive, send, with_server }
+import ./clients { ask, block_pager, connect_pager, receive, send, wait_until, with_server }
 
 // The clients report what they see here, so that a test can ask about the order of those calls.
 port Seen {
@@ -118,6 +118,39 @@ test "whatever fails, a page escalates, and its tier doesn't go back" {
     close("bo")
     connect_pager("cy", 2)
     expect wait_for_page("cy").starts_with("PAGE 1 2 ")
+  })
+}
+
+test "whatever fails, an open page reaches a tier whose addition was confirmed" {
+  with_server(() => {
+    expect ask("LADDER db 2s") == "OK"
+    deadline = Clock.monotonic() + 2s
+    expect ask("ALERT db down") == "OK 1"
+
+    // The new ladder comes just as the page times out.
+    wait_until(deadline)
+    reply = simulate(() => send("operator", "LADDER db 2s 1h"))
+
+    is_added = ask("LADDER db") == "OK 2s 1h0m0s"
+    if reply == "OK" { expect is_added }
+    connect_pager("bo", 2)
+    page = wait_for_page("bo")
+    expect if is_added { page.starts_with("PAGE 1 2 ") } else { page == "NONE" }
+  })
+}
+
+test "when new ladders race with a timeout, a page's tier and timeout come from the same one" {
+  with_server(() => {
+    expect ask("LADDER db 2s 1m") == "OK"
+    deadline = Clock.monotonic() + 2s
+    expect ask("ALERT db down") == "OK 1"
+    wait_until(deadline - each(0ms, 1ms))
+
+    ladders = ["5m", "1h 10m"]
+    replies = simulate(only: [], () => tasks.map(ladders, new => send(new, "LADDER db {new}")))
+    expect replies == ["OK", "OK"]
+    wait(500ms)
+    expect ask("STATUS 1") is "OK queued 2 60" | "OK queued 1 300" | "OK queued 2 600"
   })
 }
 

@@ -420,3 +420,34 @@ const trouble_start: List<Step> = [
 test "a trouble that comes and goes agrees with the model" (steps: TroubleSteps) with scenarios {
   compare_with_model(trouble_start + steps.map(step => step.step()))
 }
+
+// These steps are all about one service's pages outliving its ladders.
+type LadderStep = set_ladder(Shape) | alert | raise | clear | block(Responder) | minute | crash
+
+type LadderSteps = List<LadderStep> where it.size <= 16
+
+table LadderStep.step(self) -> Step {
+  :set_ladder(shape) => :set_ladder(:db, shape)
+  :alert             => :alert(:db)
+  :raise             => :raise(:db, :disk, true)
+  :clear             => :clear(:db, :disk)
+  :block(responder)  => :block(responder)
+  :minute            => :minute
+  :crash             => :crash
+}
+
+// There's a page at each of three tiers, all due in a minute. The one at tier 2 is a trouble's.
+const ladder_start: List<Step> = [
+  :set_ladder(:db, :tall),
+  :alert(:db),
+  :minute,
+  :minute,
+  :minute,
+  :raise(:db, :disk, false),
+  :minute,
+  :alert(:db),
+]
+
+test "pages whose ladder keeps changing agree with the model" (steps: LadderSteps) with scenarios {
+  compare_with_model(ladder_start + steps.map(step => step.step()) + [Step.minute])
+}

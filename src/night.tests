@@ -1,8 +1,8 @@
-// One night's troubles, in order, on one server.
+// One night's troubles and changes of ladder, in order, on one server.
 import server/scenarios { close, kill, start, write_bytes }
 import ./clients { ask, connect_pager, receive, send, wait_until, with_server }
 
-test "monitors raise and clear troubles through a night" with scenarios {
+test "monitors raise and clear troubles, and replace ladders, through a night" with scenarios {
   with_server(() => {
     open_ten_pages()
     repeats_share_a_page()
@@ -13,6 +13,14 @@ test "monitors raise and clear troubles through a night" with scenarios {
     a_page_that_came_back_climbs()
     a_service_fills_up()
     odd_requests_are_answered()
+
+    close("monitor")  // It has been silent for too long, and connects again.
+    a_repeating_page_reaches_a_new_tier()
+    a_delivered_page_keeps_its_pager_and_deadline()
+    a_quicker_ladder_does_not_hurry_a_page()
+    a_page_does_not_climb_to_a_removed_tier()
+    only_the_latest_ladder_counts()
+    a_new_ladder_outlasts_a_kill()
   })
 }
 
@@ -149,4 +157,83 @@ fn odd_requests_are_answered() {
   for request in ["CLEAR api k", "TROUBLES api"] { expect ask(request) == "OK" }
   reply = write_bytes("careless", "RAISE api\n", 1s)
   expect reply.bytes() == "ERR bad_request\n" and reply.is_closed()
+}
+
+// ## Replaced ladders
+
+fn a_repeating_page_reaches_a_new_tier() {
+  expect send("bo", "WAIT") == ""
+  began = Clock.monotonic()
+  expect send("monitor", "ALERT api down") == "OK 1023"
+  wait_until(began + 2.5s)
+  expect send("monitor", "LADDER api 2s 1h") == "OK"
+  expect receive_at("bo", began + 4s) == "PAGE 1023 2 3600 api down"
+  expect send("bo", "ACK 1023") == "OK"
+}
+
+fn a_delivered_page_keeps_its_pager_and_deadline() {
+  expect send("bo", "WAIT") == ""
+  began = Clock.monotonic()
+  expect send("monitor", "RAISE db cpu hot") == "OK 1024"
+  expect send("flo", "WAIT") == "PAGE 1024 1 2 db raised cpu hot"
+  wait_until(began + 500ms)
+  expect send("monitor", "LADDER db 1h 10m") == "OK"
+  expect send("monitor", "STATUS 1024") == "OK delivered 1 2 flo"
+  expect receive_at("bo", began + 2s) == "PAGE 1024 2 600 db raised cpu hot"
+  expect send("bo", "ACK 1024") == "OK"
+}
+
+fn a_quicker_ladder_does_not_hurry_a_page() {
+  began = Clock.monotonic()
+  expect send("monitor", "ALERT web slow") == "OK 1025"
+  expect send("monitor", "LADDER web 1s 1h") == "OK"
+  wait_until(began + 2.5s)
+  expect send("monitor", "STATUS 1025") == "OK queued 1 3598"
+  take_and_acknowledge(1_025)
+}
+
+// Leaves bo waiting.
+fn a_page_does_not_climb_to_a_removed_tier() {
+  expect send("bo", "WAIT") == ""
+  began = Clock.monotonic()
+  expect send("monitor", "ALERT api slow") == "OK 1026"
+  wait_until(began + 500ms)
+  expect send("monitor", "LADDER api 5m") == "OK"
+  expect receive("bo", began + 2.5s - Clock.monotonic()) == ""
+  expect send("flo", "WAIT") == "PAGE 1026 1 300 api slow"
+  expect send("flo", "ACK 1026") == "OK"
+}
+
+fn only_the_latest_ladder_counts() {
+  expect send("monitor", "LADDER api 2s") == "OK"
+  began = Clock.monotonic()
+
+  // These go together, since each exchange takes 100 ms here.
+  replies = write_bytes("monitor", "RAISE api disk\nALERT api errors\n", 100ms)
+  expect replies.bytes() == "OK 1027\nOK 1028\n"
+  for request in ["CLEAR api disk", "LADDER api 1m", "LADDER api 30s 20m"] {
+    expect send("monitor", request) == "OK"
+  }
+
+  expect receive_at("bo", began + 2s) == "PAGE 1028 2 1200 api errors"
+  wait_until(began + 2.5s)
+  expect send("flo", "WAIT") == "PAGE 1027 1 30 api cleared disk"
+  expect send("bo", "ACK 1028") == "OK"
+  expect send("flo", "ACK 1027") == "OK"
+}
+
+fn a_new_ladder_outlasts_a_kill() {
+  expect send("monitor", "LADDER api 3s") == "OK"
+  began = Clock.monotonic()
+  expect send("monitor", "ALERT api late") == "OK 1029"
+  expect send("monitor", "LADDER api 1h 15m") == "OK"
+  wait_until(began + 500ms)
+  kill()
+  close("bo")
+  start([])
+
+  connect_pager("bo", 2)
+  expect send("bo", "WAIT") == ""
+  expect receive_at("bo", began + 3s) == "PAGE 1029 2 900 api late"
+  expect send("bo", "ACK 1029") == "OK"
 }
