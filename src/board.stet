@@ -508,6 +508,20 @@ pub fn Board.escalate(edit self, now: Moment) {
       }
   }
 
+  // **No unanswered page is stuck below a tier that its service has,** unless it's cleared.
+  claim every id, was in old @open {
+    if now >= timeout_ends(was) and was.trouble?.state is none | some(:raised) {
+      @open[id].tier > was.tier or @open[id].tier >= @ladders[was.service].size
+    }
+  }
+
+  // No page climbs to a tier that has been taken away, nor gets a timeout from an earlier ladder.
+  claim every id, was in old @open {
+    ladder = @ladders[was.service]
+    (@open[id].tier == was.tier or @open[id].tier <= ladder.size)
+      and (now < timeout_ends(was) or ladder.has(@open[id].timeout))
+  }
+
   // No page gets ahead of one that was already waiting at its tier and hasn't been sent.
   claim every id, was in old @open {
     if was.joined < now and not was.was_sent and @open[id].tier == was.tier {

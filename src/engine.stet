@@ -118,6 +118,12 @@ fn execute(edit board: Board, command: Command) -> Answer {
     }
   }
 
+  // A service keeps its ladder until a command sets that very one.
+  claim every service: Name {
+    board.ladders.get(service) == (old board.ladders).get(service)
+      or (command is :set_ladder(named, _) and named == service)
+  }
+
   // A page goes to the back of a queue when it times out and climbs, or had been sent, and only
   // then. It counts as sent from a delivery until that timeout.
   claim every id, was in old board.open {
