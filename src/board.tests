@@ -51,6 +51,20 @@ test "a page remembers its latest 1,000 recipients, each once" {
 
 const ann = Holder { responder: "ann", session: 1 }
 
+test "cleared pages take up room until they're acknowledged" {
+  var board = Board.new()
+  board.set_ladder("db", [5m])
+  for i in 0..1_000 {
+    _ = board.raise("db", "key-{i}", "", start)
+    board.clear("db", "key-{i}")
+  }
+
+  id = board.deliver(1, ann, start).id
+  expect board.open_page("db", "down", start) fails :too_many_pages
+  board.acknowledge(id, "ann", start)
+  expect board.open_page("db", "down", start) == 1_001
+}
+
 test "a page that repeats goes behind the others at its tier only if it was sent" {
   var board = Board.new()
   board.set_ladder("db", [5m])
