@@ -16,10 +16,10 @@ doesn't go back to the lower tiers, so it reaches nobody.
 
 Ladders, pages and troubles are saved in the `--data` folder before a client gets its reply. There's
 no sign-in or encryption, so listen only on a private network. Stop the server with SIGTERM before
-you replace it, since a new build won't start on data that another left in a crash. Overriding that
-with `DATA_NEW_RULES=1` is safe only for data from the last build before troubles, since builds that
-order pages differently would replay different deliveries. An older build may not read a newer one's
-data, so copy the folder if you may roll back.
+you replace it, since a new build won't start on data that another left in a crash. If it did crash,
+start the old build again and stop that. Don't override this with `DATA_NEW_RULES=1`, since builds
+that escalate pages differently would replay different deliveries. An older build may not read a
+newer one's data, so copy the folder if you may roll back.
 
 Any line-based client will do. In another terminal, with bash:
 
@@ -45,6 +45,18 @@ A monitor raises a trouble as often as it likes, and clears it:
     say CLEAR db lag              # OK
     say TROUBLES db               # OK
 
+## Replacing a ladder
+**A new ladder takes effect for an open page when that page next times out,** and for a new page at
+once. Until then an open page keeps its tier, deadline, place and pager, and isn't sent again. So a
+shorter timeout doesn't hurry it, and a tier that you add isn't paged before that deadline.
+
+At each timeout a page goes by the ladder that its service has then. It climbs one tier or repeats,
+and gets that ladder's timeout for its tier. So does a cleared page that repeats.
+
+**A shorter ladder doesn't bring a page down.** One that's above the new top repeats at its own
+tier, with the top's timeout. So if you remove a tier, keep a pager there until its pages have been
+acknowledged.
+
 ## Troubles
 A trouble is a service and a key. Its first `RAISE` opens a page, as `ALERT` does. While that page
 is open, another `RAISE` gives the same id and replaces the message, even with an empty one. Neither
@@ -60,6 +72,9 @@ it's acknowledged, and that starts no quiet time. A `RAISE` makes it raised agai
 climbs at its next deadline, even if it's cleared again by then. But once a pager has been sent it
 as `cleared`, it stays cleared for good, and a `RAISE` opens a new page.
 
+**Cleared pages still need acknowledging,** because they count toward the limits on open pages. If
+they pile up, they leave no room for the next alert.
+
 ## The protocol
 A request is one line, and gets one line in reply. `seconds` is the time left until the page
 escalates or repeats. A `PAGE` line can be longer than its alert was, up to 13,000 bytes, and a
@@ -67,7 +82,7 @@ reply to `TROUBLES` up to 200,000.
 
 | Request | Reply | What it does |
 |-|-|-|
-| `LADDER service timeout…` | `OK` | Sets a timeout for each tier, such as `90s`, `5m` or `1h30m` |
+| `LADDER service timeout…` | `OK` | Sets a timeout for each tier, such as `90s`, `5m` or `1h30m`. Open pages follow it from their next timeout |
 | `LADDER service` | `OK timeout…` | Shows a ladder |
 | `ALERT service [message]` | `OK id` | Opens a page |
 | `RAISE service key [message]` | `OK id` | Opens a page for a trouble, unless it has one or is quiet |
@@ -111,9 +126,12 @@ Of the rules, in src/board.stet and src/troubles.stet:
 - A page is acknowledged at most once, and a second try is refused with the first responder's name.
 - A page's tier never decreases, and goes up one at a time. That doesn't mean that someone at each
   tier is sent it.
-- When the timers run, exactly the pages whose timeout has passed are queued at the next tier, or
-  again at the top one. A cleared page is queued at the same tier, unless it was cleared and raised
-  again during that timeout. Nothing else changes a page's tier or deadline, not even a `RAISE`.
+- When the timers run, exactly the pages whose timeout has passed are queued again. Each goes to the
+  next tier if its service's ladder has one then, and otherwise stays at its own. A cleared page
+  stays too, unless it was cleared and raised again during that timeout. So a page climbs toward an
+  added tier at every timeout unless it's cleared, and never climbs to a removed one.
+- Its new timeout is that ladder's for its tier, or the top's if it's above the top. Nothing else
+  changes a page's tier or deadline, not even a `RAISE` or a new ladder.
 - A pager whose turn has come gets a page exactly when its tier has one queued with time left. Of
   those, it gets the first in the queue, and the deadline is still ahead, if only just.
 - A page's place in the queue changes only at a timeout, when it climbs, or repeats after it was
@@ -138,8 +156,9 @@ Of the rules, in src/board.stet and src/troubles.stet:
 
 Of the code around them:
 - Every saved command (src/engine.stet) keeps the rules on when a page is settled, changes tier,
-  moves in its queue, leaves its pager or is cleared, and on what makes a trouble quiet. It's
-  refused only if its rule refuses it, and then changes nothing.
+  moves in its queue, leaves its pager or is cleared, on its deadline, and on what makes a trouble
+  quiet. It's refused only if its rule refuses it, and then changes nothing. Only the command that
+  sets a service's ladder changes that ladder.
 - Only the dispatcher releases pagers or runs the timers. It releases only pagers that it found to
   have disconnected. A round that doesn't fail releases all of those, and runs the timers if a page
   or the end of a quiet time was due.
@@ -163,6 +182,7 @@ to the engine.
   counted from the `ACK` by the steady clock.
 - What `TROUBLES` and `QUIET` show, and that a `PAGE` line says `cleared` just when its page is.
 - That whatever was confirmed survives a crash, a power failure or a bad disk.
+- That pages which an earlier build saved keep their deadlines.
 - Parsing requests, setting up a pager, carrying commands and queries to the engine, and wording and
   sending the replies.
 - That a full server answers `ERR busy`, and keeps its pagers.
@@ -171,8 +191,8 @@ The tests run the whole server with simulated faults and races, and against a pl
 two services, replaces their ladders, and raises and clears their troubles. They also compare each
 tier's queue with a plain list, and open what earlier builds saved. test/run.stet runs the built
 program with 10,000 of the longest alerts, test/troubles.stet with 10,000 raised pages and 10,000
-quiet troubles, test/busy.stet with as many connections as it will take, and test/hang_up.stet with
-pagers that reset their connections.
+quiet troubles, test/ladders.stet with 10,000 pages whose ladders are replaced, test/busy.stet with
+as many connections as it will take, and test/hang_up.stet with pagers that reset their connections.
 
 ## What's checked as it runs
 The limits on names, keys, tiers and timeouts are checked as a request is parsed, and as saved data
