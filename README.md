@@ -118,31 +118,38 @@ doesn't block if its tier has a page queued and no other pager waiting.
 The server closes the connection after any error in the last three rows.
 
 ## What's proved
-Of the rules, in src/board.stet and src/troubles.stet:
-- A page stays open, queued or delivered, until someone it was delivered to acknowledges that very
-  page, even if it's cleared. An acknowledgment changes no other page.
-- Only a delivery gives a responder the right to acknowledge a page. They keep it until the page has
-  gone to 1,000 others after them, and their acknowledgment is accepted unless someone was first.
+The proofs are about what the server decides, given a request and the time. They don't show that it
+does so promptly, saves the result or keeps running. Any request below can still fail if the disk or
+memory is full.
+
+The rules for pages (src/board.stet):
+- A page stays open, queued or delivered, until someone it was sent to acknowledges that very page,
+  even if it's cleared. An `ACK` changes no other page.
+- Only a responder who was sent a page can acknowledge it. Their `ACK` is accepted unless someone
+  was first, or the page has since gone to 1,000 others.
 - A page is acknowledged at most once, and a second try is refused with the first responder's name.
 - A page's tier never decreases, and goes up one at a time. That doesn't mean that someone at each
   tier is sent it.
-- When the timers run, exactly the pages whose timeout has passed are queued again. Each goes to the
-  next tier if its service's ladder has one then, and otherwise stays at its own. A cleared page
-  stays too, unless it was cleared and raised again during that timeout. So a page climbs toward an
-  added tier at every timeout unless it's cleared, and never climbs to a removed one.
-- Its new timeout is that ladder's for its tier, or the top's if it's above the top. Nothing else
-  changes a page's tier or deadline, not even a `RAISE` or a new ladder.
-- A pager whose turn has come gets a page exactly when its tier has one queued with time left. Of
-  those, it gets the first in the queue, and the deadline is still ahead, if only just.
-- A page's place in the queue changes only at a timeout, when it climbs, or repeats after it was
-  sent during that timeout. A delivery counts until the timeout, even if its pager is released.
+- When the server checks deadlines, exactly the pages whose time is up are queued again. Each climbs
+  if its service's ladder has a tier above it then, and otherwise repeats. A cleared page repeats
+  too, unless it was cleared and raised again during that timeout.
+- So a page that isn't cleared climbs toward a tier that's added above it, and no page climbs to a
+  removed one. A page that's already above an added tier never reaches it.
+- A page's new timeout is that ladder's for its tier, or the top's if it's above the top. Nothing
+  else changes its tier or deadline, not even a `RAISE` or a new ladder.
+- A pager whose turn has come gets the first page in its tier's queue that has time left, however
+  little. It goes without only if there's none.
+- A page goes to the back of a queue only when it climbs, or repeats after it was sent during that
+  timeout, even to a pager that has since gone.
 - So long as the clock goes forward, neither an alert nor a timeout puts another page ahead of one
   that's waiting at its tier and hasn't been sent.
-- Releasing a pager queues all the pages that it holds, and no others. Only that or a timeout takes
-  an open page from its pager.
+- When a pager is found to have disconnected, all its pages are queued again, and no others. Only
+  that or a timeout takes an open page from its pager.
 - A ladder or an alert is accepted exactly when it's within the limits above and, for an alert, its
   service has a ladder. Setting a ladder changes no page and no other ladder. An alert opens one
   page, at tier 1, and changes no other.
+
+The rules for troubles (src/troubles.stet):
 - A `RAISE` that's accepted leaves its trouble either quiet or with exactly one raised page. It
   opens a page only if the trouble isn't quiet, and has no page but those that were sent as cleared.
   It's refused only for an unknown service, or if it needs a page and there's no room, and then
@@ -150,41 +157,40 @@ Of the rules, in src/board.stet and src/troubles.stet:
 - A `RAISE` or a `CLEAR` changes no page but its own trouble's, and leaves that one's place and
   pager alone. After a `CLEAR`, the trouble is neither raised nor quiet.
 - Acknowledging a raised page makes its trouble quiet for its service's quiet time, and nothing else
-  makes one quiet. A page that was delivered while it was cleared is never raised again.
-- A trouble stays quiet until its time is up or it's cleared, unless its service has 1,000 and gains
-  another. It never has more.
+  makes one quiet. A page that was sent as cleared is never raised again.
+- A trouble stays quiet until its time is up or it's cleared, unless its service has 1,000 quiet
+  troubles and gains another. A service never has more.
 
-Of the code around them:
-- Every saved command (src/engine.stet) keeps the rules on when a page is settled, changes tier,
-  moves in its queue, leaves its pager or is cleared, on its deadline, and on what makes a trouble
-  quiet. It's refused only if its rule refuses it, and then changes nothing. Only the command that
-  sets a service's ladder changes that ladder.
-- Only the dispatcher releases pagers or runs the timers. It releases only pagers that it found to
-  have disconnected. A round that doesn't fail releases all of those, and runs the timers if a page
-  or the end of a quiet time was due.
+The code that applies those rules:
+- Every change that's saved (src/engine.stet) keeps the rules on when a page is acknowledged, changes
+  tier or deadline, moves in its queue, leaves its pager or is cleared. A change is refused only if
+  its rule refuses it, and then does nothing. Only setting a service's ladder changes that ladder.
+- Only acknowledging a raised page makes a trouble quiet. That this code then keeps it quiet for the
+  whole quiet time is only tested.
+- One background task checks deadlines and looks for pagers that have disconnected, and no request
+  does either. Unless a check fails, it acts on every deadline and quiet time that it finds is up,
+  and takes pages back from just the pagers that it finds have gone.
 - Once a request has been parsed, only an `ACK` acknowledges, only the page that it names, and only
   in its pager's name. Only a `WAIT` asks for a page, and only at its pager's tier. Only a `CLEAR`
   clears, and only the trouble that it names.
-- Apart from one try as it joins, a `WAIT` asks for a page only when it's first in its tier's line.
-  Joining a line puts a pager at the back, and leaving it keeps the others in order.
-- A wait that ends with no page and no error has taken none.
-
-The proofs take the time that they're given, and stop at the calls that carry a command or a query
-to the engine.
+- Waiting pagers join the back of their tier's line, and keep their order. Apart from one try as it
+  joins, a pager asks for a page only when it's first in line.
+- A `WAIT` that ends with no page and no error has taken none.
 
 ## What's only tested
-- That the dispatcher's rounds run on time, and that a disconnect or a restart is noticed.
+- That deadlines are checked on time, and that a disconnect or a restart is noticed.
 - That the clock is steady, even across a restart.
 - That a pager is in line for just as long as it waits, and is woken when its turn comes.
 - That a `WAIT` that needn't block gets its page, and doesn't overtake a pager that began before it.
 - That a line ends a blocked `WAIT`, and that an `ACK` counts even if its connection is then closed.
 - That the quiet trouble that makes way is the one acknowledged earliest, and that a quiet time is
   counted from the `ACK` by the steady clock.
+- That a `LADDER` or a `QUIET` that gives `OK` has set what it asked for.
 - What `TROUBLES` and `QUIET` show, and that a `PAGE` line says `cleared` just when its page is.
 - That whatever was confirmed survives a crash, a power failure or a bad disk.
 - That pages which an earlier build saved keep their deadlines.
-- Parsing requests, setting up a pager, carrying commands and queries to the engine, and wording and
-  sending the replies.
+- Parsing requests, setting up a pager, passing changes and questions to the saved state and back,
+  and wording and sending the replies.
 - That a full server answers `ERR busy`, and keeps its pagers.
 
 The tests run the whole server with simulated faults and races, and against a plain model that has
