@@ -72,3 +72,68 @@ These follow README.md or NOTES.md, but could hurt someone.
   the server warns, drops the pages that were cut off, and uses their ids again.
 
 I didn't try setting the machine's clock, a power failure, or a network that silently drops.
+
+## 2027-01-07, of c526f43
+This looked where the review above didn't, again on the built server. The code hasn't changed, so
+that review's three bugs are still open.
+
+### Bugs, worst first
+Both need memory to be full, and I saw neither without `STET_MEMORY`. To fill it, send `LADDER s0 1h`
+to `LADDER s9 1h`, and then 9,999 lines of `ALERT s<i mod 10>` with 4,000 `x`s. The last of those get
+`ERR unavailable`, as they should.
+
+**1. When memory is full, new pagers get the connected ones dropped, and an `ACK` is lost.**
+- Input: start it with `STET_MEMORY=64M`. Send `LADDER db 40s 1h` and `ALERT db down`. ann takes that
+  page, and bo waits at tier 2. Fill memory. Then connect up to 1,500 more clients, one at a time,
+  each sending `PAGER p<i> 3`. At 14 s ann sends `ACK 1`.
+- Right answer: newcomers that don't fit get `ERR busy`, ann gets `OK`, and bo stays in line.
+  NOTES.md says that a pager isn't dropped to make room for a new client.
+- What it did: it took 1,020, and the next ones got a reset or no reply, but never `ERR busy`. ann
+  and bo were both reset. Her `ACK` didn't count, so the page climbed to tier 2, where nobody was
+  left. A new client's `STATUS` got no reply in 30 s. It recovered once the newcomers had gone.
+- If each newcomer also sends `WAIT`, bo and 306 pagers that had got `OK` were reset. At `128M`, with
+  messages of 0xFF bytes and 3,000 newcomers, 423 were.
+
+**2. When memory is full, `TROUBLES` hangs for 30 s, and then drops the caller and its `ACK`.**
+- Input: start it with `STET_MEMORY=64M`. Send `LADDER db 25s 1h` and `ALERT db down`. ann takes that
+  page, bo waits at tier 2, and 1,500 others wait at tier 3. Then fill memory. At 6 s ann sends
+  `TROUBLES db`, and a second later `ACK 1`.
+- Right answer: `OK`, since db has no troubles, or README.md's `ERR unavailable`. Then `OK` for the
+  `ACK`, and bo gets nothing, by rule 8.
+- What it did: ann heard nothing for 30 s, got `ERR busy`, and was disconnected. Her `ACK`, 18 s
+  early, never counted, and bo got `PAGE 1 2 3600 db down`. With `STATUS 1` in place of `TROUBLES db`,
+  both lines were answered at once. At `32M` it takes just 100 other pagers, connected afterward.
+
+### For the owner to decide
+These follow README.md or NOTES.md, or come from the server library, but could hurt someone.
+1. **A trouble that comes and goes can stay at tier 1 for good.** With `LADDER db 1s 1h`, I raised one
+   for 0.8 s and cleared it for 0.4 s, 15 times. ann's pager kept sending `WAIT`, and never an `ACK`,
+   as if she were asleep. Each page was sent as `cleared` at its first repeat, so 15 pages piled up,
+   and tier 2 heard nothing in 18 timeouts.
+2. **A pager whose network has silently gone holds up its tier for 15 minutes.** ann held a page with
+   an hour's timeout and was waiting, when her packets began to be dropped. She reconnected and
+   waited again, but the next alert went to the dead connection. She got nothing for 939 s. The 100
+   to 200 s in NOTES.md holds only if no page is sent meanwhile (I saw 194 s).
+3. **Acknowledged pages alone fill memory in the end, and nothing frees it.** At `64M`, after 598,000
+   pages and with none open, every `ALERT` got `ERR unavailable`, even after restarts. They also
+   bring on bug 2 of the review above with no page open: after 400,000 at `64M`, or 800,000 at
+   `128M`. Starting and stopping the old build with no memory limit did cure that.
+4. **SIGTERM can drop `ACK`s that have reached the server,** though NOTES.md says that they count.
+   It stops after 3.5 s. Of 10,000 in one write, 1,048 were dropped, and so were 194 of 500 on a
+   disk that takes 10 ms to sync. None of those got `OK`, and their pages stayed open.
+
+### Tried, with nothing wrong
+- The date as the process sees it, moved by hours, to before 1970 and a century on, while it ran and
+  while it was down, with kills and stops. Deadlines and quiet times did as NOTES.md says.
+- Writes and syncs that fail or stall, followed by recovery, SIGTERM or a kill. A start on a full disk.
+- 15,000 random pipelines of requests, cut into pieces around their line ends, some then half closed.
+- Every Unicode character in a message, and odd ways to write a timeout.
+- The order of 30 pagers on a slow disk, while pages came from timeouts and a disconnect.
+- 1,000 pagers that each sent an `ACK` while the server was paused past their deadlines. 10,000 `ACK`s
+  and then a close or a reset. Clients that send and hang up at once, on a busy server.
+- 10,000 pagers that each hold a page, half of which then leave. The longest `TROUBLES`, pipelined.
+- Pagers partway through a line on a server with no connections left.
+- An upgrade after a crash, by README.md's cure. An older build refuses newer data, and leaves it whole.
+- A flipped bit in the data is refused, and so is a port in use. Other files in `--data` are left alone.
+
+I didn't try a power failure, a suspended machine or a real container's limit.
