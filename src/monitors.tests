@@ -3,7 +3,7 @@ import tasks
 import server/scenarios {
   count_files_containing, move_clock, power_loss, send_sigterm, set_disk_fault, start, wait,
 }
-import ./clients { ask, block_pager, connect_pager, receive, send, with_server }
+import ./clients { ask, block_pager, connect_pager, receive, send, wait_until, with_server }
 
 with scenarios
 
@@ -140,6 +140,27 @@ test "once a page has been sent as cleared, a RAISE opens another, which the old
     expect send("bo", "ACK 1") == "OK"
     expect ask("RAISE db disk still") == "OK 2"
     expect send("bo", "WAIT") == "PAGE 2 1 300 db raised disk still"
+  })
+}
+
+test "a trouble that keeps coming back reaches tier 2, though each page is sent as cleared" {
+  with_server(() => {
+    expect ask("LADDER db 10s 1h") == "OK"
+    block_pager("bo", 2)
+    connect_pager("ann", 1)
+    began = Clock.monotonic()
+    for round in 0..2 {
+      wait_until(began + round * 12s)
+      expect ask("RAISE db link down {round}") == "OK {round + 1}"
+      expect send("ann", "WAIT") == "PAGE {round + 1} 1 10 db raised link down {round}"
+      expect send("ann", "WAIT") == ""
+      expect ask("CLEAR db link") == "OK"
+      if round == 1 {
+        expect receive("bo", 10s) == "PAGE 1 2 3600 db cleared link down 0"
+      }
+
+      expect receive("ann", 10s) == "PAGE {round + 1} 1 10 db cleared link down {round}"
+    }
   })
 }
 
