@@ -206,3 +206,39 @@ test "a quiet time that runs past the end of time doesn't wrap around, and can b
   board = bytes.try_decode<Board>(bytes.encode(board)) else panic("it doesn't open")
   expect board.raise("db", "disk", "", start + 24h * 365_000) == 1
 }
+
+// What happens in one second of a trouble that nobody answers. Each pager takes all that it can.
+data Second { is_raised: Bool, is_cleared: Bool, takes_before_clear: Bool, takes_after_clear: Bool }
+
+type Seconds = List<Second> where it.size <= 6
+type ShortTimeout = Int where 1 <= it <= 4  // in seconds
+type ShortLadder = List<ShortTimeout> where 1 <= it.size <= 4
+
+fn Board.deliver_all(edit self, now: Moment) {
+  for tier in 1..=4 {
+    while @next_on_offer(tier, now) is not none { _ = @deliver(tier, ann, now) }
+  }
+}
+
+test "if nobody answers, a trouble that keeps coming back reaches the top of its ladder" (
+  timeouts: ShortLadder,
+  first: Second,
+  others: Seconds,
+) {
+  var board = Board.new(), now = start
+  board.set_ladder("db", timeouts.map(seconds => seconds * 1s))
+
+  // The same few seconds go round and round, and the trouble is raised in at least one.
+  for _ in 0..50 {
+    for second in [Second { ..first, is_raised: true }] + others {
+      if second.is_raised { _ = board.raise("db", "link", "down", now) }
+      if second.takes_before_clear { board.deliver_all(now) }
+      if second.is_cleared { board.clear("db", "link") }
+      if second.takes_after_clear { board.deliver_all(now) }
+      now += 1s
+      board.escalate(now)
+    }
+  }
+
+  expect board.open.any((_, page) => page.tier == timeouts.size)
+}

@@ -20,6 +20,10 @@ pub spec fn is_raised(page: Page, service: Name, key: Name) -> Bool {
     and trouble.state is :raised
 }
 
+spec fn is_about(page: Page, service: Name, key: Name) -> Bool {
+  page.service == service and page.trouble is some(trouble) and trouble.key == key
+}
+
 // Whether this is the trouble's page, and no pager has been sent it as cleared.
 spec fn is_current(page: Page, service: Name, key: Name) -> Bool {
   page.service == service
@@ -28,6 +32,9 @@ spec fn is_current(page: Page, service: Name, key: Name) -> Bool {
     and trouble.state is not :cleared_for_good
 }
 
+// Whether it climbs at its next deadline if it can, even if it's cleared by then.
+spec fn is_bound_to_climb(page: Page) -> Bool { page.trouble?.came_back == true }
+
 // Returns the id of the trouble's page, and only opens one if it has none and isn't quiet.
 pub fn Board.raise(edit self, service: Name, key: Name, message: Text, now: Moment) -> PageId {
   // **The trouble is left either quiet or with exactly one raised page.**
@@ -35,6 +42,15 @@ pub fn Board.raise(edit self, service: Name, key: Name, message: Text, now: Mome
     (is_quiet(self, service, key, now) or @open.has(result)) and every id, page in @open {
       is_raised(page, service, key) == (id == result and not is_quiet(self, service, key, now))
     }
+  }
+
+  // **A trouble that comes back unanswered goes higher.** If it still has pages, and all of them
+  // are cleared, then one of those climbs at its next deadline, on any ladder with a tier above it.
+  claim if succeeds
+      and not is_quiet(old self, service, key, now)
+      and (any _, was in old @open { is_about(was, service, key) })
+      and (every _, was in old @open { not is_raised(was, service, key) }) {
+    any id, was in old @open { is_about(was, service, key) and is_bound_to_climb(@open[id]) }
   }
 
   // It's only refused for an unknown service, or if it needs a page and there's no room.
