@@ -1,10 +1,9 @@
 # Notes
 
 ## Open questions
-- What should a page do when its ladder is replaced by one that ends below its tier? To repeat at
-  that ladder's top it would have to go down, which rule 5 forbids. So it repeats at its own tier,
-  with the timeout of the ladder's top. If that tier's pagers have left too, it reaches nobody, and
-  a tier that's then added below it doesn't help.
+- Should a `RAISE` that's refused still make its trouble's oldest page climb? Today a refused
+  request changes nothing. So while a service's 1,000 pages, the disk or memory are full, a cleared
+  trouble that comes back gets an `ERR`, and goes no higher, which falls short of rule 15.
 
 ## Rules that must always hold
 1. No page is lost. Until it's acknowledged, it's queued, or delivered with a deadline, even if the
@@ -13,9 +12,10 @@
 3. Nobody silences a page that they weren't sent.
 4. If nobody answers within a tier's timeout, the page goes to the next tier, and never sooner. At
    the top of the ladder that its service has then, or above it, it repeats. The only exception is a
-   cleared page, which repeats at its tier, unless it was cleared and raised again during that
-   timeout.
-5. A page's tier never goes down, even if its ladder is shortened.
+   cleared page, which repeats at its tier, unless during that timeout it was cleared and raised
+   again, or was its trouble's oldest page when a `RAISE` opened another.
+5. A page's tier never goes down, even if its ladder is shortened. A page that's above its ladder's
+   top repeats at its own tier, with the top's timeout.
 6. If my pager disconnects before I acknowledge a page, the page is offered again.
 7. A pager only gets pages for its tier, and the one that has waited longest gets the next.
 8. If I acknowledge a page in time, it doesn't escalate, even if my pager was waiting for another.
@@ -26,6 +26,7 @@
 13. Replacing a ladder never puts off or hurries a deadline that's already running.
 14. If I add a tier, a page that was already open reaches it, unless it's acknowledged or cleared
     first, or the tier is taken away again. A page that's above that tier stays there, by rule 5.
+15. If nobody answers, a trouble that keeps coming back reaches the top of its ladder.
 
 ## Other rules
 - Clients don't sign in. Anyone who can connect can change a ladder, or take and acknowledge pages
@@ -46,6 +47,8 @@
 - A pager isn't told when its page moves on, is acknowledged, is cleared or gets a new message.
 - A page that was cleared and raised again climbs at its next deadline, even if it has been sent as
   `cleared` by then. If it's still cleared at the deadline after that, it repeats.
+- A trouble's oldest page climbs one tier, however many pages were opened during its timeout. If it's
+  acknowledged first, or has no tier above it then, no other page climbs in its place.
 - A `CLEAR`, a `RAISE` or a `LADDER` that comes after a page's deadline, but before the page has
   escalated or repeated, counts as coming before the deadline.
 - A trouble whose quiet time is up doesn't count toward its service's 1,000 quiet troubles.

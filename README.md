@@ -72,6 +72,10 @@ it's acknowledged, and that starts no quiet time. A `RAISE` makes it raised agai
 climbs at its next deadline, even if it's cleared again by then. But once a pager has been sent it
 as `cleared`, it stays cleared for good, and a `RAISE` opens a new page.
 
+**A trouble that keeps coming back goes up the ladder.** When a `RAISE` opens a new page for one
+that still has unacknowledged pages, the oldest of those climbs at its next deadline, if its ladder
+then has a tier above it. It stays cleared, and keeps its message.
+
 **Cleared pages still need acknowledging,** because they count toward the limits on open pages. If
 they pile up, they leave no room for the next alert.
 
@@ -132,7 +136,7 @@ The rules for pages (src/board.stet):
   tier is sent it.
 - When the server checks deadlines, exactly the pages whose time is up are queued again. Each climbs
   if its service's ladder has a tier above it then, and otherwise repeats. A cleared page repeats
-  too, unless it was cleared and raised again during that timeout.
+  too, unless a `RAISE` during that timeout has bound it to climb, as below.
 - So a page that isn't cleared climbs toward a tier that's added above it, and no page climbs to a
   removed one. A page that's already above an added tier never reaches it.
 - A page's new timeout is that ladder's for its tier, or the top's if it's above the top. Nothing
@@ -154,8 +158,13 @@ The rules for troubles (src/troubles.stet):
   opens a page only if the trouble isn't quiet, and has no page but those that were sent as cleared.
   It's refused only for an unknown service, or if it needs a page and there's no room, and then
   changes nothing.
-- A `RAISE` or a `CLEAR` changes no page but its own trouble's, and leaves that one's place and
-  pager alone. After a `CLEAR`, the trouble is neither raised nor quiet.
+- A `RAISE` that's accepted for a trouble that isn't quiet, and whose pages are all cleared, binds
+  one of them to climb at its next deadline. That's the page that it raises again or, if it opens a
+  new one, the oldest, which stays cleared and keeps its message. That the trouble then gets all the
+  way to the top is only tested.
+- A `RAISE` or a `CLEAR` changes just one of the pages that were open, at most. That's one of its
+  own trouble's, which keeps its place and pager. After a `CLEAR`, the trouble is neither raised nor
+  quiet.
 - Acknowledging a raised page makes its trouble quiet for its service's quiet time, and nothing else
   makes one quiet. A page that was sent as cleared is never raised again.
 - A trouble stays quiet until its time is up or it's cleared, unless its service has 1,000 quiet

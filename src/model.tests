@@ -101,6 +101,13 @@ fn Model.raise(edit self, service: Service, key: Key, message: Text) -> Text {
     }
   }
 
+  unanswered =
+    @pages.filter(page => page.service == service and page.key == key and page.acknowledger is none)
+  oldest = unanswered.map(page => page.id).min()
+  for edit page in @pages {
+    if page.id == oldest { page.must_climb = true }
+  }
+
   @open_page(service, key, message)
 }
 
@@ -419,6 +426,25 @@ const trouble_start: List<Step> = [
 
 test "a trouble that comes and goes agrees with the model" (steps: TroubleSteps) with scenarios {
   compare_with_model(trouble_start + steps.map(step => step.step()))
+}
+
+// The trouble has two pages at tier 1, and each has been sent as cleared.
+const comeback_start: List<Step> = [
+  :set_ladder(:db, :short),
+  :raise(:db, :disk, true),
+  :clear(:db, :disk),
+  :block(:ann),
+  :raise(:db, :disk, true),
+  :clear(:db, :disk),
+  :block(:ann),
+  :minute,
+  :minute,
+  :minute,
+  :set_ladder(:db, :tall),
+]
+
+test "a trouble with several pages agrees with the model" (steps: TroubleSteps) with scenarios {
+  compare_with_model(comeback_start + steps.map(step => step.step()) + [Step.minute])
 }
 
 // These steps are all about one service's pages outliving its ladders.

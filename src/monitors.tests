@@ -164,6 +164,31 @@ test "a trouble that keeps coming back reaches tier 2, though each page is sent 
   })
 }
 
+test "a trouble's oldest page keeps its deadline, and climbs once, even after a restart" {
+  with_server(() => {
+    expect ask("LADDER db 5m") == "OK"
+    connect_pager("ann", 1)
+    for index, key in ["cpu", "disk", "disk"] {
+      expect ask("RAISE db {key} {index + 1}") == "OK {index + 1}"
+      expect ask("CLEAR db {key}") == "OK"
+      expect send("ann", "WAIT") == "PAGE {index + 1} 1 300 db cleared {key} {index + 1}"
+    }
+
+    wait(1m)
+    expect ask("STATUS 2") == "OK delivered 1 240 ann"
+    expect ask("LADDER db 5m 10m 2m") == "OK"
+    restart()
+    block_pager("bo", 2)
+    expect receive("bo", 237s) == ""
+    for timeout in [2s, 10m] {
+      expect receive("bo", timeout) == "PAGE 2 2 600 db cleared disk 2"
+      expect send("bo", "WAIT") == ""
+    }
+
+    for id in [1, 3] { expect ask("STATUS {id}").starts_with("OK queued 1 ") }
+  })
+}
+
 // ## Quiet times
 
 test "a quiet time starts as an hour, and outlasts a new ladder and a restart" {

@@ -17,7 +17,9 @@ pub type State = raised | cleared | cleared_for_good
 pub data Trouble {
   key: Name,
   state: State = :raised,
-  came_back: Bool = false,  // Whether it was cleared and then raised again, during this timeout.
+  // Whether it came back during this timeout. Either this page was cleared and raised again, or it
+  // was the trouble's oldest when a RAISE opened another.
+  came_back: Bool = false,
 }
 
 pub type Page {
@@ -115,6 +117,10 @@ pub fn Page.raise_again(edit self, message: Text) {
     trouble.state = :raised
     trouble.came_back = true
   }
+}
+
+pub fn Page.note_comeback(edit self) {
+  if edit @trouble is some(trouble) { trouble.came_back = true }
 }
 
 pub fn Page.clear(edit self) {

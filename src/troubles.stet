@@ -32,6 +32,13 @@ spec fn is_current(page: Page, service: Name, key: Name) -> Bool {
     and trouble.state is not :cleared_for_good
 }
 
+// Whether this is the first of the trouble's unacknowledged pages to have been opened.
+spec fn is_oldest(board: Board, id: PageId, service: Name, key: Name) -> Bool {
+  board.open.get(id) is some(page)
+    and is_about(page, service, key)
+    and every other_id, other in board.open { not is_about(other, service, key) or id <= other_id }
+}
+
 // Whether it climbs at its next deadline if it can, even if it's cleared by then.
 spec fn is_bound_to_climb(page: Page) -> Bool { page.trouble?.came_back == true }
 
@@ -67,7 +74,8 @@ pub fn Board.raise(edit self, service: Name, key: Name, message: Text, now: Mome
     quiet_in(self, service, key)?.id == result and identical(self, old self)
   }
 
-  // A trouble that has a page keeps it, with the new message. No other page changes.
+  // A trouble that has a page keeps it, with the new message. If it gets a new one, its oldest is
+  // bound to climb, and is otherwise the same. No other page changes.
   claim if succeeds {
     every id, was in old @open {
       if is_current(was, service, key) {
@@ -76,6 +84,11 @@ pub fn Board.raise(edit self, service: Name, key: Name, message: Text, now: Mome
           and @open[id].message == message
           and @open[id].trouble?.came_back
             == (was.trouble?.came_back == true or was.trouble?.state == :cleared)
+      } else if @next_id != old @next_id and is_oldest(old self, id, service, key) {
+        was.trouble is some(trouble)
+          and @open.get(id) is some(page)
+          and page.trouble == Trouble { ..trouble, came_back: true }
+          and (page.message, page.joined, page.holder) == (was.message, was.joined, was.holder)
       } else {
         @open.get(id) == was
       }
@@ -114,9 +127,28 @@ pub fn Board.raise(edit self, service: Name, key: Name, message: Text, now: Mome
 
   id = @open_page(service, message, now)
   if edit @quiet.get(service) is some(troubles) { troubles.forget(key) }  // Its time may be up.
+
+  // Each new page starts at tier 1, so it's the oldest that takes the trouble up the ladder.
+  if @oldest_page(service, key) is some(oldest) { @open[oldest].note_comeback() }
   @open[id].set_key(key)
   @trouble_pages[(service, key)] = id
   id
+}
+
+fn Board.oldest_page(self, service: Name, key: Name) -> PageId? {
+  claim match result {
+    some(id) => is_oldest(self, id, service, key)
+    none => every _, page in @open { not is_about(page, service, key) }
+  }
+
+  var oldest: PageId? = none
+  for id, page in @open {
+    if page.trouble is some(trouble) and trouble.key == key and page.service == service {
+      oldest = min(oldest else id, id)
+    }
+  }
+
+  oldest
 }
 
 pub fn Board.clear(edit self, service: Name, key: Name) {
