@@ -41,11 +41,24 @@ pub fn Client.check_closed(edit self) {
 // Closes just the sending side.
 pub fn Client.stop_sending(self) { Net.shutdown(@socket) }
 
-pub fn start_server(port: net.Port, limits: List<exec.ResourceLimit> = []) -> exec.Child {
+// `memory` is a limit such as "64M".
+pub fn start_server(
+  port: net.Port,
+  limits: List<exec.ResourceLimit> = [],
+  memory: Literal? = none,
+) -> exec.Child {
   program = Env.get("PROGRAM") else panic("PROGRAM isn't set")
   command = exec.any_program(program, ["--listen", "127.0.0.1:{port}"])
-  :started(server) = exec.start(command, exec.Start { output: :pipe, error: :inherit, limits })
-    else panic("the server didn't start")
+  var start = exec.Start { output: :pipe, error: :inherit, limits }
+  if memory is some(size) {
+    start.settings.push(exec.EnvVar { name: "STET_MEMORY", value: "{size}" })
+  }
+
+  :started(server) = exec.start(command, start) else panic("the server didn't start")
   if Exec.stream(server, :output)?.next() is none { panic("the server didn't start") }
   server
+}
+
+pub fn stop_server(server: exec.Child) {
+  if exec.stop(server, :term, 30s) is not :exited(0) { panic("the server didn't stop cleanly") }
 }
