@@ -55,8 +55,9 @@
 - A disconnect or a restart changes no page's deadline or place, nor forgets that it was sent.
 - A page whose deadline has come isn't offered until it has escalated or repeated, which takes a
   moment. A pager that asks just then gets the next page, if there is one.
-- Data from an earlier build need only open if that build was stopped cleanly. Its open pages keep
-  their deadlines, and then follow their services' ladders like any other.
+- Data from an earlier build need only open if that build was stopped cleanly, and saved its last
+  snapshot. Its open pages keep their deadlines, and then follow their services' ladders like any
+  other.
 - In data from a build that didn't record whether a page was sent, a page counts as sent in its
   current timeout only if a pager held it.
 - A responder can acknowledge after the deadline, or from another connection with the same name. A

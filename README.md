@@ -17,9 +17,10 @@ doesn't go back to the lower tiers, so it reaches nobody.
 Ladders, pages and troubles are saved in the `--data` folder before a client gets its reply. There's
 no sign-in or encryption, so listen only on a private network. Stop the server with SIGTERM before
 you replace it, since a new build won't start on data that another left in a crash. If it did crash,
-start the old build again and stop that. Don't override this with `DATA_NEW_RULES=1`, since builds
-that escalate pages differently would replay different deliveries. An older build may not read a
-newer one's data, so copy the folder if you may roll back.
+start the old build again and stop that. If it logs that it `couldn't save a last snapshot`, do that
+with a higher memory limit. Don't override this with `DATA_NEW_RULES=1`, since builds that escalate
+pages differently would replay different deliveries. An older build may not read a newer one's data,
+so copy the folder if you may roll back.
 
 Any line-based client will do. In another terminal, with bash:
 

@@ -2,11 +2,12 @@
 must only panic explicitly
 
 import bytes { Bytes }
+import server/state_machine
 import ./page { Holder, Page, Trouble }
 import ./quiet { Quiet, QuietTroubles }
 import ./terms { Ladder, Name, PageId, SessionId, Tier, Timeout }
 
-part troubles
+part snapshot, troubles
 
 const max_services = 10_000
 
@@ -86,9 +87,12 @@ pub type Board {
     }
   }
 
-  // Only an acknowledgment settles a page, and only an alert or a RAISE opens one.
-  claim every method except [acknowledge] { identical(@acknowledged, old @acknowledged) }
-  claim every method except [open_page, raise] {
+  // Once it's loaded, only an acknowledgment settles a page, and only an alert or a RAISE opens
+  // one.
+  claim every method except [acknowledge, restore, restore_whole] {
+    identical(@acknowledged, old @acknowledged)
+  }
+  claim every method except [open_page, raise, restore, restore_whole] {
     @next_id == old @next_id and every id, _ in @open { (old @open).has(id) }
   }
 
@@ -166,16 +170,20 @@ pub type Board {
     }
   }
 
-  claim every method except [raise, clear, acknowledge, end_quiet_times] {
+  claim every method except [raise, clear, acknowledge, end_quiet_times, restore, restore_whole] {
     identical(@quiet, old @quiet)
   }
 
   // A ladder only changes when it's set, and so do a quiet time and the clock's offset.
-  claim every method except [set_ladder] { identical(@ladders, old @ladders) }
-  claim every method except [set_quiet_time] { identical(@quiet_times, old @quiet_times) }
-  claim every method except [set_clock_offset] { @clock_offset == old @clock_offset }
-
-pub Board is Bytes { is_saved = true }
+  claim every method except [set_ladder, restore, restore_whole] {
+    identical(@ladders, old @ladders)
+  }
+  claim every method except [set_quiet_time, restore, restore_whole] {
+    identical(@quiet_times, old @quiet_times)
+  }
+  claim every method except [set_clock_offset, restore, restore_whole] {
+    @clock_offset == old @clock_offset
+  }
 
 // The claims say these in their own words, so that a slip in Page's methods can't change them.
 pub spec fn timeout_ends(page: Page) -> Moment { page.since + page.timeout }

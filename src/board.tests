@@ -1,5 +1,4 @@
-import bytes
-import codec
+import ./saving { load_whole, save_and_load }
 
 test "once there are too many services, the existing ones can still be changed" {
   var board = Board.new()
@@ -103,8 +102,7 @@ const version_1_board = """
   """
 
 test "pages that version 1 saved keep their order, and one that had a pager was sent" {
-  saved = codec.from_hex(version_1_board.replace("\n", "")) else panic("it's hex")
-  var board = bytes.try_decode<Board>(saved) else panic("it doesn't open")
+  var board = load_whole(version_1_board)
   expect board.open[1].recipients == ["ann"] and board.open[1].deadline() == start + 10m
   expect board.open[2].holder == Holder { responder: "bo", session: 8 }
   board.release(Set.of([8]))
@@ -127,8 +125,7 @@ const version_2_board = """
   """
 
 test "pages that version 2 saved keep their deadlines, and then follow their services' ladders" {
-  saved = codec.from_hex(version_2_board.replace("\n", "")) else panic("it's hex")
-  var board = bytes.try_decode<Board>(saved) else panic("it doesn't open")
+  var board = load_whole(version_2_board)
   expect board.open.map((_, page) => (page.tier, page.joined - start, page.deadline() - start))
     == [(2, 5m, 15m), (1, 0s, 9m), (1, 0s, 10m)]
   expect board.open[2].holder == ann and board.open[2].recipients == ["ann"]
@@ -140,6 +137,56 @@ test "pages that version 2 saved keep their deadlines, and then follow their ser
   board.escalate(now)
   expect board.open.map((_, page) => (page.tier, page.deadline() - now))
     == [(3, 3m), (2, 20m), (1, 1m)]
+}
+
+// The last Board that was saved whole. ann has acknowledged page 1, and been sent page 2 as
+// cleared.
+const whole_board = """
+  8997170b3c364d10769ca9b9b069caeed422d864028b00007e144d19ab1c0021162c0747bb88cec958e991ef031b00a3
+  e11100006143616e6e416183c74a79a03ae5c0899f446c696e6b0042646282a88f8fb10143616e6e0101038b00007e14
+  4d19ab1c0021162c0747bb88cec958e991ef031b00a3e111000060416283c74a79a03ae5c0b54c4363707500426462e0
+  0100041b008c8647624264621b008c8647626242646243637075031ac0c62d62426462ea0200a3e1110046c323620143
+  616e6e6242646282939bafd81b008c864762446469736b83ab1cd85dfa9b00011b008c8647
+  """
+
+test "a Board that was saved whole keeps all that it had, and its troubles climb when they're back" {
+  var board = save_and_load(load_whole(whole_board))
+  expect board.ladders["db"] == [5m, 10m] and board.quiet_time("db") == 20m
+  expect board.clock_offset == 3s and board.outlook(start).next_quiet_end == start + 20m
+  expect board.status(1) == :acknowledged("ann") and board.open[2].holder == ann
+  expect ["disk", "cpu", "link"].map(key => board.raise("db", key, "", start)) == [1, 3, 4]
+
+  board.escalate(start + 5m)
+  expect board.open[2].tier == 2 and board.open[2].message == "a"
+}
+
+type Key = disk | link
+type Change = alert | raise(Key) | clear(Key) | deliver | acknowledge | set_quiet_time | minute
+type Changes = List<Change> where it.size <= 40
+
+test "a Board that's saved and loaded is the same" (changes: Changes) {
+  var board = Board.new(), now = start
+  board.set_ladder("db", [1m, 2m])
+  board.set_clock_offset(3s)
+  for change in changes {
+    match change {
+      :alert => _ = board.open_page("db", "down", now)
+      :raise(key) => _ = board.raise("db", key.name, "down", now)
+      :clear(key) => board.clear("db", key.name)
+      :deliver => board.deliver_all(now)
+      :acknowledge => {
+        for id in board.open.filter((_, page) => page.was_sent).keys() {
+          board.acknowledge(id, "ann", now)
+        }
+      }
+      :set_quiet_time => board.set_quiet_time("db", 2m)
+      :minute => now += 1m
+    }
+
+    board.escalate(now)
+    board.end_quiet_times(now)
+    expect save_and_load(board) == board
+  }
 }
 
 test "a timeout that runs past the end of time doesn't wrap around" {
@@ -203,7 +250,7 @@ test "a quiet time that runs past the end of time doesn't wrap around, and can b
   board.set_ladder("db", [5m])
   board.set_quiet_time("db", Duration.from_ms(Int.max_value()))
   board.make_quiet("disk", start + 1h)
-  board = bytes.try_decode<Board>(bytes.encode(board)) else panic("it doesn't open")
+  board = save_and_load(board)
   expect board.raise("db", "disk", "", start + 24h * 365_000) == 1
 }
 

@@ -1,8 +1,8 @@
 // The engine on a fake disk, which a test can look into between any two steps.
-import codec
 import sim
 import system { FakeDisk }
 import tasks
+import ./saving { from_hex, load_whole }
 
 // The pages that callers were told are open, and that nobody has tried to acknowledge.
 shared port Promises = OwedPages { add, remove, all }
@@ -82,12 +82,8 @@ const earlier_board = """
   """
 const earlier_command = "c2e5030143616e6e"
 
-fn from_hex(text: Str) -> List<u8> {
-  codec.from_hex(text.replace("\n", "")) else panic("it's hex")
-}
-
 test "a snapshot and a log from before troubles still open, and their pages are alerts" {
-  var board = bytes.try_decode<Board>(from_hex(earlier_board)) else panic("it doesn't open")
+  var board = load_whole(earlier_board)
   command = bytes.try_decode<Command>(from_hex(earlier_command)) else panic("it doesn't open")
   _ = execute(edit board, command)
   expect board.status(1) == :acknowledged("ann")

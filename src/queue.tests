@@ -1,7 +1,7 @@
 // Runs generated steps on a Board and on a plain list for each tier, and compares their order.
-import bytes
 import ./board { Board }
 import ./page { Holder }
+import ./saving { save_and_load }
 import ./terms { Ladder, PageId, Tier }
 
 type LowTier = Int where 1 <= it <= 2
@@ -95,7 +95,7 @@ test "a page only moves back in its tier's queue after it has been sent" (steps:
         }
       }
       :disconnect => board.release(Set.of([ann.session]))
-      :restart => board = bytes.try_decode<Board>(bytes.encode(board)) else panic("it was saved")
+      :restart => board = save_and_load(board)
       :second => now += 1s
       :outage => now += 1m
     }
