@@ -1,0 +1,40 @@
+// Has monitors hang up on the built server with their replies unread.
+import net
+import settings
+import tasks
+import ./real_server { Client, start_server, stop_server }
+
+fn alert_and_hang_up(port: net.Port) {
+  alert = "ALERT big " + "x".repeat(100) + "\n"
+  var monitor = Client(port)
+  monitor.tell(alert)
+  _ = tasks.sleep(100ms)  // Its reply arrives, so the close is a reset.
+  monitor.tell(alert.repeat(199) + "LADDER new 1h\nRAISE new a\nRAISE new b\nCLEAR new a\n")
+}
+
+// Asks until the server has caught up with a client that has gone.
+fn wait_for(edit client: Client, request: Str, expected: Str) {
+  for _ in 0..1_000 {
+    if client.ask(request) == expected { return }
+    _ = tasks.sleep(10ms)
+  }
+
+  client.check(request, expected)
+}
+
+fn main() {
+  port = settings.port("PORT") else panic("PORT isn't set")
+  server = start_server(port)
+  var flo = Client(port)
+  flo.check("LADDER big 1h", "OK")
+  flo.check("PAGER flo 1", "OK")
+
+  alert_and_hang_up(port)
+  wait_for(edit flo, "TROUBLES new", "OK b 202 paging")
+  for id in 1..=202 {
+    if not flo.ask("WAIT").starts_with("PAGE {id} ") { panic("page {id} wasn't delivered") }
+    flo.check("ACK {id}", "OK")
+  }
+
+  stop_server(server)
+}
