@@ -4,24 +4,16 @@ import exec
 import net
 import settings
 import tasks
-import ./real_server { Client, max_line_size, start_server }
+import ./real_server { Client, final_status, max_line_size, send_signal, start_server }
 
 const pages_per_pager = 3
-
-// Opens a page, has `pager` take it, and returns its id.
-fn take_page(edit pager: Client) -> Text {
-  opened = pager.ask("ALERT db down")
-  id = opened.strip_prefix("OK ") else panic("ALERT got {opened}")
-  if not pager.ask("WAIT").starts_with("PAGE {id} ") { panic("page {id} wasn't delivered") }
-  id
-}
 
 // Takes some pages, and sends an ACK for each after `before`, without reading any more replies.
 fn answer_and_hang_up(port: net.Port, before: Str, pause: Duration) -> List<Text> {
   var pager = Client(port)
   pager.check("PAGER ann 1", "OK")
   var ids = List<Text>()
-  for _ in 0..pages_per_pager { ids.push(take_page(edit pager)) }
+  for _ in 0..pages_per_pager { ids.push(pager.take_new_page("db")) }
 
   pager.tell("STATUS 1\n")  // This reply is left unread.
   _ = tasks.sleep(5ms)
@@ -38,7 +30,7 @@ fn answer_and_hang_up(port: net.Port, before: Str, pause: Duration) -> List<Text
 fn misspeak_and_hang_up(port: net.Port, before: Str, after: Str) -> Text {
   var pager = Client(port)
   pager.check("PAGER ann 1", "OK")
-  id = take_page(edit pager)
+  id = pager.take_new_page("db")
 
   pager.tell("STATUS 1\n")
   _ = tasks.sleep(5ms)
@@ -50,30 +42,19 @@ fn misspeak_and_hang_up(port: net.Port, before: Str, after: Str) -> Text {
 fn hang_up_mid_line(port: net.Port, server: exec.Child) -> Text {
   var pager = Client(port)
   pager.check("PAGER ann 1", "OK")
-  id = take_page(edit pager)
+  id = pager.take_new_page("db")
   pager.tell("WAIT\nWA")
   _ = tasks.sleep(100ms)
 
-  if Exec.signal(server, :stop, false) is not :done { panic("the server didn't pause") }
+  send_signal(server, :stop)
   _ = tasks.sleep(50ms)
   pager.tell("IT\nAC")
   pager.stop_sending()
-  if Exec.signal(server, :cont, false) is not :done { panic("the server didn't resume") }
+  send_signal(server, :cont)
 
   if pager.receive() != "NONE" { panic("the WAIT didn't end") }
   pager.check_closed()
   id
-}
-
-// Returns the page's status, once the server has finished with the pager that held it.
-fn final_status(edit monitor: Client, id: Str) -> Text {
-  for _ in 0..3_000 {
-    status = monitor.ask("STATUS {id}")
-    if not status.starts_with("OK delivered ") { return status }
-    _ = tasks.sleep(10ms)
-  }
-
-  panic("page {id} stayed with a pager that had gone")
 }
 
 fn main() {

@@ -1,6 +1,8 @@
 // What the scripts use to start the built server, and to call it over real sockets.
 import exec
 import net
+import tasks
+import unix
 import server/listener
 
 pub const max_line_size = 4_096
@@ -41,6 +43,25 @@ pub fn Client.check_closed(edit self) {
 // Closes just the sending side.
 pub fn Client.stop_sending(self) { Net.shutdown(@socket) }
 
+// Opens a page, has this pager take it, and returns its id.
+pub fn Client.take_new_page(edit self, service: Str) -> Text {
+  opened = @ask("ALERT {service} down")
+  id = opened.strip_prefix("OK ") else panic("ALERT got {opened}")
+  if not @ask("WAIT").starts_with("PAGE {id} ") { panic("page {id} wasn't delivered") }
+  id
+}
+
+// Returns the page's status, once the server has finished with the pager that held it.
+pub fn final_status(edit monitor: Client, id: Str) -> Text {
+  for _ in 0..3_000 {
+    status = monitor.ask("STATUS {id}")
+    if not status.starts_with("OK delivered ") { return status }
+    _ = tasks.sleep(10ms)
+  }
+
+  panic("page {id} stayed with a pager that had gone")
+}
+
 // `memory` is a limit such as "64M".
 pub fn start_server(
   port: net.Port,
@@ -57,6 +78,10 @@ pub fn start_server(
   :started(server) = exec.start(command, start) else panic("the server didn't start")
   if Exec.stream(server, :output)?.next() is none { panic("the server didn't start") }
   server
+}
+
+pub fn send_signal(server: exec.Child, signal: unix.SignalKind) {
+  if Exec.signal(server, signal, false) is not :done { panic("the server didn't get a signal") }
 }
 
 pub fn stop_server(server: exec.Child) {
