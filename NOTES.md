@@ -27,6 +27,7 @@
 14. If I add a tier, a page that was already open reaches it, unless it's acknowledged or cleared
     first, or the tier is taken away again. A page that's above that tier stays there, by rule 5.
 15. If nobody answers, a trouble that keeps coming back reaches the top of its ladder.
+16. An alert that reached the server is handled the same, whether or not anyone reads the reply.
 
 ## Other rules
 - Clients don't sign in. Anyone who can connect can change a ladder, or take and acknowledge pages
@@ -73,8 +74,9 @@
   disk that's under way.
 - Part of a line doesn't end a blocked `WAIT`, however long or slow it is.
 - A pager that closes its sending side has disconnected.
-- An `ACK` that reached the server counts, even if the connection is then closed or reset, unless it
-  came after a line whose error closes the connection. A reset may drop other requests.
+- If a client reads nothing until its replies back up, its later lines wait. After a minute, those
+  that have arrived are carried out, and its connection is reset.
+- A server that's stopping has about 3 s for the lines that have arrived, and drops the rest.
 - A pager may be silent for as long as it likes. Any other connection is closed after a minute of
   silence, and so is one that takes over a minute to send a line, unless its `WAIT` is blocked.
 - Time passes while the server is down, but a page then climbs just one tier, and gets that tier's

@@ -46,6 +46,12 @@ A monitor raises a trouble as often as it likes, and clears it:
     say CLEAR db lag              # OK
     say TROUBLES db               # OK
 
+**Monitors: only a reply confirms an alert.** Every whole line that reaches the server is carried
+out in order, even if the connection is then closed or reset, except that such a `WAIT` takes no
+page. But a line may be refused, or may never arrive, so send it again unless you get `OK`. **A
+connection that's silent for a minute is closed,** unless it's a pager's, and a write to it may still
+seem to work.
+
 ## Replacing a ladder
 **A new ladder takes effect for an open page when that page next times out,** and for a new page at
 once. Until then an open page keeps its tier, deadline, place and pager, and isn't sent again. So a
@@ -120,7 +126,7 @@ doesn't block if its tier has a page queued and no other pager waiting.
 | `bad_request`, `too_long` | A request has at most 4,096 bytes, a name or a key 64 and a ladder 32 tiers. A timeout is at least 1 s |
 | `busy` | The server has too many connections |
 
-The server closes the connection after any error in the last three rows.
+The server closes the connection after any error in the last three rows, and runs no later line.
 
 ## What's proved
 The proofs are about what the server decides, given a request and the time. They don't show that it
@@ -192,7 +198,8 @@ The code that applies those rules:
 - That the clock is steady, even across a restart.
 - That a pager is in line for just as long as it waits, and is woken when its turn comes.
 - That a `WAIT` that needn't block gets its page, and doesn't overtake a pager that began before it.
-- That a line ends a blocked `WAIT`, and that an `ACK` counts even if its connection is then closed.
+- That a line ends a blocked `WAIT`.
+- That a line counts even if its connection is then closed or reset, and such a `WAIT` takes no page.
 - That the quiet trouble that makes way is the one acknowledged earliest, and that a quiet time is
   counted from the `ACK` by the steady clock.
 - That a `LADDER` or a `QUIET` that gives `OK` has set what it asked for.

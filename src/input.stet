@@ -9,6 +9,16 @@ const too_long_size = protocol.max_line_size + 2
 
 pub fn has_line(connection: listener.Connection) -> Bool { connection.buffered().has('\n') }
 
+// Whether the peer's close or reset has arrived, even behind lines that haven't been read.
+pub fn has_hung_up(connection: listener.Connection) -> Bool {
+  match Net.peek(connection.socket) {
+    :quiet => false
+    :broken => true
+    // With no time at all, this wouldn't look.
+    :has_input => tasks.limit_waits(1ms, () => Net.wait_for_close(connection.socket)) is :closed
+  }
+}
+
 // Waits until there may be a line, `timeout` passes, or `test` is true when `key` is woken. The
 // line is left to be read as usual. Fails with `:closed` if the peer has gone without sending one.
 pub fn wait_for_line_or(

@@ -2,6 +2,7 @@
 import tasks
 import server/scenarios {
   count_files_containing, move_clock, power_loss, send_sigterm, set_disk_fault, start, wait,
+  write_bytes,
 }
 import ./clients { ask, block_pager, connect_pager, receive, send, wait_until, with_server }
 
@@ -348,5 +349,33 @@ test "TROUBLES lists just that service's raised pages and quiet troubles, lowest
     restart()
     expect ask("TROUBLES db") == "OK e 1 quiet d 2 paging c 3 quiet a 5 paging"
     expect ask("TROUBLES web") == "OK x 6 quiet y 7 paging"
+  })
+}
+
+// ## Unread replies
+
+// Sends so many requests that their replies back up, and then `lines`. It never reads.
+fn send_behind_unread_replies(lines: Str) {
+  expect ask("LADDER db" + " 1h".repeat(32)) == "OK"
+  _ = write_bytes("monitor", "LADDER db\n".repeat(1_000) + lines, 0s)
+}
+
+test "a monitor that stays connected and never reads loses no alert" {
+  with_server(() => {
+    send_behind_unread_replies("RAISE db disk\nRAISE db cpu\nCLEAR db disk\n")
+    wait(70s)
+    expect ask("TROUBLES db") == "OK cpu 2 paging"
+  })
+}
+
+test "nothing runs after a request that may not have been saved, even if nobody reads the error" {
+  with_server(() => {
+    send_behind_unread_replies("RAISE db disk\nRAISE db cpu\n")
+    wait(50s)
+    set_disk_fault(:error)
+    wait(20s)
+    set_disk_fault(:ok)
+    wait(1m)
+    expect ask("TROUBLES db") == "OK disk 1 paging"
   })
 }

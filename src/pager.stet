@@ -51,6 +51,17 @@ pub fn Pager.wait_for_page(
   claim if succeeds and result is none { engine.deliver never returned _ }
 
   connection.flush()
+  turn = lobby.on_turn(@holder.session)
+
+  // A pager that has gone doesn't join the line, but what it sent behind the WAIT still counts.
+  if input.has_hung_up(connection) {
+    while not input.has_line(connection) {
+      input.wait_for_line_or(edit connection, turn, forever, () => false)
+    }
+
+    return none
+  }
+
   deadline = Clock.monotonic() + timeout
   place = Place { tier: @tier, session: @holder.session }
   may_ask_at_once = Lobby.start_waiting(@tier, @holder.session)
@@ -66,7 +77,7 @@ pub fn Pager.wait_for_page(
 
     input.wait_for_line_or(
       edit connection,
-      lobby.on_turn(@holder.session),
+      turn,
       min(time_left, shutdown_check_interval),
       () => place.has_turn(),
     )

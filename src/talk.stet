@@ -27,7 +27,7 @@ const troubles_reply_memory = 768 << 10
 pub fn handle_connection(edit connection: listener.Connection) {
   var pager: Pager? = none
   last_reply = answer_requests(edit connection, edit pager) catch :aborted {
-    finish_acknowledgments(edit connection, edit pager)
+    finish_requests(edit connection, edit pager)
     fail listener.EndReason.aborted
   }
 
@@ -42,32 +42,32 @@ fn answer_requests(edit connection: listener.Connection, edit pager: Pager?) -> 
 
     // A bad line closes the connection, since the client may be speaking some other protocol.
     request = protocol.parse(line) else return "ERR bad_request"
-    reply = respond(edit connection, edit pager, request) catch e {
-      match e {
-        Refusal(refusal) => protocol.refusal_reply(refusal)
-        listener.EndReason(reason) => fail reason
-        error.Error(failure) => {
-          Log.line("can't complete a request: {failure}")
-          if not failure.had_no_effect() { return "ERR uncertain" }
-          "ERR unavailable"
-        }
-      }
-    }
-
+    reply = carry_out(edit connection, edit pager, request) else return "ERR uncertain"
     connection.send("{reply}\n")
   }
 }
 
-// A pager that closes with a reply unread resets its connection, and the ACKs that it sent still
-// count. The other requests are dropped, since nobody would get their replies.
-fn finish_acknowledgments(edit connection: listener.Connection, edit pager: Pager?) {
+// A client that closes with a reply unread resets its connection, and the lines that it sent still
+// count, up to one whose error would have closed it. A WAIT has nobody to send a page to.
+fn finish_requests(edit connection: listener.Connection, edit pager: Pager?) {
   var leftovers = input.Leftovers(connection)
   while leftovers.next_line() is some(line) {
     request = protocol.parse(line) else return
-    if request is not :pager(_, _) | :acknowledge(_) { continue }
-    _ = respond(edit connection, edit pager, request) catch e {
-      if e is error.Error(failure) { Log.line("can't complete a request: {failure}") }
-      continue
+    if request is :wait(_) { continue }
+    _ = carry_out(edit connection, edit pager, request) else return
+  }
+}
+
+// Returns the reply, or none if the request may or may not have been saved.
+fn carry_out(edit connection: listener.Connection, edit pager: Pager?, request: Request) -> Text? {
+  respond(edit connection, edit pager, request) catch e {
+    match e {
+      Refusal(refusal) => protocol.refusal_reply(refusal)
+      listener.EndReason(reason) => fail reason
+      error.Error(failure) => {
+        Log.line("can't complete a request: {failure}")
+        if failure.had_no_effect() { "ERR unavailable" } else { none }
+      }
     }
   }
 }
