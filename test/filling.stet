@@ -32,6 +32,56 @@ pub fn send_alerts(port: net.Port, count: Int, alert: concurrent fn(Int) -> Text
   ids.flat_map(each => each)
 }
 
+// A byte that isn't UTF-8 takes three in a message, so a message of 0xFF is the longest.
+pub fn alert_line(index: Int, byte: u8) -> List<u8> {
+  concat(["ALERT s{index % services} ", List.filled(4_000, byte)])
+}
+
+// Fills the memory of a server that has 64 MB or less.
+pub fn fill_memory(edit monitor: Client) {
+  for index in 0..9_990 {
+    reply = monitor.ask(alert_line(index, if index < 9_500 { 'x' } else { 0xFF }))
+    if reply == "ERR unavailable" { return }
+    if not reply.starts_with("OK ") { panic("an alert got {reply}") }
+  }
+
+  panic("memory never filled")
+}
+
+// Connects pagers one at a time, and returns those that fitted. The others stay meanwhile.
+pub fn connect_pagers(port: net.Port, count: Int, tier: Int) -> List<Client> {
+  var pagers = List<Client>(), refused = List<Client>()
+  for index in 0..count {
+    var client = Client(port)
+    match client.ask("PAGER p{index} {tier}") {
+      "OK" => pagers.push(client)
+      "ERR busy" => refused.push(client)
+      reply => panic("PAGER got {reply}")
+    }
+  }
+
+  pagers
+}
+
+// flo holds page 1, and bo is waiting at tier 2. Whatever the other clients do, they have to stay.
+pub unique type Bystanders { pub flo: Client, bo: Client }
+
+pub fn Bystanders.new(port: net.Port) -> Bystanders {
+  var flo = Client(port), bo = Client(port)
+  flo.check("LADDER db 10m 1h", "OK")
+  flo.check("PAGER flo 1", "OK")
+  if flo.take_new_page("db") != "1" { panic("there were pages already") }
+  bo.check("PAGER bo 2", "OK")
+  bo.tell("WAIT\n")
+  Bystanders { flo, bo }
+}
+
+pub fn Bystanders.check_heard(edit self) {
+  @flo.check("ACK 1", "OK")
+  @bo.check("STATUS 1", "NONE")
+  if @bo.receive() != "OK acknowledged flo" { panic("the ACK was lost") }
+}
+
 pub fn check_queued(port: net.Port, ids: [Text]) {
   var monitor = Client(port)
   for id in ids {

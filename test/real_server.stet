@@ -17,15 +17,15 @@ pub fn Client.new(port: net.Port) -> Client {
   Client { lines: listener.wrap_outgoing(socket.id(), 60s), socket }
 }
 
-pub fn Client.ask(edit self, request: Str) -> Text {
-  @lines.send("{request}\n")
+pub fn Client.ask(edit self, request: [u8]) -> Text {
+  @lines.send(concat([request, "\n"]))
   @receive()
 }
 
 pub fn Client.receive(edit self) -> Text { @lines.read_line(max_reply_size).utf8_lossy() }
 
 // Sends exactly `text`, and reads no reply.
-pub fn Client.tell(self, text: Str) { @socket.add(text) }
+pub fn Client.tell(self, text: [u8]) { @socket.add(text) }
 
 pub fn Client.check(edit self, request: Str, expected: Str) {
   reply = @ask(request)
