@@ -28,6 +28,8 @@
     first, or the tier is taken away again. A page that's above that tier stays there, by rule 5.
 15. If nobody answers, a trouble that keeps coming back reaches the top of its ladder.
 16. An alert that reached the server is handled the same, whether or not anyone reads the reply.
+17. When memory is short, the server refuses new work. It doesn't crash, even as it stops, and it
+    doesn't drop a connected pager.
 
 ## Other rules
 - Clients don't sign in. Anyone who can connect can change a ladder, or take and acknowledge pages
@@ -65,8 +67,7 @@
   page remembers the latest 1,000 responders that it was sent to.
 - A responder counts as sent a page once the delivery is saved, even if the connection drops before
   the line arrives. That goes for being sent it as `cleared` too.
-- How many connections fit depends on the process's limits on open files and memory. A pager isn't
-  dropped to make room for a new client.
+- A pager isn't dropped to make room for a new client.
 - A pager is waiting until its `WAIT` has been answered. So while pages are arriving, one that's
   next in line and sends another line can get `NONE`, though its tier has pages for both.
 - If a page and a line arrive together, the `WAIT` gets either reply. After `NONE` it took no page.

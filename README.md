@@ -86,6 +86,19 @@ then has a tier above it. It stays cleared, and keeps its message.
 **Cleared pages still need acknowledging,** because they count toward the limits on open pages. If
 they pile up, they leave no room for the next alert.
 
+## Memory
+The server's memory limit is `STET_MEMORY`, such as `256M`, or else its container's or its machine's.
+**It takes about 4 connections for each MB,** so 256 in 64 MB and 4,096 in 1 GB, and no more than
+three quarters of its limit on open files. One more gets `ERR busy`, whether it's a pager or a monitor.
+
+As memory fills, the server refuses work in this order, and keeps the pagers that it has.
+
+| From about | What's refused |
+|-|-|
+| 70% | `ALERT`, `RAISE` and setting a ladder or a quiet time, with `ERR unavailable`. Open pages carry on. 10,000 pages of 4 KB take about 45 MB |
+| 85% | A `WAIT` that would get a page, with `ERR unavailable`. Each page remembers who it was sent to, so this can happen if many responders are sent pages and answer none. Their `ACK`s free memory |
+| 90% | A new connection, with `ERR busy` |
+
 ## The protocol
 A request is one line, and gets one line in reply. `seconds` is the time left until the page
 escalates or repeats. A `PAGE` line can be longer than its alert was, up to 13,000 bytes, and a

@@ -2,11 +2,13 @@
 // or saw has been saved, and fails with an `error.Error` if the disk or memory won't allow that.
 import bytes { Bytes }
 import error
+import runtime
 import server/state_machine
 import ./board {
   Board, Delivery, Listing, Outlook, Refusal, Status, is_queued_in_time, is_quiet, is_raised,
   quiet_in, tier_after_timeout, timeout_at, timeout_ends,
 }
+import ./memory
 import ./page { Holder }
 import ./terms { Ladder, Name, PageId, SessionId, Tier, Timeout }
 
@@ -272,16 +274,24 @@ fn wrong_answer() -> never { panic("each command and query has one kind of answe
 
 // ## Commands
 
+// A message is copied several times on its way to the disk, and many can be on their way at once.
+fn reserve_for(message: Text) -> runtime.Reservation {
+  memory.reserve(5 * message.size) else fail memory.shortage()
+}
+
 pub fn set_ladder(service: Name, ladder: Ladder) {
   _ = state_machine.execute(Engine, :set_ladder(service, ladder))
 }
 
 pub fn open_page(service: Name, message: Text, now: Moment) -> PageId {
+  _room = reserve_for(message)
   :opened(id) = state_machine.execute(Engine, :open_page(service, message, now)) else wrong_answer()
   id
 }
 
 pub fn deliver(tier: Tier, holder: Holder, now: Moment) -> Delivery {
+  // A page remembers who it was sent to, so deliveries alone could fill memory in the end.
+  if not memory.has_room_for(:delivery) { fail memory.shortage() }
   :delivered(delivery) =
     state_machine.execute(Engine, :deliver(tier, holder, now)) else wrong_answer()
   delivery
@@ -300,6 +310,7 @@ pub fn set_clock_offset(offset: Duration) {
 }
 
 pub fn raise(service: Name, key: Name, message: Text, now: Moment) -> PageId {
+  _room = reserve_for(message)
   :raised(id) =
     state_machine.execute(Engine, :raise(service, key, message, now)) else wrong_answer()
   id

@@ -19,36 +19,44 @@ pub fn has_hung_up(connection: listener.Connection) -> Bool {
   }
 }
 
-// Waits until there may be a line, `timeout` passes, or `test` is true when `key` is woken. The
-// line is left to be read as usual. Fails with `:closed` if the peer has gone without sending one.
+// Waits until there may be a line, `timeout` passes, or `test` is true when `key` is woken. Returns
+// true if a line has ended, and leaves it to be read or refused as usual. Fails with `:closed` if
+// the peer has gone without sending one.
 pub fn wait_for_line_or(
   edit connection: listener.Connection,
   key: tasks.Notify,
   timeout: Duration,
   test: concurrent nonblocking fn() -> Bool,
-) {
+) -> Bool {
   if connection.buffered_size() == 0 {
     _ = connection.wait_for_input_or(key, timeout, test)
-    return
+    return has_line(connection)
   }
 
-  // A line that's too long will be refused whatever it holds, so there's no need to keep it all.
-  connection.skip(max(connection.buffered_size() - too_long_size, 0))
-
   // The listener's waits for the rest of a line would close the connection after a minute. So this
-  // watches the socket itself, and then has the listener take in whatever has arrived.
+  // watches the socket itself, and then has the listener take in what has arrived.
   if not test() {
     _ = tasks.cancel_on_wake(key, () => {
       tasks.limit_waits(timeout, () => Net.wait_for_any([connection.socket], []))
     })
   }
 
-  if net.read_would_block(connection.socket) { return }
-  size_before = connection.buffered_size()
-  _ = connection.wait_for(key, 0s, () => false)
+  if net.read_would_block(connection.socket) { return false }
+  if connection.buffered_size() >= too_long_size { return discard_some(connection.socket) }
+  connection.mark_idle()  // This starts that minute again.
+  connection.fill_buffer()
+  has_line(connection)
+}
 
-  // `wait_for` reports a close only once, and an earlier WAIT may have been the one to hear of it.
-  if connection.buffered_size() == size_before { fail listener.EndReason.closed }
+// A line that's too long will be refused whatever it holds, so the rest of it needn't take up
+// memory. Returns true if the line has ended.
+fn discard_some(socket: net.ConnId) -> Bool {
+  var bytes = List<u8>()
+  if Net.read(socket, edit bytes, protocol.max_line_size) is not :ok(_) {
+    fail listener.EndReason.closed
+  }
+
+  bytes.has('\n')
 }
 
 // What reached the server before a connection was reset. The listener won't read any of it.

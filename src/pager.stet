@@ -52,11 +52,12 @@ pub fn Pager.wait_for_page(
 
   connection.flush()
   turn = lobby.on_turn(@holder.session)
+  var has_line = input.has_line(connection)
 
   // A pager that has gone doesn't join the line, but what it sent behind the WAIT still counts.
   if input.has_hung_up(connection) {
-    while not input.has_line(connection) {
-      input.wait_for_line_or(edit connection, turn, forever, () => false)
+    while not has_line {
+      has_line = input.wait_for_line_or(edit connection, turn, forever, () => false)
     }
 
     return none
@@ -73,9 +74,9 @@ pub fn Pager.wait_for_page(
     if should_ask and @take_turn() is some(delivery) { return delivery }
 
     time_left = deadline - Clock.monotonic()
-    if input.has_line(connection) or time_left <= 0s or listener.is_draining() { return none }
+    if has_line or time_left <= 0s or listener.is_draining() { return none }
 
-    input.wait_for_line_or(
+    has_line = input.wait_for_line_or(
       edit connection,
       turn,
       min(time_left, shutdown_check_interval),

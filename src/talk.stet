@@ -7,12 +7,16 @@ import ./board { Refusal }
 import ./engine
 import ./input
 import ./lobby { Lobby }
+import ./memory
 import ./pager { Pager }
 import ./protocol { Request }
 import ./steady_clock { SteadyClock }
 
 pub const options: listener.Options = listener.Options {
   files_per_connection: 0,
+  // The listener gives connections half of memory, but a full Board leaves them about an eighth.
+  // So this is four times the 32 KB that a busy one takes.
+  memory_per_connection: 128 << 10,
   // Otherwise "ALERT web HTTP/500" is taken for a browser's request. A real one still gets no
   // further than its first bad line.
   http: true,
@@ -24,7 +28,12 @@ pub const options: listener.Options = listener.Options {
 // What it takes to list 1,000 raised pages and 1,000 quiet troubles, with the longest keys.
 const troubles_reply_memory = 768 << 10
 
+// The listener would hold back 64 KB of replies for each connection.
+const max_held_reply_size = 4 << 10
+
 pub fn handle_connection(edit connection: listener.Connection) {
+  if not memory.has_room_for(:connection) { fail listener.EndReason.full }
+
   var pager: Pager? = none
   last_reply = answer_requests(edit connection, edit pager) catch :aborted {
     finish_requests(edit connection, edit pager)
@@ -36,6 +45,7 @@ pub fn handle_connection(edit connection: listener.Connection) {
 
 // Returns an error to close the connection with. No line after that may be run.
 fn answer_requests(edit connection: listener.Connection, edit pager: Pager?) -> Text {
+  var held_size = 0
   loop {
     connection.mark_idle()  // A shutdown doesn't wait for a connection that is between requests.
     line = connection.read_line(protocol.max_line_size)
@@ -44,6 +54,11 @@ fn answer_requests(edit connection: listener.Connection, edit pager: Pager?) -> 
     request = protocol.parse(line) else return "ERR bad_request"
     reply = carry_out(edit connection, edit pager, request) else return "ERR uncertain"
     connection.send("{reply}\n")
+    held_size += reply.size + 1
+    if held_size > max_held_reply_size {
+      connection.flush()
+      held_size = 0
+    }
   }
 }
 

@@ -1,6 +1,6 @@
 // What happens to the lines that a pager sends behind a WAIT.
 import tasks
-import server/scenarios { close, set_disk_fault, wait, write_bytes }
+import server/scenarios { close, send_sigterm, set_disk_fault, wait, write_bytes }
 import ./clients { ask, block_pager, connect_pager, receive, send, with_server }
 
 with scenarios
@@ -123,6 +123,15 @@ test "a WAIT with part of a line behind it holds back no reply, and still times 
     connect_pager("ann", 1)
     expect write("ann", "ACK 1\nWAIT 5s\nAC") == "ERR unknown_page\n"
     expect receive("ann", 4.5s) == ""
+    expect receive("ann") == "NONE"
+  })
+}
+
+test "a shutdown ends a WAIT that has parts of a line behind it" {
+  with_server(() => {
+    page_ann_and_block()
+    for part in ["AC", "K 1"] { expect write("ann", part, 2s) == "" }
+    send_sigterm()
     expect receive("ann") == "NONE"
   })
 }
