@@ -8,8 +8,17 @@ import ./real_server { Client, stop_server }
 
 const limits: List<Literal> = ["24M", "64M"]
 
-// They come in this order, so the first fills memory for the others.
-type Habit = long_alerts | unread_replies | held_pages | endless_line
+type Habit = long_alerts | long_lists | unread_replies | held_pages | endless_line
+
+// The alerts fill memory for the rest.
+const habits = [
+  Habit.long_lists,
+  :long_alerts,
+  :long_lists,
+  :unread_replies,
+  :held_pages,
+  :endless_line,
+]
 
 // Sends all of the requests, and only begins to read their replies a second later.
 fn ask_together(edit pager: Client, requests: [List<u8>], expected: Str) {
@@ -24,6 +33,7 @@ fn ask_together(edit pager: Client, requests: [List<u8>], expected: Str) {
 fn indulge(edit pager: Client, habit: Habit) {
   match habit {
     :long_alerts => ask_together(edit pager, List.filled_by(20, i => alert_line(i, 0xFF)), "OK ")
+    :long_lists => ask_together(edit pager, List.filled(5, copy "TROUBLES big".bytes), "OK key-0-")
     :unread_replies => {
       ask_together(edit pager, List.filled(1_200, copy "LADDER tall".bytes), "OK 1h1m1s ")
     }
@@ -56,15 +66,44 @@ fn take_pages_under_new_names(port: net.Port) {
   panic("the names never filled memory")
 }
 
+// Gives a service 1,000 quiet troubles and 1,000 raised pages, with the longest keys.
+fn make_longest_list(edit pager: Client) {
+  pager.check("LADDER big 1h", "OK")
+  for index in 0..2_000 {
+    id = index + 2
+    pager.check("RAISE big {"key-{index}-".pad_end(64, 'k')}", "OK {id}")
+    if index >= 1_000 { continue }
+    if not pager.ask("WAIT").starts_with("PAGE {id} ") { panic("page {id} wasn't delivered") }
+    pager.check("ACK {id}", "OK")
+  }
+}
+
+const each_request: List<Text> = [
+  "LADDER db", "LADDER db 10m 1h", "ALERT db down", "RAISE db disk", "CLEAR db disk", "QUIET db",
+  "QUIET db 1h", "TROUBLES db", "TROUBLES big", "STATUS 1",
+]
+
+// No request waits for memory, or costs its pager the connection.
+fn try_each_request(edit pager: Client) {
+  for request in each_request {
+    began = Clock.monotonic()
+    reply = pager.ask(request)
+    if not reply.starts_with("OK") and reply != "ERR unavailable" { panic("{request} got {reply}") }
+    if Clock.monotonic() - began > 10s { panic("{request} was held up") }
+  }
+}
+
 fn try_crowd(port: net.Port, memory: Literal) {
   server = start_afresh(port, memory)
   var bystanders = Bystanders(port)
   bystanders.flo.check("LADDER tall" + " 1h1m1s".repeat(32), "OK")
-  for habit in Habit.all {
+  make_longest_list(edit bystanders.flo)
+  for habit in habits {
     Log.line("trying {habit} in {memory}")
     var pagers = connect_pagers(port, 300, tier: if habit is :held_pages { 1 } else { 3 })
     tasks.each(edit pagers, (_, pager) => indulge(edit pager, habit))
     if habit is :long_alerts { fill_memory(edit bystanders.flo) }
+    try_each_request(edit bystanders.flo)
   }
 
   bystanders.check_heard()
