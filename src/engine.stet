@@ -37,7 +37,7 @@ pub type Query =
   | latest_time
   | clock_offset
   | quiet_time(service: Name)
-  | troubles(service: Name, now: Moment)
+  | troubles(service: Name, now: Moment, max_size: Int?)
 
 pub type Finding =
   | ladder(Ladder?)
@@ -47,6 +47,7 @@ pub type Finding =
   | clock_offset(Duration)
   | quiet_time(Timeout?)
   | troubles(List<Listing>?)
+  | too_many_troubles
 
 pub shared port Engine = state_machine.Machine<Board, Command, Query, Answer, Refusal, Finding>
 
@@ -266,7 +267,11 @@ fn look_up(board: Board, query: Query) -> Finding {
     :latest_time => :latest_time(board.latest_time())
     :clock_offset => :clock_offset(board.clock_offset)
     :quiet_time(service) => :quiet_time(board.quiet_time(service))
-    :troubles(service, now) => :troubles(board.troubles(service, now))
+    :troubles(service, now, max_size) => {
+      listings = board.troubles(service, now) else return :troubles(none)
+      if max_size is some(most) and listings.size > most { return :too_many_troubles }
+      :troubles(listings)
+    }
   }
 }
 
@@ -356,7 +361,11 @@ pub fn quiet_time(service: Name) -> Timeout? {
   found
 }
 
-pub fn troubles(service: Name, now: Moment) -> List<Listing>? {
-  :troubles(found) = state_machine.look_up(Engine, :troubles(service, now)) else wrong_answer()
-  found
+// Fails if there are more than `max_size`, which is as many as the caller has memory for.
+pub fn troubles(service: Name, now: Moment, max_size: Int?) -> List<Listing>? {
+  match state_machine.look_up(Engine, :troubles(service, now, max_size)) {
+    :troubles(found) => found
+    :too_many_troubles => fail memory.shortage()
+    else => wrong_answer()
+  }
 }

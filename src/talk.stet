@@ -28,6 +28,9 @@ pub const options: listener.Options = listener.Options {
 // What it takes to list 1,000 raised pages and 1,000 quiet troubles, with the longest keys.
 const troubles_reply_memory = 768 << 10
 
+// A list this short fits in a connection's own share of memory.
+const max_short_list_size = 32
+
 // The listener would hold back 64 KB of replies for each connection.
 const max_held_reply_size = 4 << 10
 
@@ -143,8 +146,10 @@ fn respond(edit connection: listener.Connection, edit pager: Pager?, request: Re
       protocol.timeouts_reply([time])
     }
     :troubles(service) => {
-      connection.reserve_memory(troubles_reply_memory)
-      listings = engine.troubles(service, SteadyClock.now()) else return "ERR unknown_service"
+      room = memory.reserve(troubles_reply_memory)
+      max_size: Int? = if room is none { max_short_list_size } else { none }
+      listings =
+        engine.troubles(service, SteadyClock.now(), max_size) else return "ERR unknown_service"
       protocol.troubles_reply(listings)
     }
     :status(id) => protocol.status_reply(engine.status(id), SteadyClock.now())
