@@ -97,8 +97,11 @@ As memory fills, the server refuses work in this order, and keeps the pagers tha
 |-|-|
 | 70%, or sooner under 64 MB | A `TROUBLES` that would list more than 32, with `ERR unavailable`. Each that's under way counts as 768 KB |
 | 70% | `ALERT`, `RAISE` and setting a ladder or a quiet time, with `ERR unavailable`. Open pages carry on. 10,000 pages of 4 KB take about 45 MB |
-| 85% | A `WAIT` that would get a page, with `ERR unavailable`. Each page remembers who it was sent to, so this can happen if many responders are sent pages and answer none. Their `ACK`s free memory |
+| 85% | A `WAIT` whose page has only been sent to other responders, with `ERR unavailable`. A page remembers who it was sent to, so it comes to this if many responders take pages and answer none |
 | 90% | A new connection, with `ERR busy` |
+
+`ACK`s free memory. Don't lower the limit to less than a third more than the data takes up, or the
+server may have no room for its clients.
 
 ## The protocol
 A request is one line, and gets one line in reply. `seconds` is the time left until the page

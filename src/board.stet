@@ -408,6 +408,12 @@ pub fn Board.next_on_offer(self, tier: Tier, now: Moment) -> PageId? {
   (try first).1
 }
 
+// Whether the tier's next page has been sent to other responders, and never to this one.
+pub fn Board.is_extra_recipient(self, tier: Tier, responder: Name, now: Moment) -> Bool {
+  id = @next_on_offer(tier, now) else return false
+  not @open[id].recipients.is_empty() and not @open[id].recipients.has(responder)
+}
+
 // It doesn't matter who holds the page now. A responder who answers late, or after reconnecting,
 // has still seen it.
 pub fn Board.acknowledge(edit self, id: PageId, responder: Name, now: Moment) {

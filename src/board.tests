@@ -50,6 +50,18 @@ test "a page remembers its latest 1,000 recipients, each once" {
 
 const ann = Holder { responder: "ann", session: 1 }
 
+test "a page's first recipient isn't an extra one, and nor is one that it was sent to before" {
+  var board = Board.new()
+  board.set_ladder("db", [5m])
+  _ = board.open_page("db", "down", start)
+  expect not board.is_extra_recipient(1, "bo", start)
+
+  _ = board.deliver(1, ann, start)
+  expect not board.is_extra_recipient(1, "bo", start)  // There's nothing to send him.
+  board.release(Set.of([ann.session]))
+  expect board.is_extra_recipient(1, "bo", start) and not board.is_extra_recipient(1, "ann", start)
+}
+
 test "cleared pages take up room until they're acknowledged" {
   var board = Board.new()
   board.set_ladder("db", [5m])

@@ -34,6 +34,7 @@ pub type Query =
   | ladder(service: Name)
   | status(PageId)
   | outlook(now: Moment)
+  | is_extra_recipient(tier: Tier, responder: Name, now: Moment)
   | latest_time
   | clock_offset
   | quiet_time(service: Name)
@@ -43,6 +44,7 @@ pub type Finding =
   | ladder(Ladder?)
   | status(Status)
   | outlook(Outlook)
+  | is_extra_recipient(Bool)
   | latest_time(Moment?)
   | clock_offset(Duration)
   | quiet_time(Timeout?)
@@ -264,6 +266,8 @@ fn look_up(board: Board, query: Query) -> Finding {
     :ladder(service) => :ladder(board.ladders.get(service))
     :status(id) => :status(board.status(id))
     :outlook(now) => :outlook(board.outlook(now))
+    :is_extra_recipient(tier, responder, now) =>
+      :is_extra_recipient(board.is_extra_recipient(tier, responder, now))
     :latest_time => :latest_time(board.latest_time())
     :clock_offset => :clock_offset(board.clock_offset)
     :quiet_time(service) => :quiet_time(board.quiet_time(service))
@@ -296,7 +300,11 @@ pub fn open_page(service: Name, message: Text, now: Moment) -> PageId {
 
 pub fn deliver(tier: Tier, holder: Holder, now: Moment) -> Delivery {
   // A page remembers who it was sent to, so deliveries alone could fill memory in the end.
-  if not memory.has_room_for(:delivery) { fail memory.shortage() }
+  // Its first is never refused, or nobody could acknowledge it.
+  if not memory.has_room_for(:extra_recipient) and is_extra_recipient(tier, holder.responder, now) {
+    fail memory.shortage()
+  }
+
   :delivered(delivery) =
     state_machine.execute(Engine, :deliver(tier, holder, now)) else wrong_answer()
   delivery
@@ -343,6 +351,12 @@ pub fn status(id: PageId) -> Status {
 
 pub fn outlook(now: Moment) -> Outlook {
   :outlook(found) = state_machine.look_up(Engine, :outlook(now)) else wrong_answer()
+  found
+}
+
+fn is_extra_recipient(tier: Tier, responder: Name, now: Moment) -> Bool {
+  :is_extra_recipient(found) =
+    state_machine.look_up(Engine, :is_extra_recipient(tier, responder, now)) else wrong_answer()
   found
 }
 

@@ -6,10 +6,10 @@ import runtime
 // The engine lets what's saved grow to 70% of the limit, and the runtime stops even an idle task at
 // 94%. In between, new work is refused in this order. A pager can still connect when all else is
 // refused, since its ACKs free memory.
-pub table Work | max_percent: Int {
-  request      | 80
-  delivery     | 85
-  connection   | 90
+pub table Work    | max_percent: Int {
+  request         | 80
+  extra_recipient | 85
+  connection      | 90
 }
 
 // `runtime.reserve` lets all that's in use or reserved come to about this much of the limit.

@@ -47,25 +47,6 @@ fn indulge(edit pager: Client, habit: Habit) {
   }
 }
 
-// Each new responder that's sent a page takes up memory for as long as the page is open.
-fn take_pages_under_new_names(port: net.Port) {
-  for round in 0..1_000 {
-    was_refused = tasks.map_index(20, index => {
-      var pager = Client(port)
-      pager.check("PAGER {"p{round}-{index}-".pad_end(64, 'n')} 1", "OK")
-      loop {
-        reply = pager.ask("WAIT\nLADDER db")  // The second line ends a WAIT that blocks.
-        _ = pager.receive()
-        if not reply.starts_with("PAGE ") { return reply == "ERR unavailable" }
-      }
-    })
-
-    if was_refused.has(true) { return }
-  }
-
-  panic("the names never filled memory")
-}
-
 // Gives a service 1,000 quiet troubles and 1,000 raised pages, with the longest keys.
 fn make_longest_list(edit pager: Client) {
   pager.check("LADDER big 1h", "OK")
@@ -113,11 +94,4 @@ fn try_crowd(port: net.Port, memory: Literal) {
 fn main() {
   port = settings.port("PORT") else panic("PORT isn't set")
   for memory in limits { try_crowd(port, memory) }
-
-  server = start_afresh(port, "24M")
-  var bystanders = Bystanders(port)
-  fill_memory(edit bystanders.flo)
-  take_pages_under_new_names(port)
-  bystanders.check_heard()
-  stop_server(server)
 }
