@@ -21,6 +21,11 @@ test "monitors raise and clear troubles, and replace ladders, through a night" w
     a_page_does_not_climb_to_a_removed_tier()
     only_the_latest_ladder_counts()
     a_new_ladder_outlasts_a_kill()
+
+    for connection in ["monitor", "flo"] { close(connection) }
+    connect_pager("flo", 1)
+    began = a_trouble_that_keeps_coming_back_climbs()
+    only_its_oldest_page_climbs(began)
   })
 }
 
@@ -236,4 +241,56 @@ fn a_new_ladder_outlasts_a_kill() {
   expect send("bo", "WAIT") == ""
   expect receive_at("bo", began + 3s) == "PAGE 1029 2 900 api late"
   expect send("bo", "ACK 1029") == "OK"
+}
+
+// ## Troubles that keep coming back
+
+fn wait_again(responder: Str) { _ = write_bytes(responder, "WAIT\n", 0s) }
+
+fn raise_link(request: Str, id: Int) {
+  expect send("monitor", request) == "OK {id}"
+  expect receive("flo").starts_with("PAGE {id} 1 2 db raised link")
+  wait_again("flo")
+}
+
+fn expect_page_at(responder: Str, time: MonotonicTime, page: Str) {
+  expect receive_at(responder, time) == page
+  wait_again(responder)
+}
+
+// Leaves flo and bo waiting, and returns when it began.
+fn a_trouble_that_keeps_coming_back_climbs() -> MonotonicTime {
+  expect send("monitor", "LADDER db 2s 1h") == "OK"
+  for responder in ["flo", "bo"] { expect send(responder, "WAIT") == "" }
+  began = Clock.monotonic()
+  raise_link("RAISE db link down", 1_030)
+  wait_until(began + 1s)
+  expect send("monitor", "CLEAR db link") == "OK"
+  expect_page_at("flo", began + 2s, "PAGE 1030 1 2 db cleared link down")
+
+  wait_until(began + 2.5s)
+  raise_link("RAISE db link again", 1_031)
+  wait_until(began + 3s)
+  expect send("monitor", "CLEAR db link") == "OK"
+  expect_page_at("bo", began + 4s, "PAGE 1030 2 3600 db cleared link down")
+  expect_page_at("flo", began + 4.5s, "PAGE 1031 1 2 db cleared link again")
+  began
+}
+
+fn only_its_oldest_page_climbs(began: MonotonicTime) {
+  wait_until(began + 5s)
+  raise_link("RAISE db link", 1_032)
+  expect send("monitor", "CLEAR db link") == "OK"
+  expect_page_at("flo", began + 6.5s, "PAGE 1031 1 2 db cleared link again")
+  expect_page_at("flo", began + 7s, "PAGE 1032 1 2 db cleared link")
+  expect receive("bo", began + 7.5s - Clock.monotonic()) == ""
+
+  expect send("bo", "ACK 1030") == "NONE\nOK"
+  wait_again("bo")
+  raise_link("RAISE db link", 1_033)
+  expect send("monitor", "CLEAR db link") == "OK"
+  expect receive_at("bo", began + 8.5s) == "PAGE 1031 2 3600 db cleared link again"
+  expect send("bo", "ACK 1031") == "OK"
+  expect send("flo", "ACK 1032\nACK 1033") == "NONE\nOK\nOK"
+  expect not send("monitor", "TROUBLES db").contains("link")
 }

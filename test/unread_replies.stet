@@ -1,4 +1,5 @@
-// Has monitors hang up on the built server with their replies unread.
+// Has a monitor hang up on the built server with its replies unread. A scene can't show this, since
+// a simulated reset loses the bytes that had arrived.
 import net
 import settings
 import tasks
