@@ -50,8 +50,8 @@
 - A pager isn't told when its page moves on, is acknowledged, is cleared or gets a new message.
 - A page that was cleared and raised again climbs at its next deadline, even if it has been sent as
   `cleared` by then. If it's still cleared at the deadline after that, it repeats.
-- A trouble's oldest page climbs one tier, however many pages were opened during its timeout. If it's
-  acknowledged first, or has no tier above it then, no other page climbs in its place.
+- A trouble's oldest page climbs one tier, however many pages were opened during its timeout. If
+  it's acknowledged first, or has no tier above it then, no other page climbs in its place.
 - A `CLEAR`, a `RAISE` or a `LADDER` that comes after a page's deadline, but before the page has
   escalated or repeated, counts as coming before the deadline.
 - A trouble whose quiet time is up doesn't count toward its service's 1,000 quiet troubles.
@@ -74,7 +74,8 @@
 - A line behind a `WAIT` that has just begun, or is being given a page, waits for any write to the
   disk that's under way.
 - Part of a line doesn't end a blocked `WAIT`, however long or slow it is.
-- A pager that closes its sending side has disconnected.
+- A pager that closes its sending side has disconnected. A `WAIT` that begins after that takes no
+  page, and gets `NONE` only if there's a line behind it.
 - If a client reads nothing until its replies back up, its later lines wait. After a minute, those
   that have arrived are carried out, and its connection is reset.
 - A server that's stopping has about 3 s for the lines that have arrived, and drops the rest.

@@ -49,8 +49,8 @@ A monitor raises a trouble as often as it likes, and clears it:
 **Monitors: only a reply confirms an alert.** Every whole line that reaches the server is carried
 out in order, even if the connection is then closed or reset, except that such a `WAIT` takes no
 page. But a line may be refused, or may never arrive, so send it again unless you get `OK`. **A
-connection that's silent for a minute is closed,** unless it's a pager's, and a write to it may still
-seem to work.
+connection that's silent for a minute is closed,** unless it's a pager's, and a write to it may
+still seem to work.
 
 ## Replacing a ladder
 **A new ladder takes effect for an open page when that page next times out,** and for a new page at
@@ -87,20 +87,22 @@ then has a tier above it. It stays cleared, and keeps its message.
 they pile up, they leave no room for the next alert.
 
 ## Memory
-The server's memory limit is `STET_MEMORY`, such as `256M`, or else its container's or its machine's.
-**It takes about 4 connections for each MB,** so 256 in 64 MB and 4,096 in 1 GB, and no more than
-three quarters of its limit on open files. One more gets `ERR busy`, whether it's a pager or a monitor.
+The server's memory limit is `STET_MEMORY`, such as `256M`, or else its container's or its
+machine's. **It takes about 4 connections for each MB,** so 256 in 64 MB and 4,096 in 1 GB, and no
+more than three quarters of its limit on open files. One more gets `ERR busy`, whether it's a pager
+or a monitor.
 
-As memory fills, the server refuses work in this order, and keeps the pagers that it has.
+As memory fills, the server refuses work, and keeps the pagers that it has. Requests that are under
+way count too, so some of a burst of long alerts or lists may be refused sooner.
 
 | From about | What's refused |
 |-|-|
-| 70%, or sooner under 64 MB | A `TROUBLES` that would list more than 32, with `ERR unavailable`. Each that's under way counts as 768 KB |
 | 70% | `ALERT`, `RAISE` and setting a ladder or a quiet time, with `ERR unavailable`. Open pages carry on. 10,000 pages of 4 KB take about 45 MB |
+| 80%, less 7 MB | A `TROUBLES` that would list more than 32, with `ERR unavailable` |
 | 85% | A `WAIT` whose page has only been sent to other responders, with `ERR unavailable`. A page remembers who it was sent to, so it comes to this if many responders take pages and answer none |
 | 90% | A new connection, with `ERR busy` |
 
-`ACK`s free memory. Don't lower the limit to less than a third more than the data takes up, or the
+`ACK`s free memory. If you lower the limit, keep it a third above what the data takes up, or the
 server may have no room for its clients.
 
 ## The protocol
@@ -195,9 +197,10 @@ The rules for troubles (src/troubles.stet):
   troubles and gains another. A service never has more.
 
 The code that applies those rules:
-- Every change that's saved (src/engine.stet) keeps the rules on when a page is acknowledged, changes
-  tier or deadline, moves in its queue, leaves its pager or is cleared. A change is refused only if
-  its rule refuses it, and then does nothing. Only setting a service's ladder changes that ladder.
+- Every change that's saved (src/engine.stet) keeps the rules on when a page is acknowledged,
+  changes tier or deadline, moves in its queue, leaves its pager or is cleared. A change is refused
+  only if its rule refuses it, and then does nothing. Only setting a service's ladder changes that
+  ladder.
 - Only acknowledging a raised page makes a trouble quiet. That this code then keeps it quiet for the
   whole quiet time is only tested.
 - One background task checks deadlines and looks for pagers that have disconnected, and no request
@@ -208,7 +211,8 @@ The code that applies those rules:
   clears, and only the trouble that it names.
 - Waiting pagers join the back of their tier's line, and keep their order. Apart from one try as it
   joins, a pager asks for a page only when it's first in line.
-- A `WAIT` that ends with no page and no error has taken none.
+- A `WAIT` that ends with no page and no error has taken none. Nor has one whose pager was found to
+  have hung up as it began.
 
 ## What's only tested
 - That deadlines are checked on time, and that a disconnect or a restart is noticed.
@@ -216,24 +220,31 @@ The code that applies those rules:
 - That a pager is in line for just as long as it waits, and is woken when its turn comes.
 - That a `WAIT` that needn't block gets its page, and doesn't overtake a pager that began before it.
 - That a line ends a blocked `WAIT`.
-- That a line counts even if its connection is then closed or reset, and such a `WAIT` takes no page.
+- That a line counts even if its connection is then closed or reset, and such a `WAIT` takes no
+  page.
 - That the quiet trouble that makes way is the one acknowledged earliest, and that a quiet time is
   counted from the `ACK` by the steady clock.
 - That a `LADDER` or a `QUIET` that gives `OK` has set what it asked for.
 - What `TROUBLES` and `QUIET` show, and that a `PAGE` line says `cleared` just when its page is.
 - That whatever was confirmed survives a crash, a power failure or a bad disk.
-- That pages which an earlier build saved keep their deadlines.
+- That a snapshot loads as the state that was saved, and that pages which an earlier build saved
+  keep their deadlines.
 - Parsing requests, setting up a pager, passing changes and questions to the saved state and back,
   and wording and sending the replies.
 - That a full server answers `ERR busy`, and keeps its pagers.
+- All that's said above about memory.
 
 The tests run the whole server with simulated faults and races, and against a plain model that has
 two services, replaces their ladders, and raises and clears their troubles. They also compare each
-tier's queue with a plain list, and open what earlier builds saved. test/run.stet runs the built
-program with 10,000 of the longest alerts, test/troubles.stet with 10,000 raised pages and 10,000
-quiet troubles, test/ladders.stet with 10,000 pages whose ladders are replaced, test/busy.stet with
-as many connections as it will take, and test/hang_up.stet with pagers that reset their connections.
+tier's queue with a plain list, and open what earlier builds saved. The scripts in test/ run the
+built program with:
+- 10,000 of the longest alerts, 10,000 raised pages and 10,000 quiet troubles, and 10,000 pages
+  whose ladders are replaced
+- as many connections as it will take
+- pagers and monitors that close or reset their connections, with any lines still to be handled
+- memory limits from 24 to 256 MB, which are filled by pages, by crowds of pagers and by the names
+  that pages remember, and restarts under those limits
 
 ## What's checked as it runs
 The limits on names, keys, tiers and timeouts are checked as a request is parsed, and as saved data
-is loaded.
+is loaded. So is each row of a snapshot, against those before it.

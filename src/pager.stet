@@ -47,6 +47,9 @@ pub fn Pager.wait_for_page(
         and engine.deliver never failed _)
   }
 
+  // It asks for none if it had hung up before the wait began.
+  claim before engine.deliver(_, _, _) { input.has_hung_up returned false }
+
   // A wait that ends with no page has taken none.
   claim if succeeds and result is none { engine.deliver never returned _ }
 
