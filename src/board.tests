@@ -1,4 +1,4 @@
-import ./saving { load_whole, save_and_load }
+import ./saving { from_hex, load_whole, save_and_load }
 
 test "once there are too many services, the existing ones can still be changed" {
   var board = Board.new()
@@ -170,6 +170,12 @@ test "a Board that was saved whole keeps all that it had, and its troubles climb
 
   board.escalate(start + 5m)
   expect board.open[2].tier == 2 and board.open[2].message == "a"
+}
+
+test "a Board that was saved whole is refused if one of its pages has no ladder" {
+  var board = Board.new()
+  damaged = whole_board.replace("\n", "").replace("6e6b00426462", "6e6b00426463")  // db becomes dc.
+  expect not board.restore_whole(from_hex(damaged))
 }
 
 type Key = disk | link

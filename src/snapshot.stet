@@ -56,8 +56,16 @@ pub Board is state_machine.InRows {
     for service, ladder in whole.ladders { @restore(:ladder(service, ladder)) }
     for service, time in whole.quiet_times { @restore(:quiet_time(service, time)) }
     for service, troubles in take whole.quiet { @restore(:quiet(service, troubles)) }
-    for id, page in take whole.open { @restore(:open(id, page)) }
-    for id, responder in take whole.acknowledged { @restore(:acknowledged(id, responder)) }
+    for id, page in take whole.open {
+      if not @can_restore(:open(id, page)) { return false }
+      @restore(:open(id, page))
+    }
+
+    for id, responder in take whole.acknowledged {
+      if not @can_restore(:acknowledged(id, responder)) { return false }
+      @restore(:acknowledged(id, responder))
+    }
+
     true
   }
 }
