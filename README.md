@@ -15,7 +15,8 @@ doesn't go back to the lower tiers, so it reaches nobody.
     tmp/main --listen 127.0.0.1:7000 --data data
 
 Ladders, pages and troubles are saved in the `--data` folder before a client gets its reply. There's
-no sign-in or encryption, so listen only on a private network. Stop the server with SIGTERM before
+no sign-in or encryption, so anyone who can connect can change a ladder, or take and acknowledge
+pages under any name. Listen only on a private network. Stop the server with SIGTERM before
 you replace it, since a new build won't start on data that another left in a crash. If it did crash,
 start the old build again and stop that. If it logs that it `couldn't save a last snapshot`, do that
 with a higher memory limit. Don't override this with `DATA_NEW_RULES=1`, since builds that escalate
@@ -55,7 +56,8 @@ still seem to work.
 ## Replacing a ladder
 **A new ladder takes effect for an open page when that page next times out,** and for a new page at
 once. Until then an open page keeps its tier, deadline, place and pager, and isn't sent again. So a
-shorter timeout doesn't hurry it, and a tier that you add isn't paged before that deadline.
+shorter timeout doesn't hurry it, and a tier that you add isn't paged before that deadline. Nor
+can a mistyped long timeout be taken back for the pages that have it.
 
 At each timeout a page goes by the ladder that its service has then. It climbs one tier or repeats,
 and gets that ladder's timeout for its tier. So does a cleared page that repeats.
@@ -72,7 +74,8 @@ a `RAISE` nor a `CLEAR` changes a page's tier, deadline, place or pager, or send
 **Acknowledging a raised page makes its trouble quiet,** for the quiet time that its service has
 then, which starts as an hour. Meanwhile a `RAISE` gives that page's id, and changes nothing. When
 the time is up, or at a `CLEAR`, the trouble is forgotten, and the next `RAISE` opens a new page. A
-service has at most 1,000 quiet troubles, and one more forgets the one acknowledged earliest.
+service has at most 1,000 quiet troubles, and one more forgets the one acknowledged earliest. An
+`ACK` also quiets a newer message that nobody saw.
 
 **A `CLEAR` makes an open page cleared.** It then repeats at its tier in place of climbing, until
 it's acknowledged, and that starts no quiet time. A `RAISE` makes it raised again, and it then
@@ -102,7 +105,8 @@ way count too, so some of a burst of long alerts or lists may be refused sooner.
 | 85% | A `WAIT` whose page has only been sent to other responders, with `ERR unavailable`. A page remembers who it was sent to, so it comes to this if many responders take pages and answer none |
 | 90% | A new connection, with `ERR busy` |
 
-`ACK`s free memory. If you lower the limit, keep it a third above what the data takes up, or the
+`ACK`s free memory, but who acknowledged each page is kept forever, so acknowledged pages fill memory
+in the end. If you lower the limit, keep it a third above what the data takes up, or the
 server may have no room for its clients.
 
 ## The protocol
@@ -126,7 +130,8 @@ reply to `TROUBLES` up to 200,000.
 | `ACK id` | `OK` | Acknowledges a page that this responder was sent |
 
 A trouble's page is sent as `PAGE id tier seconds service state key [message]`. The state is
-`raised` or `cleared`, as of that delivery.
+`raised` or `cleared`, as of that delivery. An `ALERT` whose message begins with `cleared` reads just
+like a cleared trouble.
 
 Requests are answered in order. Any whole line that's sent behind a blocked `WAIT` ends it with
 `NONE`, and is then handled as usual. So a pager can wait again as soon as it has a page, and send
