@@ -1,5 +1,5 @@
 // One night's troubles and changes of ladder, in order, on one server.
-import server/scenarios { close, kill, start, write_bytes }
+import server/scenarios { close, kill, start, write_bytes, write_bytes_until }
 import ./clients { ask, connect_pager, receive, send, wait_until, with_server }
 
 test "monitors raise and clear troubles, and replace ladders, through a night" with scenarios {
@@ -26,6 +26,14 @@ test "monitors raise and clear troubles, and replace ladders, through a night" w
     connect_pager("flo", 1)
     began = a_trouble_that_keeps_coming_back_climbs()
     only_its_oldest_page_climbs(began)
+
+    close("bo")
+    a_batch_of_alerts_is_carried_out()
+    an_alert_reads_like_a_cleared_trouble()
+    an_acknowledgment_quiets_a_newer_message()
+    the_oldest_page_climbs_a_tier_at_a_time()
+    a_batch_of_waits_gets_every_page()
+    a_refused_raise_makes_no_page_climb()
   })
 }
 
@@ -293,4 +301,83 @@ fn only_its_oldest_page_climbs(began: MonotonicTime) {
   expect send("bo", "ACK 1031") == "OK"
   expect send("flo", "ACK 1032\nACK 1033") == "NONE\nOK\nOK"
   expect not send("monitor", "TROUBLES db").contains("link")
+}
+
+// ## Look-alike pages, batches and a full service
+
+// test/ has a monitor that sends these lines and hangs up, which a scene can't show.
+fn a_batch_of_alerts_is_carried_out() {
+  alerts = "ALERT big {"x".repeat(100)}\n".repeat(200)
+  _ = send_batch("monitor", alerts + "LADDER new 1h\nRAISE new a\nRAISE new b\nCLEAR new a\n")
+  expect send("monitor", "TROUBLES new") == "OK b 1235 paging"
+  for id in 1_034..=1_235 { take_and_acknowledge(id) }
+}
+
+fn an_alert_reads_like_a_cleared_trouble() {
+  expect send("monitor", "ALERT api cleared cache failed") == "OK 1236"
+  expect send("monitor", "RAISE api cache failed") == "OK 1237"
+  expect send("monitor", "CLEAR api cache") == "OK"
+  for id in 1_236..=1_237 {
+    expect send("flo", "WAIT") == "PAGE {id} 1 3600 api cleared cache failed"
+  }
+
+  for id in 1_236..=1_237 { expect send("flo", "ACK {id}") == "OK" }
+  expect send("monitor", "TROUBLES api") == "OK"
+}
+
+fn an_acknowledgment_quiets_a_newer_message() {
+  expect send("monitor", "RAISE api disk 80%") == "OK 1238"
+  expect send("flo", "WAIT") == "PAGE 1238 1 3600 api raised disk 80%"
+  expect send("monitor", "RAISE api disk 100%") == "OK 1238"
+  expect send("flo", "ACK 1238") == "OK"
+  expect send("monitor", "RAISE api disk 100%") == "OK 1238"
+  expect send_batch("flo", "WAIT 1s\n") == ["NONE"]
+  expect send("monitor", "TROUBLES api") == "OK disk 1238 quiet"
+}
+
+fn the_oldest_page_climbs_a_tier_at_a_time() {
+  expect send("monitor", "LADDER top 2s 2s 1h") == "OK"
+  began = Clock.monotonic()
+  for (time, id) in [(0s, 1_239), (1s, 1_240), (2.5s, 1_241)] {
+    wait_until(began + time)
+    expect send_batch("monitor", "RAISE top link\nCLEAR top link\n") == ["OK {id}", "OK"]
+    expect send("flo", "WAIT") == "PAGE {id} 1 2 top cleared link"
+  }
+
+  expect send("monitor", "STATUS 1239") == "OK queued 2 2"
+  wait_until(began + 4.25s)
+  expect send("monitor", "STATUS 1239") == "OK queued 3 3600"
+  expect send("monitor", "STATUS 1240") == "OK queued 1 1"
+  for id in 1_239..=1_241 { expect send("flo", "ACK {id}") == "OK" }
+}
+
+fn a_batch_of_waits_gets_every_page() {
+  ids = List.filled_by(1_000, index => 1_242 + index)
+  expect send_batch("monitor", "ALERT big\n".repeat(1_000)) == ids.map(id => "OK {id}")
+  pages = send_batch("flo", "WAIT\n".repeat(1_000))
+  for index, id in ids { expect pages[index].starts_with("PAGE {id} 1 ") }
+  acks = ids.map(id => "ACK {id}\n").join("")
+  expect send_batch("flo", acks) == List<Text>.filled(1_000, "OK")
+}
+
+fn a_refused_raise_makes_no_page_climb() {
+  expect send("monitor", "LADDER full 5s 1h") == "OK"
+  began = Clock.monotonic()
+  expect send_batch("monitor", "RAISE full k\nCLEAR full k\n") == ["OK 2242", "OK"]
+  expect send("flo", "WAIT") == "PAGE 2242 1 5 full cleared k"
+  expect send_batch("monitor", "ALERT full\n".repeat(999))
+    == List.filled_by(999, index => "OK {2_243 + index}")
+  expect send("monitor", "RAISE full k") == "ERR too_many_pages"
+  expect Clock.monotonic() < began + 5s
+
+  wait_until(began + 5.5s)
+  expect send("monitor", "STATUS 2242") == "OK queued 1 5"
+}
+
+// Sends whole lines in one write, and returns a reply for each.
+fn send_batch(connection: Str, lines: Str) -> List<Text> {
+  count = lines.count("\n")
+  replies =
+    write_bytes_until(connection, lines, 10s, sofar => sofar.bytes().count(b => b == '\n') == count)
+  replies.bytes().utf8_lossy().lines().map(line => "{line}")
 }
