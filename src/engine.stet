@@ -2,7 +2,6 @@
 // or saw has been saved, and fails with an `error.Error` if the disk or memory won't allow that.
 import bytes { Bytes }
 import error
-import runtime
 import server/state_machine
 import ./board {
   Board, Delivery, Listing, Outlook, Refusal, Status, is_queued_in_time, is_quiet, is_raised,
@@ -38,7 +37,7 @@ pub type Query =
   | latest_time
   | clock_offset
   | quiet_time(service: Name)
-  | troubles(service: Name, now: Moment, max_size: Int?)
+  | first_troubles(service: Name, now: Moment, count: Size)
 
 pub type Finding =
   | ladder(Ladder?)
@@ -49,19 +48,13 @@ pub type Finding =
   | clock_offset(Duration)
   | quiet_time(Timeout?)
   | troubles(List<Listing>?)
-  | too_many_troubles
 
 pub shared port Engine = state_machine.Machine<Board, Command, Query, Answer, Refusal, Finding>
 
 // Loads the Board from `folder`, and answers the calls below for as long as `serve` runs.
 pub fn run(folder: Path, serve: concurrent fn() fails error.Error) {
-  config = state_machine.Config<Command> { may_grow: may_grow }
+  config = state_machine.Config<Command> { may_grow: memory.may_grow }
   state_machine.run(Engine, folder, Board.new, config, execute, look_up, serve, precheck)
-}
-
-// When memory is short, new work is refused, and the pages that are already open carry on.
-fn may_grow(command: Command) -> Bool {
-  command is :set_ladder(_, _) | :open_page(_, _, _) | :raise(_, _, _, _) | :set_quiet_time(_, _)
 }
 
 // A waiting pager may ask in vain many times, and that needn't be written to the log.
@@ -271,9 +264,9 @@ fn look_up(board: Board, query: Query) -> Finding {
     :latest_time => :latest_time(board.latest_time())
     :clock_offset => :clock_offset(board.clock_offset)
     :quiet_time(service) => :quiet_time(board.quiet_time(service))
-    :troubles(service, now, max_size) => {
-      listings = board.troubles(service, now) else return :troubles(none)
-      if max_size is some(most) and listings.size > most { return :too_many_troubles }
+    :first_troubles(service, now, count) => {
+      var listings = board.troubles(service, now) else return :troubles(none)
+      if listings.size > count { listings = copy listings[..count] }  // This frees the rest.
       :troubles(listings)
     }
   }
@@ -283,28 +276,18 @@ fn wrong_answer() -> never { panic("each command and query has one kind of answe
 
 // ## Commands
 
-// A message is copied several times on its way to the disk, and many can be on their way at once.
-fn reserve_for(message: Text) -> runtime.Reservation {
-  memory.reserve(5 * message.size) else fail memory.shortage()
-}
-
 pub fn set_ladder(service: Name, ladder: Ladder) {
   _ = state_machine.execute(Engine, :set_ladder(service, ladder))
 }
 
 pub fn open_page(service: Name, message: Text, now: Moment) -> PageId {
-  _room = reserve_for(message)
+  _room = memory.reserve_for_message(message)
   :opened(id) = state_machine.execute(Engine, :open_page(service, message, now)) else wrong_answer()
   id
 }
 
 pub fn deliver(tier: Tier, holder: Holder, now: Moment) -> Delivery {
-  // A page remembers who it was sent to, so deliveries alone could fill memory in the end.
-  // Its first is never refused, or nobody could acknowledge it.
-  if not memory.has_room_for(:extra_recipient) and is_extra_recipient(tier, holder.responder, now) {
-    fail memory.shortage()
-  }
-
+  memory.admit_delivery(() => is_extra_recipient(tier, holder.responder, now))
   :delivered(delivery) =
     state_machine.execute(Engine, :deliver(tier, holder, now)) else wrong_answer()
   delivery
@@ -323,7 +306,7 @@ pub fn set_clock_offset(offset: Duration) {
 }
 
 pub fn raise(service: Name, key: Name, message: Text, now: Moment) -> PageId {
-  _room = reserve_for(message)
+  _room = memory.reserve_for_message(message)
   :raised(id) =
     state_machine.execute(Engine, :raise(service, key, message, now)) else wrong_answer()
   id
@@ -375,11 +358,10 @@ pub fn quiet_time(service: Name) -> Timeout? {
   found
 }
 
-// Fails if there are more than `max_size`, which is as many as the caller has memory for.
-pub fn troubles(service: Name, now: Moment, max_size: Int?) -> List<Listing>? {
-  match state_machine.look_up(Engine, :troubles(service, now, max_size)) {
-    :troubles(found) => found
-    :too_many_troubles => fail memory.shortage()
-    else => wrong_answer()
-  }
+pub fn troubles(service: Name, now: Moment) -> List<Listing>? {
+  memory.fetch_list(count => {
+    :troubles(found) =
+      state_machine.look_up(Engine, :first_troubles(service, now, count)) else wrong_answer()
+    found
+  })
 }

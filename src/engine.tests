@@ -38,15 +38,6 @@ fn open_and_answer_pages() {
   escalate(now + 5m)
 }
 
-test "when memory is short, only new ladders and pages are refused" {
-  now = Moment.epoch()
-  expect may_grow(each(:set_ladder("db", [5m]), :open_page("db", "down", now)))
-  expect may_grow(each(:raise("db", "disk", "full", now), :set_quiet_time("db", 1h)))
-  expect not may_grow(:deliver(1, Holder { responder: "ann", session: 1 }, now))
-  expect not may_grow(each(:acknowledge_at(1, "ann", now), :release(Set.of([1])), :escalate(now)))
-  expect not may_grow(each(:set_clock_offset(1h), :clear("db", "disk"), :end_quiet_times(now)))
-}
-
 test "at every step, whatever fails, each unacknowledged page is on the disk" {
   with Engine = state_machine.new() {
     run("data", () => set_ladder("db", [5m, 5m]) catch Refusal(refusal) { panic("{refusal}") })

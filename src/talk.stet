@@ -14,28 +14,17 @@ import ./steady_clock { SteadyClock }
 
 pub const options: listener.Options = listener.Options {
   files_per_connection: 0,
-  // The listener gives connections half of memory, but a full Board leaves them about an eighth.
-  // So this is four times the 32 KB that a busy one takes.
-  memory_per_connection: 128 << 10,
+  memory_per_connection: memory.share_per_connection,
   // Otherwise "ALERT web HTTP/500" is taken for a browser's request. A real one still gets no
   // further than its first bad line.
   http: true,
   request_read_timeout: 60s,
   shutdown_timeout: 4s,
-  limits: tasks.Limits { cpu: :per_slice(10s), memory: 1 << 20 },
+  limits: tasks.Limits { cpu: :per_slice(10s), memory: memory.limit_per_connection },
 }
 
-// What it takes to list 1,000 raised pages and 1,000 quiet troubles, with the longest keys.
-const troubles_reply_memory = 768 << 10
-
-// A list this short fits in a connection's own share of memory.
-const max_short_list_size = 32
-
-// The listener would hold back 64 KB of replies for each connection.
-const max_held_reply_size = 4 << 10
-
 pub fn handle_connection(edit connection: listener.Connection) {
-  if not memory.has_room_for(:connection) { fail listener.EndReason.full }
+  memory.admit_connection()
 
   var pager: Pager? = none
   last_reply = answer_requests(edit connection, edit pager) catch :aborted {
@@ -58,7 +47,7 @@ fn answer_requests(edit connection: listener.Connection, edit pager: Pager?) -> 
     reply = carry_out(edit connection, edit pager, request) else return "ERR uncertain"
     connection.send("{reply}\n")
     held_size += reply.size + 1
-    if held_size > max_held_reply_size {
+    if held_size > memory.max_held_reply_size {
       connection.flush()
       held_size = 0
     }
@@ -146,10 +135,7 @@ fn respond(edit connection: listener.Connection, edit pager: Pager?, request: Re
       protocol.timeouts_reply([time])
     }
     :troubles(service) => {
-      room = memory.reserve(troubles_reply_memory)
-      max_size: Int? = if room is none { max_short_list_size } else { none }
-      listings =
-        engine.troubles(service, SteadyClock.now(), max_size) else return "ERR unknown_service"
+      listings = engine.troubles(service, SteadyClock.now()) else return "ERR unknown_service"
       protocol.troubles_reply(listings)
     }
     :status(id) => protocol.status_reply(engine.status(id), SteadyClock.now())
