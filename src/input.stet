@@ -1,11 +1,12 @@
 // Looks at a connection's input where `read_line` can't: behind a WAIT, and after a reset.
 import net
+import streams
 import tasks
 import server/listener
 import ./protocol
 
-// This much of a line is too long, even if it ends in the first half of a CR LF.
-const too_long_size = protocol.max_line_size + 2
+// The longest request, with a CR LF. A line that gets this far without ending can't be one.
+const max_size_with_ending = protocol.max_line_size + 2
 
 pub fn has_line(connection: listener.Connection) -> Bool { connection.buffered().has('\n') }
 
@@ -42,7 +43,7 @@ pub fn wait_for_line_or(
   }
 
   if net.read_would_block(connection.socket) { return false }
-  if connection.buffered_size() >= too_long_size { return discard_some(connection.socket) }
+  if connection.buffered_size() >= max_size_with_ending { return discard_some(connection.socket) }
   connection.mark_idle()  // This starts that minute again.
   connection.fill_buffer()
   has_line(connection)
@@ -59,22 +60,17 @@ fn discard_some(socket: net.ConnId) -> Bool {
   bytes.has('\n')
 }
 
-// What reached the server before a connection was reset. The listener won't read any of it.
-pub type Leftovers { socket: net.ConnId, bytes: List<u8> }
-
-pub fn Leftovers.new(connection: listener.Connection) -> Leftovers {
-  Leftovers { socket: connection.socket, bytes: copy connection.buffered() }
-}
-
-// Returns none if no more whole lines have arrived, or the next is too long.
-pub fn Leftovers.next_line(edit self) -> List<u8>? {
-  while not @bytes.has('\n') {
-    if @bytes.size >= too_long_size or net.read_would_block(@socket) { return none }
-    if Net.read(@socket, edit @bytes, protocol.max_line_size) is not :ok(_) { return none }
+// Calls `handle` with each whole line that reached the server before the connection was reset. The
+// listener won't read any of those. Fails at one that's too long to hold.
+pub fn each_leftover_line<E>(
+  socket: net.ConnId,
+  take buffered: List<u8>,
+  handle: fn([u8]) fails E,
+) {
+  var lines = streams.LineReader.new_fail_fast(max_size_with_ending)
+  loop {
+    while lines.next_from_buffer(edit buffered, false) { handle(lines.line()) }
+    if net.read_would_block(socket) { return }
+    if Net.read(socket, edit buffered, protocol.max_line_size) is not :ok(_) { return }
   }
-
-  end = @bytes.find_or_end('\n')
-  line = copy (@bytes[..end].strip_suffix("\r") else @bytes[..end])
-  @bytes.remove_range(0, end + 1)
-  if line.size <= protocol.max_line_size { line } else { none }
 }

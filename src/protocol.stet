@@ -4,6 +4,7 @@ import ./board { Delivery, Listing, Refusal, Status }
 import ./page { Page }
 import ./terms { Ladder, Name, PageId, Tier, Timeout }
 
+// This doesn't count the LF or CR LF that ends it.
 pub const max_line_size = 4_096
 
 pub type Request =
@@ -21,6 +22,8 @@ pub type Request =
   | acknowledge(PageId)
 
 pub fn parse(line: [u8]) -> Request? {
+  if line.size > max_line_size { return none }
+
   (verb, rest) = first_word(line)
   if verb == "ALERT" { return parse_alert(rest) }
   if verb == "RAISE" { return parse_raise(rest) }

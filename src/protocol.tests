@@ -44,4 +44,9 @@ test "a key follows the rules for a name" {
   expect parse(concat(["RAISE db caf", [0xe9]])) is none
 }
 
+test "a request has at most 4,096 bytes" {
+  expect parse("ACK 7".pad_end(4_096)) == :acknowledge(7)
+  expect parse("ACK 7".pad_end(4_097)) is none
+}
+
 test "any bytes can be parsed" (line: List<u8>) { _ = parse(line) }

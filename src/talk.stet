@@ -23,28 +23,36 @@ pub const options: listener.Options = listener.Options {
   limits: tasks.Limits { cpu: :per_slice(10s), memory: memory.limit_per_connection },
 }
 
+// An error that closes the connection. No later line is run, whether or not anyone reads the reply.
+type FatalError =
+  | bad_request  // The client may be speaking some other protocol.
+  | uncertain    // The request may or may not have been saved.
+
 pub fn handle_connection(edit connection: listener.Connection) {
   memory.admit_connection()
 
   var pager: Pager? = none
-  last_reply = answer_requests(edit connection, edit pager) catch :aborted {
-    finish_requests(edit connection, edit pager)
-    fail listener.EndReason.aborted
-  }
+  answer_requests(edit connection, edit pager) catch e {
+    match e {
+      FatalError(fatal) => connection.send("ERR {fatal}\n")
+      listener.EndReason(reason) => {
+        // There's nobody left to tell of an error.
+        if reason is :aborted {
+          finish_requests(edit connection, edit pager) catch _ {}
+        }
 
-  connection.send("{last_reply}\n")
+        fail reason
+      }
+    }
+  }
 }
 
-// Returns an error to close the connection with. No line after that may be run.
-fn answer_requests(edit connection: listener.Connection, edit pager: Pager?) -> Text {
+fn answer_requests(edit connection: listener.Connection, edit pager: Pager?) {
   var held_size = 0
   loop {
     connection.mark_idle()  // A shutdown doesn't wait for a connection that is between requests.
-    line = connection.read_line(protocol.max_line_size)
-
-    // A bad line closes the connection, since the client may be speaking some other protocol.
-    request = protocol.parse(line) else return "ERR bad_request"
-    reply = carry_out(edit connection, edit pager, request) else return "ERR uncertain"
+    request = parse(connection.read_line(protocol.max_line_size))
+    reply = carry_out(edit connection, edit pager, request)
     connection.send("{reply}\n")
     held_size += reply.size + 1
     if held_size > memory.max_held_reply_size {
@@ -55,25 +63,25 @@ fn answer_requests(edit connection: listener.Connection, edit pager: Pager?) -> 
 }
 
 // A client that closes with a reply unread resets its connection, and the lines that it sent still
-// count, up to one whose error would have closed it. A WAIT has nobody to send a page to.
+// count. A WAIT has nobody to send a page to.
 fn finish_requests(edit connection: listener.Connection, edit pager: Pager?) {
-  var leftovers = input.Leftovers(connection)
-  while leftovers.next_line() is some(line) {
-    request = protocol.parse(line) else return
-    if request is :wait(_) { continue }
-    _ = carry_out(edit connection, edit pager, request) else return
-  }
+  input.each_leftover_line(connection.socket, copy connection.buffered(), line => {
+    request = parse(line)
+    if request is not :wait(_) { _ = carry_out(edit connection, edit pager, request) }
+  })
 }
 
-// Returns the reply, or none if the request may or may not have been saved.
-fn carry_out(edit connection: listener.Connection, edit pager: Pager?, request: Request) -> Text? {
+fn parse(line: [u8]) -> Request { protocol.parse(line) else fail FatalError.bad_request }
+
+// Returns the reply, which may be an error that leaves the connection open.
+fn carry_out(edit connection: listener.Connection, edit pager: Pager?, request: Request) -> Text {
   respond(edit connection, edit pager, request) catch e {
     match e {
       Refusal(refusal) => protocol.refusal_reply(refusal)
       listener.EndReason(reason) => fail reason
       error.Error(failure) => {
         Log.line("can't complete a request: {failure}")
-        if failure.had_no_effect() { "ERR unavailable" } else { none }
+        if failure.had_no_effect() { "ERR unavailable" } else { fail FatalError.uncertain }
       }
     }
   }

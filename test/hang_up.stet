@@ -26,15 +26,15 @@ fn answer_and_hang_up(port: net.Port, before: Str, pause: Duration) -> List<Text
   ids
 }
 
-// Takes a page, and sends its ACK between `before` and `after`, where it mustn't count.
-fn misspeak_and_hang_up(port: net.Port, before: Str, after: Str) -> Text {
+// Takes a page, and sends its ACK between `before` and `after`, padded to `size` bytes.
+fn answer_oddly_and_hang_up(port: net.Port, before: Str, size: Size, after: Str) -> Text {
   var pager = Client(port)
   pager.check("PAGER ann 1", "OK")
   id = pager.take_new_page("db")
 
   pager.tell("STATUS 1\n")
   _ = tasks.sleep(5ms)
-  pager.tell("LADDER web 1h\nWAIT\n{before}ACK {id}{after}")
+  pager.tell("LADDER web 1h\nWAIT\n{before}{"ACK {id}".pad_end(size)}{after}")
   id
 }
 
@@ -74,9 +74,20 @@ fn main() {
     }
   }
 
+  for ending in ["\n", "\r\n"] {
+    id = answer_oddly_and_hang_up(port, "", max_line_size, ending)
+    if final_status(edit monitor, id) != "OK acknowledged ann" { panic("a long ACK was lost") }
+  }
+
+  // These ACKs follow a bad line, are too long or never end, so they mustn't count.
   monitor.check("PAGER bo 1", "OK")
-  for (before, after) in [("HELLO\n", "\n"), (" ".repeat(max_line_size), "\n"), ("", "")] {
-    id = misspeak_and_hang_up(port, before, after)
+  for (before, size, after) in [
+    ("HELLO\n", 0, "\n"),
+    (" ".repeat(max_line_size), 0, "\n"),
+    ("", max_line_size + 1, "\n"),
+    ("", 0, ""),
+  ] {
+    id = answer_oddly_and_hang_up(port, before, size, after)
     if not final_status(edit monitor, id).starts_with("OK queued ") { panic("page {id} was lost") }
     if not monitor.ask("WAIT").starts_with("PAGE {id} ") { panic("page {id} wasn't offered again") }
   }
