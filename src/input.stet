@@ -20,6 +20,13 @@ pub fn has_hung_up(connection: listener.Connection) -> Bool {
   }
 }
 
+// For a peer that has hung up, so that nothing more can arrive. Fails with `:closed` unless there's
+// another whole line, which it leaves to be read or refused as usual.
+pub fn expect_line(edit connection: listener.Connection) {
+  var is_whole = has_line(connection)
+  while not is_whole { is_whole = take_in_more(edit connection) }
+}
+
 // Waits until there may be a line, `timeout` passes, or `test` is true when `key` is woken. Returns
 // true if a line has ended, and leaves it to be read or refused as usual. Fails with `:closed` if
 // the peer has gone without sending one.
@@ -42,9 +49,13 @@ pub fn wait_for_line_or(
     })
   }
 
-  if net.read_would_block(connection.socket) { return false }
+  not net.read_would_block(connection.socket) and take_in_more(edit connection)
+}
+
+// Returns true if the line has ended.
+fn take_in_more(edit connection: listener.Connection) -> Bool {
   if connection.buffered_size() >= max_size_with_ending { return discard_some(connection.socket) }
-  connection.mark_idle()  // This starts that minute again.
+  connection.mark_idle()  // This starts the line's minute again.
   connection.fill_buffer()
   has_line(connection)
 }

@@ -22,13 +22,6 @@ pub fn Pager.new(responder: Name, tier: Tier) -> Pager {
   pager
 }
 
-// A pager's place in its tier's line, which it gives up however its wait ends.
-unique type Place { tier: Tier, session: SessionId } cleanup Lobby.stop_waiting(tier, session)
-
-fn Place.is_first(self) -> Bool { Lobby.is_first(@tier, @session) }
-
-fn Place.has_turn(self) -> Bool { @is_first() and Lobby.is_ready(@tier) }
-
 // Waits in its tier's line for a page. Returns none if the pager has sent another line, `timeout`
 // passes or the server is stopping. This can't use server/waiters, whose waits a line doesn't end.
 pub fn Pager.wait_for_page(
@@ -47,47 +40,55 @@ pub fn Pager.wait_for_page(
         and engine.deliver never failed _)
   }
 
-  // It asks for none if it had hung up before the wait began.
-  claim before engine.deliver(_, _, _) { input.has_hung_up returned false }
-
   // A wait that ends with no page has taken none.
   claim if succeeds and result is none { engine.deliver never returned _ }
 
-  connection.flush()
-  turn = lobby.on_turn(@holder.session)
-  var has_line = input.has_line(connection)
-
-  // A pager that has gone doesn't join the line, but what it sent behind the WAIT still counts.
-  if input.has_hung_up(connection) {
-    while not has_line {
-      has_line = input.wait_for_line_or(edit connection, turn, forever, () => false)
-    }
-
-    return none
-  }
-
   deadline = Clock.monotonic() + timeout
-  place = Place { tier: @tier, session: @holder.session }
-  may_ask_at_once = Lobby.start_waiting(@tier, @holder.session)
-  if may_ask_at_once and @take_turn() is some(delivery) { return delivery }
-
-  // The dispatcher may not have seen the latest page yet, and a line mustn't end the wait first.
-  var should_ask = place.is_first() and has_page_on_offer(@tier, deadline)
+  place = Place.join(@tier, @holder.session)
+  var stage = Stage.just_joined, has_line = input.has_line(connection)
   loop {
-    if should_ask and @take_turn() is some(delivery) { return delivery }
+    if place.should_ask(stage, deadline) and @take_turn() is some(delivery) { return delivery }
+    if stage is :just_joined {
+      stage = :about_to_block
+      continue
+    }
 
     time_left = deadline - Clock.monotonic()
     if has_line or time_left <= 0s or listener.is_draining() { return none }
 
     has_line = input.wait_for_line_or(
       edit connection,
-      turn,
+      lobby.on_turn(@holder.session),
       min(time_left, shutdown_check_interval),
       () => place.has_turn(),
     )
-    should_ask = place.has_turn()
+    stage = :woken
   }
 }
+
+// A pager's place in its tier's line, which it gives up however its wait ends.
+unique type Place { tier: Tier, session: SessionId, may_ask_at_once: Bool }
+  cleanup Lobby.stop_waiting(tier, session)
+
+fn Place.join(tier: Tier, session: SessionId) -> Place {
+  Place { tier, session, may_ask_at_once: Lobby.start_waiting(tier, session) }
+}
+
+// How far a WAIT has got. It has a chance to ask for a page at each of these, and may wake often.
+type Stage = just_joined | about_to_block | woken
+
+fn Place.should_ask(self, stage: Stage, deadline: MonotonicTime) -> Bool {
+  match stage {
+    :just_joined => @may_ask_at_once
+    // The dispatcher may not have seen the latest page yet, and a line mustn't end the wait first.
+    :about_to_block => @is_first() and has_page_on_offer(@tier, deadline)
+    :woken => @has_turn()
+  }
+}
+
+fn Place.is_first(self) -> Bool { Lobby.is_first(@tier, @session) }
+
+fn Place.has_turn(self) -> Bool { @is_first() and Lobby.is_ready(@tier) }
 
 // If the engine can't say, the pager blocks, and the dispatcher wakes it once the disk works.
 fn has_page_on_offer(tier: Tier, deadline: MonotonicTime) -> Bool {

@@ -113,6 +113,9 @@ fn respond(edit connection: listener.Connection, edit pager: Pager?, request: Re
   claim before engine.set_ladder(service, ladder) { request == :set_ladder(service, ladder) }
   claim before engine.deliver(_, _, _) { request is :wait(_) }
 
+  // A WAIT asks for none if its pager had hung up before it began.
+  claim before engine.deliver(_, _, _) { input.has_hung_up returned false }
+
   match request {
     :set_ladder(service, ladder) => {
       engine.set_ladder(service, ladder)
@@ -157,14 +160,26 @@ fn respond(edit connection: listener.Connection, edit pager: Pager?, request: Re
     }
     :wait(timeout) => {
       waiter = pager else return "ERR not_a_pager"
-      delivery = waiter.wait_for_page(edit connection, timeout) else return "NONE"
-      protocol.page_reply(delivery, SteadyClock.now())
+      answer_wait(edit connection, waiter, timeout)
     }
     :acknowledge(id) => {
       (pager else return "ERR not_a_pager").acknowledge(id)
       "OK"
     }
   }
+}
+
+fn answer_wait(edit connection: listener.Connection, pager: Pager, timeout: Duration) -> Text {
+  connection.flush()  // The earlier replies mustn't wait with it.
+
+  // A pager that has gone doesn't join the line, but what it sent behind the WAIT still counts.
+  if input.has_hung_up(connection) {
+    input.expect_line(edit connection)
+    return "NONE"
+  }
+
+  delivery = pager.wait_for_page(edit connection, timeout) else return "NONE"
+  protocol.page_reply(delivery, SteadyClock.now())
 }
 
 // The listener calls this whenever a connection ends, unless handle_connection returned normally.
