@@ -10,14 +10,24 @@ const max_size_with_ending = protocol.max_line_size + 2
 
 pub fn has_line(connection: listener.Connection) -> Bool { connection.buffered().has('\n') }
 
-// Whether the peer's close or reset has arrived, even behind lines that haven't been read.
-pub fn has_hung_up(connection: listener.Connection) -> Bool {
-  match Net.peek(connection.socket) {
-    :quiet => false
-    :broken => true
-    // With no time at all, this wouldn't look.
-    :has_input => tasks.limit_waits(1ms, () => Net.wait_for_close(connection.socket)) is :closed
+// Whether the peer's close or reset has arrived, even behind lines that haven't been read. A close
+// comes after all of the input, so this reads ahead to it, as far as a connection's memory allows.
+pub fn has_hung_up(edit connection: listener.Connection) -> Bool {
+  loop {
+    match Net.peek(connection.socket) {
+      :quiet => return false
+      :broken => return true
+      :has_input if is_buffer_full(connection) => return is_close_behind_input(connection.socket)
+      :has_input => read_more(edit connection) catch :closed { return true }
+    }
   }
+}
+
+// This costs a millisecond, but only for a WAIT with over 4 KB behind it. Don't shorten it. The
+// runtime only learns of a close when it polls its sockets, and a busy one can end a shorter wait
+// without doing that, so a pager that had gone would take a page.
+fn is_close_behind_input(socket: net.ConnId) -> Bool {
+  tasks.limit_waits(1ms, () => Net.wait_for_close(socket)) is :closed
 }
 
 // For a peer that has hung up, so that nothing more can arrive. Fails with `:closed` unless there's
@@ -54,10 +64,18 @@ pub fn wait_for_line_or(
 
 // Returns true if the line has ended.
 fn take_in_more(edit connection: listener.Connection) -> Bool {
-  if connection.buffered_size() >= max_size_with_ending { return discard_some(connection.socket) }
+  if is_buffer_full(connection) { return discard_some(connection.socket) }
+  read_more(edit connection)
+  has_line(connection)
+}
+
+fn is_buffer_full(connection: listener.Connection) -> Bool {
+  connection.buffered_size() >= max_size_with_ending
+}
+
+fn read_more(edit connection: listener.Connection) {
   connection.mark_idle()  // This starts the line's minute again.
   connection.fill_buffer()
-  has_line(connection)
 }
 
 // A line that's too long will be refused whatever it holds, so the rest of it needn't take up

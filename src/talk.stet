@@ -173,7 +173,7 @@ fn answer_wait(edit connection: listener.Connection, pager: Pager, timeout: Dura
   connection.flush()  // The earlier replies mustn't wait with it.
 
   // A pager that has gone doesn't join the line, but what it sent behind the WAIT still counts.
-  if input.has_hung_up(connection) {
+  if input.has_hung_up(edit connection) {
     input.expect_line(edit connection)
     return "NONE"
   }

@@ -284,3 +284,25 @@ test "an ACK that's sent in time stops the escalation, even while a slow disk ho
     expect ask("STATUS 1") == "OK acknowledged ann"
   })
 }
+
+test "a thousand WAITs in one write don't take a millisecond each" {
+  with_server(() => {
+    connect_pager("ann", 1)
+    began = Clock.monotonic()
+    expect write("ann", "WAIT\n".repeat(1_000) + "ACK 1\n", 5s)
+      == "NONE\n".repeat(1_000) + "ERR unknown_page\n"
+    expect Clock.monotonic() - began < 300ms
+  })
+}
+
+test "a shutdown waits for a WAIT that's being given its page, and for the many lines behind it" {
+  with_server(() => {
+    expect ask("LADDER db 1h") == "OK"
+    expect ask("ALERT db down") == "OK 1"
+    connect_pager("ann", 1)
+    set_disk_fault(:slow(1s))
+    expect write("ann", "WAIT\n" + "PAGER ann 1\n".repeat(500)) == ""
+    send_sigterm()
+    expect write("ann", "", 1s) == "PAGE 1 1 3599 db down\n" + "ERR already_a_pager\n".repeat(500)
+  })
+}

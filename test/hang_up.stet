@@ -7,6 +7,7 @@ import tasks
 import ./real_server { Client, final_status, max_line_size, send_signal, start_server }
 
 const pages_per_pager = 3
+const crowd_size = 300
 
 // Takes some pages, and sends an ACK for each after `before`, without reading any more replies.
 fn answer_and_hang_up(port: net.Port, before: Str, pause: Duration) -> List<Text> {
@@ -57,6 +58,25 @@ fn hang_up_mid_line(port: net.Port, server: exec.Child) -> Text {
   id
 }
 
+// The server finds so many new connections at once that it reads some before it has polled them.
+fn wait_and_hang_up_together(port: net.Port, server: exec.Child) {
+  send_signal(server, :stop)
+  _ = tasks.sleep(50ms)
+  var pagers = List<Client>()
+  for _ in 0..crowd_size {
+    pager = Client(port)
+    pager.tell("PAGER cy 1\nWAIT\nWAIT\n")
+    pager.stop_sending()
+    pagers.push(pager)
+  }
+
+  send_signal(server, :cont)
+  for edit pager in pagers {
+    if pager.receive() == "ERR busy" { continue }  // It waited too long to be accepted.
+    if pager.receive() != "NONE" { panic("a pager that had gone took a page") }
+  }
+}
+
 fn main() {
   port = settings.port("PORT") else panic("PORT isn't set")
   server = start_server(port)
@@ -95,5 +115,6 @@ fn main() {
   id = hang_up_mid_line(port, server)
   if not final_status(edit monitor, id).starts_with("OK queued ") { panic("page {id} was lost") }
 
+  wait_and_hang_up_together(port, server)
   if exec.stop(server, :term, 30s) is not :exited(0) { panic("the server didn't stop cleanly") }
 }
