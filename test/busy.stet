@@ -3,35 +3,14 @@ import exec
 import net
 import settings
 import tasks
-import ./real_server { Client, start_server }
+import ./real_server { Client, ask_until, connect_pagers, start_server, stop_server }
 
 // The server works out how many connections fit from how many files it may open.
 const max_files = 256
 
-// Connects pagers until one is turned away, and returns the others.
-fn fill_with_pagers(port: net.Port) -> List<Client> {
-  var pagers = List<Client>()
-  for index in 0..max_files {
-    var pager = Client(port)
-    reply = pager.ask("PAGER responder-{index} 1")
-    if reply == "ERR busy" { return pagers }
-    if reply != "OK" { panic("PAGER got {reply}") }
-    pagers.push(pager)
-  }
-
-  panic("the server was never busy")
-}
-
-// The server takes a moment to notice that a connection has closed.
-fn ask_once_there_is_room(port: net.Port, request: Str) -> Text {
-  for _ in 0..100 {
-    var client = Client(port)
-    reply = client.ask(request)
-    if reply != "ERR busy" { return reply }
-    _ = tasks.sleep(100ms)
-  }
-
-  panic("the server stayed busy")
+fn alert_as_newcomer(port: net.Port) -> Text {
+  var client = Client(port)
+  client.ask("ALERT db again")
 }
 
 fn main() {
@@ -41,8 +20,8 @@ fn main() {
   var monitor = Client(port)
   monitor.check("LADDER db 1h", "OK")
 
-  var pagers = fill_with_pagers(port)
-  if pagers.size < max_files / 2 { panic("only {pagers.size} pagers fitted") }
+  var pagers = connect_pagers(port, max_files, tier: 1)
+  if not (max_files / 2 <= pagers.size < max_files) { panic("{pagers.size} pagers fitted") }
 
   // A listener may evict a client that's been silent for 5 s, but a pager has to keep its place.
   _ = tasks.sleep(6s)
@@ -59,7 +38,10 @@ fn main() {
   pagers[0].stop_sending()
   pagers[0].check_closed()
   if not pagers[1].ask("WAIT").starts_with("PAGE 1 1 ") { panic("the page wasn't offered again") }
-  if ask_once_there_is_room(port, "ALERT db again") != "OK 2" { panic("an alert was refused") }
 
-  if exec.stop(server, :term, 30s) is not :exited(0) { panic("the server didn't stop cleanly") }
+  // The server takes a moment to notice that a connection has closed.
+  opened = ask_until(10s, () => alert_as_newcomer(port), reply => reply != "ERR busy")
+  if opened != "OK 2" { panic("an alert was refused") }
+
+  stop_server(server)
 }

@@ -3,8 +3,8 @@
 import net
 import settings
 import tasks
-import ./filling { Bystanders, alert_line, connect_pagers, fill_memory, start_afresh }
-import ./real_server { Client, stop_server }
+import ./filling { Bystanders, alert_line, fill_memory, start_afresh }
+import ./real_server { Client, connect_pagers, stop_server }
 
 const limits: List<Literal> = ["24M", "64M"]
 

@@ -48,21 +48,6 @@ pub fn fill_memory(edit monitor: Client) {
   panic("memory never filled")
 }
 
-// Connects pagers one at a time, and returns those that fitted. The others stay meanwhile.
-pub fn connect_pagers(port: net.Port, count: Int, tier: Int) -> List<Client> {
-  var pagers = List<Client>(), refused = List<Client>()
-  for index in 0..count {
-    var client = Client(port)
-    match client.ask("PAGER p{index} {tier}") {
-      "OK" => pagers.push(client)
-      "ERR busy" => refused.push(client)
-      reply => panic("PAGER got {reply}")
-    }
-  }
-
-  pagers
-}
-
 // flo holds page 1, and bo is waiting at tier 2. Whatever the other clients do, they have to stay.
 pub unique type Bystanders { pub flo: Client, bo: Client }
 

@@ -4,7 +4,7 @@ import exec
 import net
 import settings
 import tasks
-import ./real_server { Client, final_status, max_line_size, send_signal, start_server }
+import ./real_server { Client, final_status, max_line_size, send_signal, start_server, stop_server }
 
 const pages_per_pager = 3
 const crowd_size = 300
@@ -116,5 +116,5 @@ fn main() {
   if not final_status(edit monitor, id).starts_with("OK queued ") { panic("page {id} was lost") }
 
   wait_and_hang_up_together(port, server)
-  if exec.stop(server, :term, 30s) is not :exited(0) { panic("the server didn't stop cleanly") }
+  stop_server(server)
 }

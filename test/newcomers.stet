@@ -1,7 +1,7 @@
 // Connects more pagers than fit to the built server, once its memory is full.
 import settings
-import ./filling { Bystanders, connect_pagers, fill_memory, start_afresh }
-import ./real_server { Client, stop_server }
+import ./filling { Bystanders, fill_memory, start_afresh }
+import ./real_server { Client, connect_pagers, stop_server }
 
 fn main() {
   port = settings.port("PORT") else panic("PORT isn't set")

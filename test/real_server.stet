@@ -51,15 +51,43 @@ pub fn Client.take_new_page(edit self, service: Str) -> Text {
   id
 }
 
-// Returns the page's status, once the server has finished with the pager that held it.
-pub fn final_status(edit monitor: Client, id: Str) -> Text {
-  for _ in 0..3_000 {
-    status = monitor.ask("STATUS {id}")
-    if not status.starts_with("OK delivered ") { return status }
+// Asks again and again, until the server has caught up. Returns the reply that showed it.
+pub fn ask_until<E>(
+  patience: Duration,
+  ask: fn() -> Text fails E,
+  is_ready: fn(Str) -> Bool,
+) -> Text {
+  deadline = Clock.monotonic() + patience
+  loop {
+    reply = ask()
+    if is_ready(reply) { return reply }
+    if Clock.monotonic() >= deadline { panic("the reply was still {reply.first_bytes(80)}") }
     _ = tasks.sleep(10ms)
   }
+}
 
-  panic("page {id} stayed with a pager that had gone")
+// Returns the page's status, once the server has finished with the pager that held it.
+pub fn final_status(edit monitor: Client, id: Str) -> Text {
+  ask_until(
+    30s,
+    () => monitor.ask("STATUS {id}"),
+    status => not status.starts_with("OK delivered "),
+  )
+}
+
+// Connects pagers one at a time, and returns those that fitted. The others stay meanwhile.
+pub fn connect_pagers(port: net.Port, count: Int, tier: Int) -> List<Client> {
+  var pagers = List<Client>(), refused = List<Client>()
+  for index in 0..count {
+    var client = Client(port)
+    match client.ask("PAGER p{index} {tier}") {
+      "OK" => pagers.push(client)
+      "ERR busy" => refused.push(client)
+      reply => panic("PAGER got {reply}")
+    }
+  }
+
+  pagers
 }
 
 // `memory` is a limit such as "64M".

@@ -1,8 +1,8 @@
 // Asks the built server for a list of troubles, once pagers and alerts have filled its memory.
 import net
 import settings
-import ./filling { Bystanders, connect_pagers, fill_memory, start_afresh }
-import ./real_server { Client, stop_server }
+import ./filling { Bystanders, fill_memory, start_afresh }
+import ./real_server { Client, connect_pagers, stop_server }
 
 fn ask_when_full(port: net.Port, memory: Literal, clients: Int) {
   server = start_afresh(port, memory)

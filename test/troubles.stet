@@ -4,11 +4,10 @@ import exec
 import net
 import settings
 import tasks
-import ./real_server { Client, max_line_size, start_server }
+import ./full_board { answer_every_page, pages_per_service, services, set_ladders }
+import ./real_server { Client, max_line_size, start_server, stop_server }
 
-const services = 10
-const batch_size = 1_000
-const pagers = 100
+const batch_size = pages_per_service
 
 fn key(number: Int) -> Text { "key-{number}-".pad_end(64, 'k') }
 
@@ -29,18 +28,6 @@ fn raise_batch(port: net.Port, first: Int) -> List<List<Text>> {
   })
 }
 
-fn answer_every_page(port: net.Port) {
-  tasks.each_index(pagers, index => {
-    var pager = Client(port)
-    pager.check("PAGER responder-{index} 1", "OK")
-    for _ in 0..services * batch_size / pagers {
-      page = pager.ask("WAIT")
-      ["PAGE", id, _, _, _, "raised", ..] = page.words().list() else panic("WAIT got {page}")
-      pager.check("ACK {id}", "OK")
-    }
-  })
-}
-
 fn listing(ids: [Text], first: Int, state: Str) -> Text {
   var text = ""
   for index, id in ids { text.add(" {key(first + index)} {id} {state}") }
@@ -50,11 +37,10 @@ fn listing(ids: [Text], first: Int, state: Str) -> Text {
 fn main() {
   port = settings.port("PORT") else panic("PORT isn't set")
   first = start_server(port)
-  var operator = Client(port)
-  for service in 0..services { operator.check("LADDER service-{service} 1h", "OK") }
+  set_ladders(port, "1h")
 
   quiet = raise_batch(port, 0)
-  answer_every_page(port)
+  answer_every_page(port, tier: 1, start: "raised ")
   raised = raise_batch(port, batch_size)
   _ = exec.stop(first, :kill, 10s)
 
@@ -74,7 +60,7 @@ fn main() {
   })
 
   // Each of these forgets one of the first batch.
-  answer_every_page(port)
+  answer_every_page(port, tier: 1, start: "raised ")
   var monitor = Client(port)
   for service in 0..services {
     monitor.check(
@@ -83,5 +69,5 @@ fn main() {
     )
   }
 
-  if exec.stop(second, :term, 30s) is not :exited(0) { panic("the server didn't stop cleanly") }
+  stop_server(second)
 }

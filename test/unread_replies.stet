@@ -3,7 +3,7 @@
 import net
 import settings
 import tasks
-import ./real_server { Client, start_server, stop_server }
+import ./real_server { Client, ask_until, start_server, stop_server }
 
 fn alert_and_hang_up(port: net.Port) {
   alert = "ALERT big " + "x".repeat(100) + "\n"
@@ -11,16 +11,6 @@ fn alert_and_hang_up(port: net.Port) {
   monitor.tell(alert)
   _ = tasks.sleep(100ms)  // Its reply arrives, so the close is a reset.
   monitor.tell(alert.repeat(199) + "LADDER new 1h\nRAISE new a\nRAISE new b\nCLEAR new a\n")
-}
-
-// Asks until the server has caught up with a client that has gone.
-fn wait_for(edit client: Client, request: Str, expected: Str) {
-  for _ in 0..1_000 {
-    if client.ask(request) == expected { return }
-    _ = tasks.sleep(10ms)
-  }
-
-  client.check(request, expected)
 }
 
 fn main() {
@@ -31,7 +21,7 @@ fn main() {
   flo.check("PAGER flo 1", "OK")
 
   alert_and_hang_up(port)
-  wait_for(edit flo, "TROUBLES new", "OK b 202 paging")
+  _ = ask_until(10s, () => flo.ask("TROUBLES new"), reply => reply == "OK b 202 paging")
   for id in 1..=202 {
     if not flo.ask("WAIT").starts_with("PAGE {id} ") { panic("page {id} wasn't delivered") }
     flo.check("ACK {id}", "OK")
