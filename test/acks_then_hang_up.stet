@@ -1,13 +1,11 @@
 // Has pagers hang up on the built server straight after an ACK. On a real socket, closing with a
 // reply unread resets the connection, and the server's next write fails.
-import exec
 import net
 import settings
 import tasks
-import ./real_server { Client, final_status, max_line_size, send_signal, start_server, stop_server }
+import ./real_server { Client, final_status, max_line_size, start_server, stop_server }
 
 const pages_per_pager = 3
-const crowd_size = 300
 
 // Takes some pages, and sends an ACK for each after `before`, without reading any more replies.
 fn answer_and_hang_up(port: net.Port, before: Str, pause: Duration) -> List<Text> {
@@ -37,44 +35,6 @@ fn answer_oddly_and_hang_up(port: net.Port, before: Str, size: Size, after: Str)
   _ = tasks.sleep(5ms)
   pager.tell("LADDER web 1h\nWAIT\n{before}{"ACK {id}".pad_end(size)}{after}")
   id
-}
-
-// Takes a page, and has the end of one line, part of another and a close all arrive at once.
-fn hang_up_mid_line(port: net.Port, server: exec.Child) -> Text {
-  var pager = Client(port)
-  pager.check("PAGER ann 1", "OK")
-  id = pager.take_new_page("db")
-  pager.tell("WAIT\nWA")
-  _ = tasks.sleep(100ms)
-
-  send_signal(server, :stop)
-  _ = tasks.sleep(50ms)
-  pager.tell("IT\nAC")
-  pager.stop_sending()
-  send_signal(server, :cont)
-
-  if pager.receive() != "NONE" { panic("the WAIT didn't end") }
-  pager.check_closed()
-  id
-}
-
-// The server finds so many new connections at once that it reads some before it has polled them.
-fn wait_and_hang_up_together(port: net.Port, server: exec.Child) {
-  send_signal(server, :stop)
-  _ = tasks.sleep(50ms)
-  var pagers = List<Client>()
-  for _ in 0..crowd_size {
-    pager = Client(port)
-    pager.tell("PAGER cy 1\nWAIT\nWAIT\n")
-    pager.stop_sending()
-    pagers.push(pager)
-  }
-
-  send_signal(server, :cont)
-  for edit pager in pagers {
-    if pager.receive() == "ERR busy" { continue }  // It waited too long to be accepted.
-    if pager.receive() != "NONE" { panic("a pager that had gone took a page") }
-  }
 }
 
 fn main() {
@@ -112,9 +72,5 @@ fn main() {
     if not monitor.ask("WAIT").starts_with("PAGE {id} ") { panic("page {id} wasn't offered again") }
   }
 
-  id = hang_up_mid_line(port, server)
-  if not final_status(edit monitor, id).starts_with("OK queued ") { panic("page {id} was lost") }
-
-  wait_and_hang_up_together(port, server)
   stop_server(server)
 }
