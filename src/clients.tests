@@ -1,9 +1,18 @@
 // What scenes use to start the real main, on a simulated network, disk and clock, and to call it.
-import server/scenarios { close, wait, write_bytes_until }
+import server/scenarios {
+  close, power_loss, send_sigterm, start, wait, write_bytes, write_bytes_until,
+}
 import ./main
 
 pub fn with_server(scene: fn()) {
   scenarios.run(main.main, settings: ["--listen", "127.0.0.1:8090"], scene)
+}
+
+// Tries both a power failure and a clean stop.
+pub fn restart(downtime: Duration = 0s) {
+  if each(true, false) { power_loss() } else { send_sigterm() }
+  wait(downtime)
+  start([])
 }
 
 // Sends a request on the named connection, which stays open. Returns the reply, which is empty if
@@ -20,6 +29,11 @@ pub fn ask(request: Str) -> Text {
 // Returns the next line to arrive on the named connection, or nothing if `timeout` passes first.
 pub fn receive(connection: Str, timeout: Duration = 1s) -> Text {
   exchange(connection, "", timeout)
+}
+
+// Sends exactly `text`, and returns all that comes back within `timeout`.
+pub fn write(connection: Str, text: Str, timeout: Duration = 50ms) -> Text {
+  write_bytes(connection, text, timeout).bytes().utf8_lossy()
 }
 
 // Connects a pager for `responder`, on a connection of that name.

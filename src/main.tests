@@ -4,7 +4,9 @@ import server/scenarios {
   checkpoint, close, count_files_containing, kill, move_clock, power_loss, send_sigterm,
   set_disk_fault, start, wait, write_bytes,
 }
-import ./clients { ask, block_pager, connect_pager, receive, send, wait_until, with_server }
+import ./clients {
+  ask, block_pager, connect_pager, receive, restart, send, wait_until, with_server, write,
+}
 
 with scenarios
 
@@ -305,8 +307,7 @@ test "a pager that left the line isn't given a page" {
 test "a delivered page is offered again after a restart" {
   with_server(() => {
     page_ann()
-    if each(true, false) { power_loss() } else { send_sigterm() }
-    start([])
+    restart()
     connect_pager("bo", 1)
     expect send("bo", "WAIT") == "PAGE 1 1 300 db down"
   })
@@ -368,7 +369,7 @@ test "a page escalates within moments of its deadline, and not before" {
   with_server(() => {
     expect ask("LADDER db 10s 1h") == "OK"
     block_pager("bo", 2)
-    _ = write_bytes("monitor", "ALERT db down\n", 0s)
+    _ = write("monitor", "ALERT db down\n", 0s)
     expect receive("bo", 9_990ms) == ""
     expect receive("bo", 50ms) == "PAGE 1 2 3600 db down"
   })
@@ -417,8 +418,7 @@ test "a page above a shortened ladder repeats at its own tier, until the ladder 
     expect send("bo", "WAIT") == ""
     expect receive("bo", 10m) == "PAGE 1 2 60 db down"
 
-    if each(true, false) { power_loss() } else { send_sigterm() }
-    start([])
+    restart()
     expect ask("STATUS 1") == "OK queued 2 60"
     expect ask("LADDER db 1m 2m 3m") == "OK"
     block_pager("di", 3)
@@ -482,9 +482,7 @@ test "a restart keeps a page's deadline, even if the machine's clock was set ear
     page_ann()
     wait(1m)
 
-    if each(true, false) { power_loss() } else { send_sigterm() }
-    wait(1m)
-    start([])
+    restart(downtime: 1m)
     expect ask("STATUS 1") == "OK queued 1 180"
   })
 }
@@ -690,7 +688,7 @@ test "a silent or slow client is dropped after a minute, unless it's a pager bet
   with_server(() => {
     expect send("monitor", "STATUS 1") == "ERR unknown_page"
     for responder in ["ann", "slow"] { connect_pager(responder, 1) }
-    _ = write_bytes("slow", "WAI", 0s)
+    _ = write("slow", "WAI", 0s)
 
     wait(65s)
     for connection in ["monitor", "slow"] { expect write_bytes(connection, "", 1s).is_closed() }

@@ -1,7 +1,7 @@
 // Runs generated steps on the real server and on a plain model of the rules, and compares what each
 // client is told.
-import server/scenarios { close, power_loss, send_sigterm, start, wait, write_bytes }
-import ./clients { ask, connect_pager, receive, send, with_server }
+import server/scenarios { close, power_loss, send_sigterm, start, wait }
+import ./clients { ask, connect_pager, receive, send, with_server, write }
 
 table Responder | tier: Int {
   ann           | 1
@@ -288,7 +288,7 @@ fn take_step(edit model: Model, step: Step) {
     }
     :block(responder) => if not model.blocked.has(responder) {
       model.blocked.push(responder)
-      _ = write_bytes(responder.name, "WAIT\n", 0s)
+      _ = write(responder.name, "WAIT\n", 0s)
     }
     // This is on a second connection, so the responder's pager goes on waiting.
     :acknowledge(responder, id) => {
@@ -300,12 +300,12 @@ fn take_step(edit model: Model, step: Step) {
       var expected = List<Text>()
       for request in requests { expected.append(model.handle(responder, request)) }
       lines = requests.map(request => request.line()).join("")
-      replies = write_bytes(responder.name, lines, 100ms).bytes().utf8_lossy()
+      replies = write(responder.name, lines, 100ms)
       expect replies.lines().map(reply => in_minutes(reply)) == expected
     }
     :acknowledge_and_drop(responder, id) => {
       _ = model.acknowledge(responder, id)
-      _ = write_bytes(responder.name, "ACK {id}\n", 0s)
+      _ = write(responder.name, "ACK {id}\n", 0s)
       reconnect(edit model, responder)
     }
     :drop(responder) => reconnect(edit model, responder)
@@ -330,7 +330,7 @@ fn reconnect(edit model: Model, responder: Responder) {
 // The requests go together, so that they take no longer than one.
 fn compare_service(model: Model, service: Service) {
   lines = "LADDER {service}\nQUIET {service}\nTROUBLES {service}\n"
-  replies = write_bytes("operator", lines, 100ms).bytes().utf8_lossy()
+  replies = write("operator", lines, 100ms)
   close("operator")
   expect replies.lines()
     == [model.show_ladder(service), model.show_quiet_time(service), model.show_troubles(service)]

@@ -2,9 +2,10 @@
 import tasks
 import server/scenarios {
   count_files_containing, move_clock, power_loss, send_sigterm, set_disk_fault, start, wait,
-  write_bytes,
 }
-import ./clients { ask, block_pager, connect_pager, receive, send, wait_until, with_server }
+import ./clients {
+  ask, block_pager, connect_pager, receive, restart, send, wait_until, with_server, write,
+}
 
 with scenarios
 
@@ -14,12 +15,6 @@ fn raise_to_ann() {
   expect ask("RAISE db disk full") == "OK 1"
   connect_pager("ann", 1)
   expect send("ann", "WAIT") == "PAGE 1 1 300 db raised disk full"
-}
-
-fn restart(downtime: Duration = 0s) {
-  if each(true, false) { power_loss() } else { send_sigterm() }
-  wait(downtime)
-  start([])
 }
 
 // ## Raising
@@ -357,7 +352,7 @@ test "TROUBLES lists just that service's raised pages and quiet troubles, lowest
 // Sends so many requests that their replies back up, and then `lines`. It never reads.
 fn send_behind_unread_replies(lines: Str) {
   expect ask("LADDER db" + " 1h".repeat(32)) == "OK"
-  _ = write_bytes("monitor", "LADDER db\n".repeat(1_000) + lines, 0s)
+  _ = write("monitor", "LADDER db\n".repeat(1_000) + lines, 0s)
 }
 
 test "a monitor that stays connected and never reads loses no alert" {

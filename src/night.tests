@@ -1,6 +1,6 @@
 // One night's troubles and changes of ladder, in order, on one server.
 import server/scenarios { close, kill, start, write_bytes, write_bytes_until }
-import ./clients { ask, connect_pager, receive, send, wait_until, with_server }
+import ./clients { ask, connect_pager, receive, send, wait_until, with_server, write }
 
 test "monitors raise and clear troubles, and replace ladders, through a night" with scenarios {
   with_server(() => {
@@ -123,7 +123,7 @@ fn a_cleared_page_does_not_climb() {
   began = Clock.monotonic()
   expect ask("RAISE db lag high") == "OK 18"
   expect send("flo", "WAIT").starts_with("PAGE 18 ")
-  _ = write_bytes("flo", "WAIT\n", 0s)
+  wait_again("flo")
   wait_until(began + 500ms)
   expect ask("CLEAR db lag") == "OK"
   expect receive_at("flo", began + 2s) == "PAGE 18 1 2 db cleared lag high"
@@ -222,8 +222,8 @@ fn only_the_latest_ladder_counts() {
   began = Clock.monotonic()
 
   // These go together, since each exchange takes 100 ms here.
-  replies = write_bytes("monitor", "RAISE api disk\nALERT api errors\n", 100ms)
-  expect replies.bytes() == "OK 1027\nOK 1028\n"
+  replies = write("monitor", "RAISE api disk\nALERT api errors\n", 100ms)
+  expect replies == "OK 1027\nOK 1028\n"
   for request in ["CLEAR api disk", "LADDER api 1m", "LADDER api 30s 20m"] {
     expect send("monitor", request) == "OK"
   }
@@ -253,7 +253,7 @@ fn a_new_ladder_outlasts_a_kill() {
 
 // ## Troubles that keep coming back
 
-fn wait_again(responder: Str) { _ = write_bytes(responder, "WAIT\n", 0s) }
+fn wait_again(responder: Str) { _ = write(responder, "WAIT\n", 0s) }
 
 fn raise_link(request: Str, id: Int) {
   expect send("monitor", request) == "OK {id}"

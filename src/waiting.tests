@@ -1,14 +1,9 @@
 // What happens to the lines that a pager sends behind a WAIT.
 import tasks
 import server/scenarios { close, send_sigterm, set_disk_fault, wait, write_bytes }
-import ./clients { ask, block_pager, connect_pager, receive, send, with_server }
+import ./clients { ask, block_pager, connect_pager, receive, send, with_server, write }
 
 with scenarios
-
-// Sends exactly `text`, and returns all that comes back within `timeout`.
-fn write(connection: Str, text: Str, timeout: Duration = 50ms) -> Text {
-  write_bytes(connection, text, timeout).bytes().utf8_lossy()
-}
 
 // Opens page 1, delivers it to ann, and leaves her blocked for another.
 fn page_ann_and_block() {
