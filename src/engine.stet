@@ -15,7 +15,7 @@ pub type Command =
   | set_ladder(service: Name, ladder: Ladder)
   | open_page(service: Name, message: Text, now: Moment)
   | deliver(tier: Tier, holder: Holder, now: Moment)
-  | acknowledge_at(id: PageId, responder: Name, now: Moment)
+  | acknowledge(id: PageId, responder: Name, now: Moment)
   | release(sessions: Set<SessionId>)
   | escalate(now: Moment)
   | set_clock_offset(offset: Duration)
@@ -24,7 +24,11 @@ pub type Command =
   | set_quiet_time(service: Name, time: Timeout)
   | end_quiet_times(now: Moment)
 
-pub Command is Bytes { removed = ["acknowledge"] }
+// The plain name is taken on disk, by an earlier build's command that had no time.
+pub Command is Bytes {
+  acknowledge as "acknowledge_at"
+  removed = ["acknowledge"]
+}
 
 pub type Answer = done | opened(PageId) | raised(PageId) | delivered(Delivery)
 
@@ -73,7 +77,7 @@ fn precheck(board: Board, command: Command) {
 fn execute(edit board: Board, command: Command) -> Answer {
   // A page stays open until there's an acknowledgment of that very page, by someone it was sent to.
   claim every id, was in old board.open {
-    if command is :acknowledge_at(acknowledged, responder, _)
+    if command is :acknowledge(acknowledged, responder, _)
         and acknowledged == id
         and was.recipients.has(responder) {
       succeeds and not board.open.has(id) and board.acknowledged.get(id) == responder
@@ -94,8 +98,7 @@ fn execute(edit board: Board, command: Command) -> Answer {
 
   // The first acknowledgment stands, and whoever tries again is told whose it was.
   claim every id, first in old board.acknowledged { board.acknowledged.get(id) == first }
-  claim if command is :acknowledge_at(id, _, _)
-      and (old board.acknowledged).get(id) is some(first) {
+  claim if command is :acknowledge(id, _, _) and (old board.acknowledged).get(id) is some(first) {
     fails :already_acknowledged(name) and name == first
   }
 
@@ -163,7 +166,7 @@ fn execute(edit board: Board, command: Command) -> Answer {
   // cleared is never raised again.
   claim every service: Name, key: Name {
     if quiet_in(board, service, key) is some(quiet) and quiet_in(old board, service, key) != quiet {
-      command is :acknowledge_at(id, _, _)
+      command is :acknowledge(id, _, _)
         and (old board.open).get(id) is some(was)
         and is_raised(was, service, key)
     }
@@ -197,7 +200,7 @@ fn execute(edit board: Board, command: Command) -> Answer {
         and board.open.get(delivery.id) == delivery.page
         and delivery.page.tier == tier
         and delivery.page.holder == holder
-      :acknowledge_at(id, responder, _) => board.acknowledged.get(id) == responder
+      :acknowledge(id, responder, _) => board.acknowledged.get(id) == responder
       :set_clock_offset(offset) => board.clock_offset == offset
       :raise(service, key, message, now) => result is :raised(id)
         and if is_quiet(board, service, key, now) {
@@ -220,7 +223,7 @@ fn execute(edit board: Board, command: Command) -> Answer {
       :set_ladder(service, ladder) => Board.set_ladder(_, service, ladder) failed _
       :open_page(service, message, now) => Board.open_page(_, service, message, now) failed _
       :deliver(tier, holder, now) => Board.deliver(_, tier, holder, now) failed _
-      :acknowledge_at(id, responder, _) => Board.acknowledge(_, id, responder, _) failed _
+      :acknowledge(id, responder, _) => Board.acknowledge(_, id, responder, _) failed _
       :raise(service, key, message, now) => Board.raise(_, service, key, message, now) failed _
       :clear(service, key) => Board.clear(_, service, key) failed _
       :set_quiet_time(service, time) => Board.set_quiet_time(_, service, time) failed _
@@ -235,7 +238,7 @@ fn execute(edit board: Board, command: Command) -> Answer {
     :set_ladder(service, ladder) => board.set_ladder(service, ladder)
     :open_page(service, message, now) => return :opened(board.open_page(service, message, now))
     :deliver(tier, holder, now) => return :delivered(board.deliver(tier, holder, now))
-    :acknowledge_at(id, responder, now) => board.acknowledge(id, responder, now)
+    :acknowledge(id, responder, now) => board.acknowledge(id, responder, now)
     :release(sessions) => board.release(sessions)
     :escalate(now) => board.escalate(now)
     :set_clock_offset(offset) => board.set_clock_offset(offset)
@@ -288,7 +291,7 @@ pub fn deliver(tier: Tier, holder: Holder, now: Moment) -> Delivery {
 }
 
 pub fn acknowledge(id: PageId, responder: Name, now: Moment) {
-  _ = state_machine.execute(Engine, :acknowledge_at(id, responder, now))
+  _ = state_machine.execute(Engine, :acknowledge(id, responder, now))
 }
 
 pub fn release(sessions: Set<SessionId>) { _ = state_machine.execute(Engine, :release(sessions)) }
