@@ -7,7 +7,7 @@ import ./page { Holder, Page, Trouble }
 import ./quiet { Quiet, QuietTroubles }
 import ./terms { Ladder, Name, PageId, SessionId, Tier, Timeout }
 
-part snapshot, troubles
+part old_formats/whole_board, snapshot, troubles
 
 const max_services = 10_000
 

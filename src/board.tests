@@ -1,4 +1,4 @@
-import ./saving { from_hex, load_whole, save_and_load }
+import ./saving { save_and_load }
 
 test "once there are too many services, the existing ones can still be changed" {
   var board = Board.new()
@@ -102,109 +102,6 @@ test "a cleared page that repeats below the top goes behind the others only if i
 
   board.escalate(start + 5m)
   expect board.next_on_offer(1, start + 5m) == if was_sent { 2 } else { 1 }
-}
-
-// A Board with three of version 1's pages, on a ladder of 5m, opened a minute apart. Page 1 was
-// sent to ann and has repeated at 5m, and then page 2 was sent to bo's session 8.
-const version_1_board = """
-  8597170b3cb9b069caeed4660187ab1c0021162cbb88c9bbcec958e91b00a3e1116143616e6e4161426462ea0100a3e1
-  11e0010287ab1c0021162cbb88c9bbcec958e91b008793036142626f4162426462ea0100a3e11182a88f8fb10842626f
-  010387ab1c0021162cbb88c9bbcec958e91b000e2707604163426462ea0100a3e111e001040062426462ea0100a3e111
-  60
-  """
-
-test "pages that version 1 saved keep their order, and one that had a pager was sent" {
-  var board = load_whole(version_1_board)
-  expect board.open[1].recipients == ["ann"] and board.open[1].deadline() == start + 10m
-  expect board.open[2].holder == Holder { responder: "bo", session: 8 }
-  board.release(Set.of([8]))
-
-  (now, order) = each((start + 5m, [2, 3, 1]), (start + 10m, [3, 1, 2]))
-  board.escalate(now)
-  for id in order { expect board.deliver(1, ann, now).id == id }
-}
-
-// A Board with three of version 2's pages, all opened at the start, when the ladders were db 5m 10m
-// and web 4m. At 5m, db's page 1 climbed, and web's page 2 and db's cleared page 3 repeated. Then
-// ann was sent pages 1 and 2, and the ladders became db 1m 2m 3m and web 1h 20m.
-const version_2_board = """
-  8997170b3c364d10769ca9b9b069caeed422d866018b00004d19ab1c0021162c0747bb88c9bbcec958e991ef021b00a3
-  e1111b00a3e1116143616e6e4161e0426462ea0200a3e1110046c32382a88f8fb10143616e6e0201028b00004d19ab1c
-  0021162c0747bb88c9bbcec958e991ef02001b00a3e1116143616e6e4162e043776562ea01001c4e0e82a88f8fb10143
-  616e6e0101038b00004d19ab1c0021162c0747bb88c9bbcec958e991ef02001b00a3e11160416383c74a79a03ae5c01a
-  f4446469736b00426462ea0200a3e1110046c323e0010004e0606262426462446469736b030064426462ea0300879303
-  000e27070095ba0a43776562ea0200a493d6008c86476060
-  """
-
-test "pages that version 2 saved keep their deadlines, and then follow their services' ladders" {
-  var board = load_whole(version_2_board)
-  expect board.open.map((_, page) => (page.tier, page.joined - start, page.deadline() - start))
-    == [(2, 5m, 15m), (1, 0s, 9m), (1, 0s, 10m)]
-  expect board.open[2].holder == ann and board.open[2].recipients == ["ann"]
-  expect board.open[2].was_sent and not board.open[3].was_sent
-  expect board.open[3].message == "c"
-  expect board.open[3].trouble == Trouble { key: "disk", state: :cleared }
-
-  now = start + 15m
-  board.escalate(now)
-  expect board.open.map((_, page) => (page.tier, page.deadline() - now))
-    == [(3, 3m), (2, 20m), (1, 1m)]
-}
-
-// The last Board that was saved whole. ann has acknowledged page 1, and been sent page 2 as
-// cleared.
-const whole_board = """
-  8997170b3c364d10769ca9b9b069caeed422d864028b00007e144d19ab1c0021162c0747bb88cec958e991ef031b00a3
-  e11100006143616e6e416183c74a79a03ae5c0899f446c696e6b0042646282a88f8fb10143616e6e0101038b00007e14
-  4d19ab1c0021162c0747bb88cec958e991ef031b00a3e111000060416283c74a79a03ae5c0b54c4363707500426462e0
-  0100041b008c8647624264621b008c8647626242646243637075031ac0c62d62426462ea0200a3e1110046c323620143
-  616e6e6242646282939bafd81b008c864762446469736b83ab1cd85dfa9b00011b008c8647
-  """
-
-test "a Board that was saved whole keeps all that it had, and its troubles climb when they're back" {
-  var board = save_and_load(load_whole(whole_board))
-  expect board.ladders["db"] == [5m, 10m] and board.quiet_time("db") == 20m
-  expect board.clock_offset == 3s and board.outlook(start).next_quiet_end == start + 20m
-  expect board.status(1) == :acknowledged("ann") and board.open[2].holder == ann
-  expect ["disk", "cpu", "link"].map(key => board.raise("db", key, "", start)) == [1, 3, 4]
-
-  board.escalate(start + 5m)
-  expect board.open[2].tier == 2 and board.open[2].message == "a"
-}
-
-test "a Board that was saved whole is refused if one of its pages has no ladder" {
-  var board = Board.new()
-  damaged = whole_board.replace("\n", "").replace("6e6b00426462", "6e6b00426463")  // db becomes dc.
-  expect not board.restore_whole(from_hex(damaged))
-}
-
-type Key = disk | link
-type Change = alert | raise(Key) | clear(Key) | deliver | acknowledge | set_quiet_time | minute
-type Changes = List<Change> where it.size <= 40
-
-test "a Board that's saved and loaded is the same" (changes: Changes) {
-  var board = Board.new(), now = start
-  board.set_ladder("db", [1m, 2m])
-  board.set_clock_offset(3s)
-  for change in changes {
-    match change {
-      :alert => _ = board.open_page("db", "down", now)
-      :raise(key) => _ = board.raise("db", key.name, "down", now)
-      :clear(key) => board.clear("db", key.name)
-      :deliver => board.deliver_all(now)
-      :acknowledge => {
-        for id in board.open.filter((_, page) => page.was_sent).keys() {
-          board.acknowledge(id, "ann", now)
-        }
-      }
-      :set_quiet_time => board.set_quiet_time("db", 2m)
-      :minute => now += 1m
-    }
-
-    board.escalate(now)
-    board.end_quiet_times(now)
-    expect save_and_load(board) == board
-  }
 }
 
 test "a timeout that runs past the end of time doesn't wrap around" {

@@ -2,7 +2,6 @@
 import sim
 import system { FakeDisk }
 import tasks
-import ./saving { load_whole }
 
 // The pages that callers were told are open, and that nobody has tried to acknowledge.
 shared port Promises = OwedPages { add, remove, all }
@@ -62,25 +61,4 @@ test "at every step, whatever fails, each unacknowledged page is on the disk" {
       }
     })
   }
-}
-
-// What the last build without troubles saved: a Board with two alerts on a ladder of two tiers, the
-// first of them sent to ann.
-const earlier_board = """
-  8597170b3cb9b069caeed464018a00004d19ab1c0021162cbb88c9bbcec958e991ef0200006143616e6e4161426462ea
-  0200a3e11100a3e11182a88f8fb10143616e6e0101028a00004d19ab1c0021162cbb88c9bbcec958e991ef0200006041
-  62426462ea0200a3e11100a3e111e00100030062426462ea0200a3e11100a3e11160
-  """
-
-test "a snapshot from before troubles still opens, and its pages are alerts" {
-  var board = load_whole(earlier_board)
-  now = Moment.epoch()
-  board.acknowledge(1, "ann", now)
-  expect board.status(1) == :acknowledged("ann")
-
-  expect board.quiet_time("db") == 1h and board.troubles("db", now) == []
-  board.clear("db", "b")
-  expect board.raise("db", "b", "", now) == 3
-  board.escalate(now + 5m)
-  expect board.open[2].tier == 2
 }

@@ -1,8 +1,8 @@
-// What tests use to save and load a Board, as the engine does.
+// Saving and loading a Board, as the engine does.
 import bytes
-import codec
 import server/state_machine { InRows }
 import ./board { Board, Row }
+import ./page { Holder }
 
 pub fn save_and_load(board: Board) -> Board {
   var loaded = Board.new()
@@ -13,13 +13,37 @@ pub fn save_and_load(board: Board) -> Board {
   loaded
 }
 
-pub fn from_hex(text: Str) -> List<u8> {
-  codec.from_hex(text.replace("\n", "")) else panic("it's hex")
-}
+const ann = Holder { responder: "ann", session: 1 }
 
-// Loads what an earlier build saved in one piece.
-pub fn load_whole(hex: Str) -> Board {
-  var board = Board.new()
-  if not board.restore_whole(from_hex(hex)) { panic("it doesn't open") }
-  board
+type Key = disk | link
+type Change = alert | raise(Key) | clear(Key) | deliver | acknowledge | set_quiet_time | minute
+type Changes = List<Change> where it.size <= 40
+
+test "a Board that's saved and loaded is the same" (changes: Changes) {
+  var board = Board.new(), now = Moment.epoch()
+  board.set_ladder("db", [1m, 2m])
+  board.set_clock_offset(3s)
+  for change in changes {
+    match change {
+      :alert => _ = board.open_page("db", "down", now)
+      :raise(key) => _ = board.raise("db", key.name, "down", now)
+      :clear(key) => board.clear("db", key.name)
+      :deliver => {
+        for tier in 1..=2 {
+          while board.next_on_offer(tier, now) is not none { _ = board.deliver(tier, ann, now) }
+        }
+      }
+      :acknowledge => {
+        for id in board.open.filter((_, page) => page.was_sent).keys() {
+          board.acknowledge(id, "ann", now)
+        }
+      }
+      :set_quiet_time => board.set_quiet_time("db", 2m)
+      :minute => now += 1m
+    }
+
+    board.escalate(now)
+    board.end_quiet_times(now)
+    expect save_and_load(board) == board
+  }
 }

@@ -26,64 +26,39 @@ pub Board is state_machine.InRows {
   }
 
   fn restore(edit self, row: Row) {
-    if not @can_restore(row) { panic("the snapshot's rows don't agree") }
-
-    match row {
-      :start(next_id, clock_offset) => {
-        @next_id = next_id
-        @clock_offset = clock_offset
-      }
-      :ladder(service, ladder) => @ladders[service] = ladder
-      :quiet_time(service, time) => @quiet_times[service] = time
-      :quiet(service, troubles) => {
-        @quiet[service] = troubles
-        if troubles.next_end is some(end) { @next_quiet_end = min(@next_quiet_end else end, end) }
-      }
-      :open(id, page) => {
-        @open[id] = page
-        if page.trouble is some(trouble) and trouble.state is not :cleared_for_good {
-          @trouble_pages[(page.service, trouble.key)] = id
-        }
-      }
-      :acknowledged(id, responder) => @acknowledged[id] = responder
-    }
+    if not add_row(edit self, row) { panic("the snapshot's rows don't agree") }
   }
 
-  fn restore_whole(edit self, saved: [u8]) -> Bool {
-    if @next_id > 1 { return false }  // It may already have pages.
-    whole = bytes.try_decode<WholeBoard>(saved) else return false
-    @restore(:start(whole.next_id, whole.clock_offset))
-    for service, ladder in whole.ladders { @restore(:ladder(service, ladder)) }
-    for service, time in whole.quiet_times { @restore(:quiet_time(service, time)) }
-    for service, troubles in take whole.quiet { @restore(:quiet(service, troubles)) }
-    for id, page in take whole.open {
-      if not @can_restore(:open(id, page)) { return false }
-      @restore(:open(id, page))
-    }
+  fn restore_whole(edit self, saved: [u8]) -> Bool { add_whole_board(edit self, saved) }
+}
 
-    for id, responder in take whole.acknowledged {
-      if not @can_restore(:acknowledged(id, responder)) { return false }
-      @restore(:acknowledged(id, responder))
-    }
+// Returns false if the row doesn't agree with those before it.
+fn add_row(edit board: Board, row: Row) -> Bool {
+  if not board.can_restore(row) { return false }
 
-    true
+  match row {
+    :start(next_id, clock_offset) => {
+      board.next_id = next_id
+      board.clock_offset = clock_offset
+    }
+    :ladder(service, ladder) => board.ladders[service] = ladder
+    :quiet_time(service, time) => board.quiet_times[service] = time
+    :quiet(service, troubles) => {
+      board.quiet[service] = troubles
+      if troubles.next_end is some(end) {
+        board.next_quiet_end = min(board.next_quiet_end else end, end)
+      }
+    }
+    :open(id, page) => {
+      board.open[id] = page
+      if page.trouble is some(trouble) and trouble.state is not :cleared_for_good {
+        board.trouble_pages[(page.service, trouble.key)] = id
+      }
+    }
+    :acknowledged(id, responder) => board.acknowledged[id] = responder
   }
-}
 
-// What earlier builds saved, in one piece.
-data WholeBoard {
-  ladders: Map<Name, Ladder> = Map(),
-  open: Map<PageId, Page> = Map(),
-  acknowledged: Map<PageId, Name> = Map(),
-  next_id: PageId = 1,
-  clock_offset: Duration = 0s,
-  quiet_times: Map<Name, Timeout> = Map(),
-  quiet: Map<Name, QuietTroubles> = Map(),
-}
-
-WholeBoard is Bytes {
-  is_saved = true
-  removed = ["trouble_pages", "next_quiet_end"]
+  true
 }
 
 // Whether the Board would still keep its claims with this row, and lose no page.
