@@ -192,10 +192,9 @@ pub spec fn is_queued_in_time(page: Page, now: Moment) -> Bool {
   page.holder is none and now < timeout_ends(page)
 }
 
-// A page climbs if the ladder has a tier above it, unless it's cleared and hasn't come back during
-// this timeout.
+// A page climbs if the ladder has a tier above it, unless it's cleared and isn't bound to climb.
 pub spec fn tier_after_timeout(page: Page, ladder: Ladder) -> Int {
-  if page.trouble is some(trouble) and trouble.state != :raised and not trouble.came_back {
+  if page.trouble is some(trouble) and trouble.state != :raised and not trouble.is_bound_to_climb {
     page.tier
   } else {
     max(page.tier, min(page.tier + 1, ladder.size))
@@ -516,7 +515,7 @@ pub fn Board.escalate(edit self, now: Moment) {
           and page.holder is none
           and page.recipients == was.recipients
           and page.trouble?.state == was.trouble?.state
-          and page.trouble?.came_back != true
+          and page.trouble?.is_bound_to_climb != true
       } else {
         page == was
       }

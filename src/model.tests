@@ -69,7 +69,7 @@ data ModelPage {
   key: Key? = none,
   is_cleared: Bool = false,
   was_sent_as_cleared: Bool = false,
-  must_climb: Bool = false,
+  is_bound_to_climb: Bool = false,
   quiet_minutes_left: Int = 0,
 }
 
@@ -95,7 +95,7 @@ fn Model.raise(edit self, service: Service, key: Key, message: Text) -> Text {
     if page.quiet_minutes_left > 0 { return "OK {page.id}" }
     if page.acknowledger is none and not page.was_sent_as_cleared {
       page.message = message
-      if page.is_cleared { page.must_climb = true }
+      if page.is_cleared { page.is_bound_to_climb = true }
       page.is_cleared = false
       return "OK {page.id}"
     }
@@ -105,7 +105,7 @@ fn Model.raise(edit self, service: Service, key: Key, message: Text) -> Text {
     @pages.filter(page => page.service == service and page.key == key and page.acknowledger is none)
   oldest = unanswered.map(page => page.id).min()
   for edit page in @pages {
-    if page.id == oldest { page.must_climb = true }
+    if page.id == oldest { page.is_bound_to_climb = true }
   }
 
   @open_page(service, key, message)
@@ -197,7 +197,7 @@ fn Model.pass_a_minute(edit self) {
     shape = @ladders[page.service]
     is_repeat = page.minutes_left == 0 and page.next_tier(shape) == page.tier
     if is_repeat and not page.was_sent_this_timeout {
-      page.must_climb = false
+      page.is_bound_to_climb = false
       page.minutes_left = shape.minutes_at(page.tier)
     }
   }
@@ -213,13 +213,13 @@ fn Model.pass_a_minute(edit self) {
       minutes_left: shape.minutes_at(tier),
       holder: none,
       was_sent_this_timeout: false,
-      must_climb: false,
+      is_bound_to_climb: false,
     })
   }
 }
 
 fn ModelPage.next_tier(self, shape: Shape) -> Int {
-  if @is_cleared and not @must_climb { return @tier }
+  if @is_cleared and not @is_bound_to_climb { return @tier }
   if shape.minutes().size > @tier { @tier + 1 } else { @tier }
 }
 

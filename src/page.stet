@@ -19,9 +19,9 @@ pub type State = raised | cleared | cleared_for_good
 pub data Trouble {
   key: Name,
   state: State = :raised,
-  // Whether it came back during this timeout. Either this page was cleared and raised again, or it
-  // was the trouble's oldest when a RAISE opened another.
-  came_back: Bool = false,
+  // Whether the page climbs at its next deadline, if it can, even if it's cleared then. Otherwise a
+  // trouble that comes and goes could be clear at every deadline, and never climb.
+  is_bound_to_climb: Bool = false,
 }
 
 pub type Page {
@@ -50,12 +50,13 @@ pub fn Page.raise_again(edit self, message: Text) {
   @message = message
   if edit @trouble is some(trouble) and trouble.state is :cleared {
     trouble.state = :raised
-    trouble.came_back = true
+    trouble.is_bound_to_climb = true
   }
 }
 
-pub fn Page.note_comeback(edit self) {
-  if edit @trouble is some(trouble) { trouble.came_back = true }
+// The page is otherwise unchanged, so a cleared one stays cleared.
+pub fn Page.bind_to_climb(edit self) {
+  if edit @trouble is some(trouble) { trouble.is_bound_to_climb = true }
 }
 
 pub fn Page.clear(edit self) {
@@ -84,12 +85,10 @@ pub fn Page.deliver(edit self, holder: Holder) {
 // The deadline stays here too, so a pager that keeps disconnecting can't put off the escalation.
 pub fn Page.requeue(edit self) { @holder = none }
 
-// A cleared page stays at its tier, unless its trouble came back during this timeout. Otherwise one
-// that comes and goes could be clear at every deadline, and never climb.
 fn Page.should_climb(self, ladder: Ladder) -> Bool {
   if @tier >= ladder.size { return false }
   trouble = @trouble else return true
-  trouble.state is :raised or trouble.came_back
+  trouble.state is :raised or trouble.is_bound_to_climb
 }
 
 // Queues the page at the ladder's next tier, or again at this one. The new timeout runs from now,
@@ -101,7 +100,7 @@ pub fn Page.escalate(edit self, ladder: Ladder, now: Moment) {
   climbs = @should_climb(ladder)
   if climbs or @was_sent { @joined = now }
   if climbs { @tier += 1 }
-  if edit @trouble is some(trouble) { trouble.came_back = false }
+  if edit @trouble is some(trouble) { trouble.is_bound_to_climb = false }
   @since = now
   @was_sent = false
   @holder = none

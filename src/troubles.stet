@@ -39,8 +39,7 @@ spec fn is_oldest(board: Board, id: PageId, service: Name, key: Name) -> Bool {
     and every other_id, other in board.open { not is_about(other, service, key) or id <= other_id }
 }
 
-// Whether it climbs at its next deadline if it can, even if it's cleared by then.
-spec fn is_bound_to_climb(page: Page) -> Bool { page.trouble?.came_back == true }
+spec fn is_bound_to_climb(page: Page) -> Bool { page.trouble?.is_bound_to_climb == true }
 
 // Returns the id of the trouble's page, and only opens one if it has none and isn't quiet.
 pub fn Board.raise(edit self, service: Name, key: Name, message: Text, now: Moment) -> PageId {
@@ -82,12 +81,12 @@ pub fn Board.raise(edit self, service: Name, key: Name, message: Text, now: Mome
         id == result
           and @next_id == old @next_id
           and @open[id].message == message
-          and @open[id].trouble?.came_back
-            == (was.trouble?.came_back == true or was.trouble?.state == :cleared)
+          and @open[id].trouble?.is_bound_to_climb
+            == (was.trouble?.is_bound_to_climb == true or was.trouble?.state == :cleared)
       } else if @next_id != old @next_id and is_oldest(old self, id, service, key) {
         was.trouble is some(trouble)
           and @open.get(id) is some(page)
-          and page.trouble == Trouble { ..trouble, came_back: true }
+          and page.trouble == Trouble { ..trouble, is_bound_to_climb: true }
           and (page.message, page.joined, page.holder) == (was.message, was.joined, was.holder)
       } else {
         @open.get(id) == was
@@ -107,7 +106,7 @@ pub fn Board.raise(edit self, service: Name, key: Name, message: Text, now: Mome
         and not page.was_sent
         and page.holder is none
         and page.recipients.is_empty()
-        and page.trouble == Trouble { key, state: :raised, came_back: false }
+        and page.trouble == Trouble { key, state: :raised, is_bound_to_climb: false }
     }
   }
 
@@ -127,11 +126,12 @@ pub fn Board.raise(edit self, service: Name, key: Name, message: Text, now: Mome
 
   id = @open_page(service, message, now)
   if edit @quiet.get(service) is some(troubles) { troubles.forget(key) }  // Its time may be up.
-
-  // Each new page starts at tier 1, so it's the oldest that takes the trouble up the ladder.
-  if @oldest_page(service, key) is some(oldest) { @open[oldest].note_comeback() }
   @open[id].set_key(key)
   @trouble_pages[(service, key)] = id
+
+  // Each new page starts at tier 1, so it's the oldest that takes the trouble up the ladder. If
+  // that's the new one, the trouble hasn't come back.
+  if @oldest_page(service, key) is some(oldest) and oldest != id { @open[oldest].bind_to_climb() }
   id
 }
 

@@ -1,7 +1,8 @@
 // What earlier builds saved at a clean stop still opens.
+import bytes
 import codec
 import server/state_machine { InRows }
-import ../board { Board }
+import ../board { Board, Row }
 import ../page { Holder, Trouble }
 import ../saving { save_and_load }
 
@@ -112,4 +113,17 @@ test "a Board that was saved whole is refused if one of its pages has no ladder"
   var board = Board.new()
   damaged = whole_board.replace("\n", "").replace("6e6b00426462", "6e6b00426463")  // db becomes dc.
   expect not board.restore_whole(from_hex(damaged))
+}
+
+// A cleared page's row, from when its mark was called `came_back`.
+const came_back_row = """
+  c29717018b00007e144d19ab1c0021162c0747bb88cec958e991ef031b00a3e111000060416183c74a79a03ae5c01af4
+  446c696e6b01426462e00100
+  """
+
+test "a page that was saved as having come back is bound to climb, and is saved as it was" {
+  row = bytes.try_decode<Row>(from_hex(came_back_row)) else panic("it doesn't open")
+  expect row is :open(1, page)
+    and page.trouble == Trouble { key: "link", state: :cleared, is_bound_to_climb: true }
+  expect bytes.encode(row) == from_hex(came_back_row)
 }

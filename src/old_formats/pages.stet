@@ -22,6 +22,8 @@ pub Page is Bytes {
   }
 }
 
+pub Trouble is Bytes { is_bound_to_climb as "came_back" }
+
 type PageV2 {
   service: Name,
   message: Text,
