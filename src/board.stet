@@ -3,6 +3,7 @@ must only panic explicitly
 
 import bytes { Bytes }
 import server/state_machine
+import ./current_pages { CurrentPages }
 import ./page { Holder, Page, Trouble }
 import ./quiet { Quiet, QuietTroubles }
 import ./terms { Ladder, Name, PageId, SessionId, Tier, Timeout }
@@ -34,8 +35,7 @@ pub type Board {
   pub readonly next_id: PageId = 1,
   // How far the clock that timed these pages is ahead of the machine's.
   pub readonly clock_offset: Duration = 0s,
-  // The open page that a RAISE would use, for each service and key that has one.
-  pub readonly trouble_pages: Map<(Name, Name), PageId> = Map(),
+  pub readonly current_pages: CurrentPages = CurrentPages(),
   pub readonly quiet_times: Map<Name, Timeout> = Map(),  // For the services that have set one.
   pub readonly quiet: Map<Name, QuietTroubles> = Map(),  // By service.
   // No quiet time ends before this. The dispatcher reads it after every command.
@@ -48,14 +48,15 @@ pub type Board {
   // A page has a ladder to go by when it times out.
   claim every _, page in @open { @ladders.has(page.service) }
 
-  // **A trouble has at most one page** that isn't cleared for good, and then it isn't quiet.
+  // **A trouble has at most one current page,** which is one that isn't cleared for good, and then
+  // it isn't quiet.
   claim every id, page in @open {
     if page.trouble is some(trouble) and trouble.state is not :cleared_for_good {
-      @trouble_pages.get((page.service, trouble.key)) == id
+      @current_pages.ids.get((page.service, trouble.key)) == id
     }
   }
 
-  claim every (service, key), id in @trouble_pages {
+  claim every (service, key), id in @current_pages.ids {
     @open.get(id) is some(page)
       and page.service == service
       and page.trouble is some(trouble)
@@ -352,12 +353,8 @@ pub fn Board.deliver(edit self, tier: Tier, holder: Holder, now: Moment) -> Deli
     first_or_later(before, holder.responder, at)
   }
 
-  // A responder is about to be told that the trouble is over, so a RAISE will need a new page.
-  if @open[id].trouble is some(trouble) and trouble.state is :cleared {
-    _ = @trouble_pages.swap_remove((@open[id].service, trouble.key))
-  }
-
   @open[id].deliver(holder)
+  @current_pages.update(id, @open[id])
   Delivery { id, page: @open[id] }
 }
 
@@ -468,15 +465,13 @@ pub fn Board.acknowledge(edit self, id: PageId, responder: Name, now: Moment) {
   page = @open.get(id) else fail Refusal.unknown_page
   if not page.recipients.has(responder) { fail Refusal.not_received }
 
-  if page.trouble is some(trouble) and trouble.state is not :cleared_for_good {
-    _ = @trouble_pages.swap_remove((page.service, trouble.key))
-    if trouble.state is :raised {
-      quiet = Quiet { id, since: now, until: now + quiet_time_in(@quiet_times, page.service) }
-      @quiet.get_or_insert(page.service, QuietTroubles()).add(trouble.key, quiet)
-      @next_quiet_end = min(@next_quiet_end else quiet.until, quiet.until)
-    }
+  if page.trouble is some(trouble) and trouble.state is :raised {
+    quiet = Quiet { id, since: now, until: now + quiet_time_in(@quiet_times, page.service) }
+    @quiet.get_or_insert(page.service, QuietTroubles()).add(trouble.key, quiet)
+    @next_quiet_end = min(@next_quiet_end else quiet.until, quiet.until)
   }
 
+  @current_pages.remove(id, page)
   _ = @open.swap_remove(id)
   @acknowledged[id] = responder
 }

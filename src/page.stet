@@ -46,6 +46,13 @@ pub fn Page.new(service: Name, message: Text, ladder: Ladder, now: Moment) -> Pa
 // Makes a page that has just been opened into a trouble's page.
 pub fn Page.set_key(edit self, key: Name) { @trouble = Trouble { key } }
 
+// Returns its trouble's key, if this is that trouble's current page: the one that a RAISE would
+// use. It stops being that once a responder has been told that the trouble is over.
+pub fn Page.current_key(self) -> Name? {
+  trouble = try @trouble
+  if trouble.state is :cleared_for_good { none } else { trouble.key }
+}
+
 pub fn Page.raise_again(edit self, message: Text) {
   @message = message
   if edit @trouble is some(trouble) and trouble.state is :cleared {

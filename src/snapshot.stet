@@ -51,9 +51,7 @@ fn add_row(edit board: Board, row: Row) -> Bool {
     }
     :open(id, page) => {
       board.open[id] = page
-      if page.trouble is some(trouble) and trouble.state is not :cleared_for_good {
-        board.trouble_pages[(page.service, trouble.key)] = id
-      }
+      board.current_pages.update(id, page)
     }
     :acknowledged(id, responder) => board.acknowledged[id] = responder
   }
@@ -76,10 +74,9 @@ fn Board.is_unused(self, id: PageId) -> Bool {
   id < @next_id and not @open.has(id) and not @acknowledged.has(id)
 }
 
-// Whether a RAISE would use this page, and its trouble already has such a page or is quiet.
+// Whether this is a current page, and its trouble already has one or is quiet.
 fn Board.is_taken(self, page: Page) -> Bool {
-  trouble = page.trouble else return false
-  trouble.state is not :cleared_for_good
-    and (@trouble_pages.has((page.service, trouble.key))
-      or (@quiet.get(page.service) is some(troubles) and troubles.by_key.has(trouble.key)))
+  key = page.current_key() else return false
+  @current_pages.find(page.service, key) is not none
+    or (@quiet.get(page.service) is some(troubles) and troubles.by_key.has(key))
 }

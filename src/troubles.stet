@@ -119,7 +119,7 @@ pub fn Board.raise(edit self, service: Name, key: Name, message: Text, now: Mome
 
   if not @ladders.has(service) { fail Refusal.unknown_service }
   if @quiet.get(service)?.find(key, now) is some(id) { return id }
-  if @trouble_pages.get((service, key)) is some(id) {
+  if @current_pages.find(service, key) is some(id) {
     @open[id].raise_again(message)
     return id
   }
@@ -127,7 +127,7 @@ pub fn Board.raise(edit self, service: Name, key: Name, message: Text, now: Mome
   id = @open_page(service, message, now)
   if edit @quiet.get(service) is some(troubles) { troubles.forget(key) }  // Its time may be up.
   @open[id].set_key(key)
-  @trouble_pages[(service, key)] = id
+  @current_pages.update(id, @open[id])
 
   // Each new page starts at tier 1, so it's the oldest that takes the trouble up the ladder. If
   // that's the new one, the trouble hasn't come back.
@@ -172,7 +172,7 @@ pub fn Board.clear(edit self, service: Name, key: Name) {
   }
 
   if not @ladders.has(service) { fail Refusal.unknown_service }
-  if @trouble_pages.get((service, key)) is some(id) { @open[id].clear() }
+  if @current_pages.find(service, key) is some(id) { @open[id].clear() }
   if edit @quiet.get(service) is some(troubles) { troubles.forget(key) }
 }
 
