@@ -29,6 +29,9 @@
 ## Other rules
 ### Pages
 - Every `ALERT` opens a new page. One that's sent again after a lost reply pages twice.
+- Each tier has a queue. A page joins the back when it reaches the tier, and pages that join at the
+  same moment go by id. A repeat gets a new deadline, and goes to the back only if it was sent to a
+  pager during the timeout that has just ended.
 - A tier's timeout starts when the page reaches it, and runs while the disk is failing. So a page
   can move on before any of that tier's pagers is sent it.
 - A page whose deadline has come isn't offered until it has escalated or repeated, which takes a
@@ -39,16 +42,21 @@
   the line arrives. That goes for being sent it as `cleared` too.
 - A responder can acknowledge after the deadline, or from another connection with the same name. A
   page remembers the latest 1,000 responders that it was sent to.
-- A ladder can be replaced, but not removed.
+- A ladder can be replaced, but not removed. At each timeout a page, even a cleared one, gets the
+  timeout that its service's ladder then has for its tier.
+- No `LADDER`, `RAISE` or `CLEAR` changes an open page's tier, place or pager, or sends it again.
 - Names are case-sensitive. In a message, a control character becomes a space, and a byte that isn't
   UTF-8 becomes U+FFFD.
 
 ### Troubles
+- A `RAISE` with no message empties its page's. An older page that it binds to climb stays cleared,
+  and keeps its message.
 - A page that's bound to climb goes up one tier at its next deadline, even if it has been sent as
   `cleared` by then, and however many `RAISE`s came. If it's still cleared at the deadline after
   that, it repeats. If it's acknowledged first, or has no tier above it, no other page climbs in its
   place.
-- A trouble whose quiet time is up doesn't count toward its service's 1,000 quiet troubles.
+- A service has at most 1,000 quiet troubles, and one more forgets the one acknowledged earliest.
+  One whose quiet time is up doesn't count.
 
 ### Pagers and connections
 - Tiers are shared by all services. A pager at tier 2 gets every service's pages at tier 2.
@@ -56,12 +64,13 @@
   tier's other pagers hear nothing before the timeout. A silently dead connection lasts 100 to 200 s
   if it's idle, and well over 200 s once a page has been sent to it.
 - A pager isn't told when its page moves on, is acknowledged, is cleared or gets a new message.
+- A `WAIT` doesn't block if its tier has a page queued and no other pager waiting.
 - A pager is waiting until its `WAIT` has been answered. So if a page and a line arrive together,
   the `WAIT` gets either reply, even if its tier has a page for everyone in line. After `NONE` it
   took no page.
 - A line behind a `WAIT` that has just begun, or is being given a page, waits for any write to the
   disk that's under way.
-- Part of a line doesn't end a blocked `WAIT`, however long or slow it is. Any other connection that
+- Part of a line doesn't end a blocked `WAIT`, however long or slow it is. Otherwise a connection that
   takes over a minute to send a line is closed.
 - A pager that closes its sending side has disconnected. A `WAIT` that begins after that gets `NONE`
   only if there's a line behind it.
