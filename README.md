@@ -78,7 +78,7 @@ The rest is only tested.
 - A trouble that keeps coming back gets all the way to the top of its ladder, and a quiet one stays
   quiet for the right time.
 - Requests are parsed and passed to the saved state correctly, and replies say what they should.
-- The server keeps its pagers when it runs short of connections or memory.
+- The server keeps its pagers when it runs short of connections or memory, except as said below.
 
 The tests in src/ run the whole server with simulated faults and races, and compare it with a plain
 model. The scripts in test/ run the built program with 10,000 of the longest pages, with clients
@@ -171,6 +171,9 @@ that are under way count too, so some of a burst may be refused sooner.
 | 80%, less 7 MB | A `TROUBLES` that would list more than 32, with `ERR unavailable` |
 | 85% | A `WAIT` whose page has only been sent to other responders, with `ERR unavailable` |
 | 90% | A new connection, with `ERR busy` |
+
+There's one known gap. If memory is full, and most connections each send about 100 KB of requests at
+once, the server can drop some of those pagers.
 
 10,000 pages of 4 KB take about 45 MB. An `ACK` frees most of a page, but who acknowledged it is
 kept forever, so **acknowledged pages fill memory in the end.** If you lower the limit, keep it a
