@@ -27,6 +27,23 @@ pub fn Client.receive(edit self) -> Text { @lines.read_line(max_reply_size).utf8
 // Sends exactly `text`, and reads no reply.
 pub fn Client.tell(self, text: [u8]) { @socket.add(text) }
 
+// Sends exactly `text`, and meanwhile reads a reply for each whole line. `is_right` is given the
+// line's index and its reply.
+pub fn Client.check_batch(edit self, text: [u8], is_right: fn(Int, Str) -> Bool) {
+  _ = tasks.all(
+    () => {
+      for index in 0..text.count(byte => byte == '\n') {
+        began = Clock.monotonic()
+        line = @lines.read_line(max_reply_size) catch e { panic("dropped at line {index}: {e}") }
+        reply = line.utf8_lossy()
+        if not is_right(index, reply) { panic("line {index} got {reply.first_bytes(80)}") }
+        if Clock.monotonic() - began > 10s { panic("the reply to line {index} was late") }
+      }
+    },
+    () => @socket.add(text),
+  )
+}
+
 pub fn Client.check(edit self, request: Str, expected: Str) {
   reply = @ask(request)
   if reply != expected {
