@@ -1,14 +1,27 @@
-// Looks at a connection's input where `read_line` can't: behind a WAIT, and after a reset.
+// Reads a connection's input a little at a time: its next line, what's behind a WAIT, and what's
+// left after a reset. The rest of a long batch waits in the socket, outside the memory limit.
 import net
 import streams
 import tasks
 import server/listener
+import ./memory
 import ./protocol
 
 // The longest request, with a CR LF. A line that gets this far without ending can't be one.
 const max_size_with_ending = protocol.max_line_size + 2
 
 pub fn has_line(connection: listener.Connection) -> Bool { connection.buffered().has('\n') }
+
+pub fn read_line(edit connection: listener.Connection) -> List<u8> {
+  while not has_line(connection) and not is_too_long(connection) { read_piece(edit connection) }
+  connection.read_line(protocol.max_line_size)  // This has no need to read the socket now.
+}
+
+// Waits for more input. A peek takes in 4 KB at most, where `fill_buffer` and the listener's
+// `read_line` soon take 64 KB.
+fn read_piece(edit connection: listener.Connection) {
+  _ = connection.peek(connection.buffered_size() + 1)
+}
 
 // Whether the peer's close or reset has arrived, even behind lines that haven't been read. A close
 // comes after all of the input, so this reads ahead to it, as far as a connection's memory allows.
@@ -17,13 +30,14 @@ pub fn has_hung_up(edit connection: listener.Connection) -> Bool {
     match Net.peek(connection.socket) {
       :quiet => return false
       :broken => return true
-      :has_input if is_buffer_full(connection) => return is_close_behind_input(connection.socket)
+      :has_input if connection.buffered_size() > memory.max_read_ahead =>
+        return is_close_behind_input(connection.socket)
       :has_input => read_more(edit connection) catch :closed { return true }
     }
   }
 }
 
-// This costs a millisecond, but only for a WAIT with over 4 KB behind it. Don't shorten it. The
+// This costs a millisecond, but only for a WAIT with over 12 KB behind it. Don't shorten it. The
 // runtime only learns of a close when it polls its sockets, and a busy one can end a shorter wait
 // without doing that, so a pager that had gone would take a page.
 fn is_close_behind_input(socket: net.ConnId) -> Bool {
@@ -64,18 +78,19 @@ pub fn wait_for_line_or(
 
 // Returns true if the line has ended.
 fn take_in_more(edit connection: listener.Connection) -> Bool {
-  if is_buffer_full(connection) { return discard_some(connection.socket) }
+  if is_too_long(connection) { return discard_some(connection.socket) }
   read_more(edit connection)
   has_line(connection)
 }
 
-fn is_buffer_full(connection: listener.Connection) -> Bool {
+// For a connection that has only part of a line.
+fn is_too_long(connection: listener.Connection) -> Bool {
   connection.buffered_size() >= max_size_with_ending
 }
 
 fn read_more(edit connection: listener.Connection) {
   connection.mark_idle()  // This starts the line's minute again.
-  connection.fill_buffer()
+  read_piece(edit connection)
 }
 
 // A line that's too long will be refused whatever it holds, so the rest of it needn't take up

@@ -10,6 +10,7 @@ import server/listener
 import server/state_machine
 import ./dispatcher
 import ./engine { Engine }
+import ./input
 import ./lobby { Lobby }
 import ./pager { Pager }
 import ./steady_clock { SteadyClock }
@@ -44,6 +45,10 @@ claim never uses state_machine.execute except [
   engine.set_quiet_time,
   engine.end_quiet_times,
 ]
+
+// The listener's own reads would take in more of a batch than a connection has memory for.
+claim never uses listener.Connection.read_line except [input.read_line]
+claim never uses listener.Connection.fill_buffer
 
 data Options is cli.Cli {
   listen: net.Address,  // where pagers and monitoring tools connect

@@ -51,6 +51,10 @@ pub const share_per_connection = 128 << 10
 // The runtime stops a connection that takes more, which no request should.
 pub const limit_per_connection = 1 << 20
 
+// A WAIT stops looking for its pager's close once it holds more input than this. Input comes 4 KB
+// at a time, so a connection never holds over 16 KB.
+pub const max_read_ahead = 12 << 10
+
 // Replies are sent once this much is waiting. The listener would hold back 64 KB.
 pub const max_held_reply_size = 4 << 10
 

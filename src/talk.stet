@@ -51,7 +51,7 @@ fn answer_requests(edit connection: listener.Connection, edit pager: Pager?) {
   var held_size = 0
   loop {
     connection.mark_idle()  // A shutdown doesn't wait for a connection that is between requests.
-    request = parse(connection.read_line(protocol.max_line_size))
+    request = parse(input.read_line(edit connection))
     reply = carry_out(edit connection, edit pager, request)
     connection.send("{reply}\n")
     held_size += reply.size + 1

@@ -284,7 +284,7 @@ test "a thousand WAITs in one write don't take a millisecond each" {
   with_server(() => {
     connect_pager("ann", 1)
     began = Clock.monotonic()
-    expect write("ann", "WAIT\n".repeat(1_000) + "ACK 1\n", 5s)
+    expect write("ann", each("WAIT\n", "WAIT 1h30m\r\n").repeat(1_000) + "ACK 1\n", 5s)
       == "NONE\n".repeat(1_000) + "ERR unknown_page\n"
     expect Clock.monotonic() - began < 300ms
   })
