@@ -159,7 +159,7 @@ its next deadline, even if it's cleared then.
 
 ### Memory
 The memory limit is `STET_MEMORY`, such as `256M`, or else the container's or the machine's. The
-server takes about 4 connections for each MB, and no more than three quarters of its limit on open
+server takes about one connection for each MB, and no more than three quarters of its limit on open
 files. One more gets `ERR busy`, whether it's a pager or a monitor.
 
 As memory fills, the server refuses work in this order, and keeps the pagers that it has. Requests

@@ -44,9 +44,10 @@ fn shortage() -> error.Error { error.new(507, "memory is short") }
 
 // ## Connections
 
-// This sets how many fit. The listener gives connections half of memory, but a full Board leaves
-// them about an eighth. So it's four times the 32 KB that a busy one takes.
-pub const share_per_connection = 128 << 10
+// This sets how many fit. The listener gives connections half of memory, but the fullest Board
+// leaves them about a sixteenth. So it's eight times the 64 KB that the busiest one takes, for its
+// stack, its input and a long page on its way out.
+pub const share_per_connection = 512 << 10
 
 // The runtime stops a connection that takes more, which no request should.
 pub const limit_per_connection = 1 << 20

@@ -51,15 +51,22 @@ fn answer_requests(edit connection: listener.Connection, edit pager: Pager?) {
   var held_size = 0
   loop {
     connection.mark_idle()  // A shutdown doesn't wait for a connection that is between requests.
-    request = parse(input.read_line(edit connection))
-    reply = carry_out(edit connection, edit pager, request)
-    connection.send("{reply}\n")
-    held_size += reply.size + 1
+    held_size += answer_request(edit connection, edit pager)
     if held_size > memory.max_held_reply_size {
       connection.flush()
       held_size = 0
     }
   }
+}
+
+// Returns the reply's size. The request and the reply are freed here, so a connection doesn't hold
+// them while a flush waits for its client.
+fn answer_request(edit connection: listener.Connection, edit pager: Pager?) -> Size {
+  request = parse(input.read_line(edit connection))
+  var reply = carry_out(edit connection, edit pager, request)
+  reply.push('\n')
+  connection.send(reply)
+  reply.size
 }
 
 // A client that closes with a reply unread resets its connection, and the lines that it sent still

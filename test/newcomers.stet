@@ -10,7 +10,7 @@ fn main() {
   fill_memory(edit monitor)
 
   var pagers = connect_pagers(port, 1_500, tier: 3)
-  if not (240 <= pagers.size <= 256) { panic("{pagers.size} pagers fitted") }
+  if not (60 <= pagers.size <= 64) { panic("{pagers.size} pagers fitted") }
   bystanders.check_heard()
   for edit pager in pagers { pager.check("STATUS 1", "OK acknowledged flo") }
   stop_server(server)
