@@ -57,10 +57,14 @@ fn draw_batch(edit rng: random.Rng) -> List<Exchange> {
   batch
 }
 
-fn send_batch(edit pager: Client, batch: [Exchange]) {
+fn send_together(edit pagers: [Client], edit rng: random.Rng) {
+  batch = draw_batch(edit rng)
   text = batch.flat_map(exchange => exchange.request)
-  pager.check_batch(text, (index, reply) => {
-    batch[index].replies.any(start => reply.starts_with(start))
+  stall_at: Size? = if rng.chance(0.5) { rng.below(text.size) } else { none }
+  tasks.each(edit pagers, (_, pager) => {
+    pager.check_batch(text, stall_at, (index, reply) => {
+      batch[index].replies.any(start => reply.starts_with(start))
+    })
   })
 }
 
@@ -86,8 +90,7 @@ fn try_batches(port: net.Port, memory: Literal, edit rng: random.Rng) {
   if pagers.size < 20 { panic("only {pagers.size} pagers fitted") }
   for round in 0..rounds {
     Log.line("trying round {round} in {memory}")
-    batch = draw_batch(edit rng)
-    tasks.each(edit pagers, (_, pager) => send_batch(edit pager, batch))
+    send_together(edit pagers, edit rng)
   }
 
   bystanders.check_heard()

@@ -28,8 +28,13 @@ pub fn Client.receive(edit self) -> Text { @lines.read_line(max_reply_size).utf8
 pub fn Client.tell(self, text: [u8]) { @socket.add(text) }
 
 // Sends exactly `text`, and meanwhile reads a reply for each whole line. `is_right` is given the
-// line's index and its reply.
-pub fn Client.check_batch(edit self, text: [u8], is_right: fn(Int, Str) -> Bool) {
+// line's index and its reply. The sending stalls for 2 s after `stall_at` bytes.
+pub fn Client.check_batch(
+  edit self,
+  text: [u8],
+  stall_at: Size? = none,
+  is_right: fn(Int, Str) -> Bool,
+) {
   _ = tasks.all(
     () => {
       for index in 0..text.count(byte => byte == '\n') {
@@ -40,7 +45,12 @@ pub fn Client.check_batch(edit self, text: [u8], is_right: fn(Int, Str) -> Bool)
         if Clock.monotonic() - began > 10s { panic("the reply to line {index} was late") }
       }
     },
-    () => @socket.add(text),
+    () => {
+      at = stall_at else return @socket.add(text)
+      @socket.add(text[..at])
+      _ = tasks.sleep(2s)
+      @socket.add(text[at..])
+    },
   )
 }
 
