@@ -10,11 +10,44 @@ import ./protocol
 // The longest request, with a CR LF. A line that gets this far without ending can't be one.
 const max_size_with_ending = protocol.max_line_size + 2
 
+// How long a line may take to arrive, unless it's behind a blocked WAIT.
+pub const line_timeout = 60s
+
 pub fn has_line(connection: listener.Connection) -> Bool { connection.buffered().has('\n') }
 
-pub fn read_line(edit connection: listener.Connection) -> List<u8> {
-  while not has_line(connection) and not is_too_long(connection) { read_piece(edit connection) }
+pub fn read_line(edit connection: listener.Connection, is_pager: Bool) -> List<u8> {
+  while needs_more(connection) {
+    if is_pager and connection.buffered_size() > 0 {
+      read_rest_of_line(edit connection)
+    } else {
+      read_piece(edit connection)
+    }
+  }
+
   connection.read_line(protocol.max_line_size)  // This has no need to read the socket now.
+}
+
+fn needs_more(connection: listener.Connection) -> Bool {
+  not has_line(connection) and not is_too_long(connection)
+}
+
+// When memory is short, the listener drops a client that keeps it waiting in the middle of a line.
+// A pager has to stay, so this watches the socket itself.
+fn read_rest_of_line(edit connection: listener.Connection) {
+  connection.flush()  // The earlier replies mustn't wait with it.
+  deadline = Clock.monotonic() + line_timeout
+  while needs_more(connection) {
+    if not net.read_would_block(connection.socket) {
+      read_piece(edit connection)
+    } else if not wait_for_input(connection.socket, deadline - Clock.monotonic()) {
+      fail listener.EndReason.idle
+    }
+  }
+}
+
+// Returns false if the time ran out, or the wait was canceled.
+fn wait_for_input(socket: net.ConnId, timeout: Duration) -> Bool {
+  tasks.limit_waits(timeout, () => Net.wait_for_any([socket], [])) is :ready(_)
 }
 
 // Waits for more input. A peek takes in 4 KB at most, where `fill_buffer` and the listener's
@@ -68,9 +101,7 @@ pub fn wait_for_line_or(
   // The listener's waits for the rest of a line would close the connection after a minute. So this
   // watches the socket itself, and then has the listener take in what has arrived.
   if not test() {
-    _ = tasks.cancel_on_wake(key, () => {
-      tasks.limit_waits(timeout, () => Net.wait_for_any([connection.socket], []))
-    })
+    _ = tasks.cancel_on_wake(key, () => wait_for_input(connection.socket, timeout))
   }
 
   not net.read_would_block(connection.socket) and take_in_more(edit connection)

@@ -696,6 +696,18 @@ test "a silent or slow client is dropped after a minute, unless it's a pager bet
   })
 }
 
+test "a line has a minute in all to arrive, and holds back no earlier reply" {
+  with_server(() => {
+    if each(true, false) { connect_pager("slow", 1) }
+    expect write("slow", "STATUS 1\nSTA") == "ERR unknown_page\n"
+    wait(55s)
+    expect write("slow", "TUS 1\nS") == "ERR unknown_page\n"
+    wait(25s)
+    expect not write_bytes("slow", "T", 30s).is_closed()
+    expect write_bytes("slow", "A", 10s).is_closed()
+  })
+}
+
 test "a pager that has been silent for a month still gets a page" {
   with_server(() => {
     expect ask("LADDER db 5m") == "OK"

@@ -18,7 +18,7 @@ pub const options: listener.Options = listener.Options {
   // Otherwise "ALERT web HTTP/500" is taken for a browser's request. A real one still gets no
   // further than its first bad line.
   http: true,
-  request_read_timeout: 60s,
+  request_read_timeout: input.line_timeout,
   shutdown_timeout: 4s,
   limits: tasks.Limits { cpu: :per_slice(10s), memory: memory.limit_per_connection },
 }
@@ -62,7 +62,7 @@ fn answer_requests(edit connection: listener.Connection, edit pager: Pager?) {
 // Returns the reply's size. The request and the reply are freed here, so a connection doesn't hold
 // them while a flush waits for its client.
 fn answer_request(edit connection: listener.Connection, edit pager: Pager?) -> Size {
-  request = parse(input.read_line(edit connection))
+  request = parse(input.read_line(edit connection, is_pager: pager is not none))
   var reply = carry_out(edit connection, edit pager, request)
   reply.push('\n')
   connection.send(reply)
