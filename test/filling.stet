@@ -48,6 +48,25 @@ pub fn fill_memory(edit monitor: Client) {
   panic("memory never filled")
 }
 
+// Each new responder that's sent a page takes up memory for as long as the page is open.
+pub fn take_pages_under_new_names(port: net.Port, crowd_size: Int) {
+  for round in 0..1_000 {
+    was_refused = tasks.map_index(crowd_size, index => {
+      var pager = Client(port)
+      pager.check("PAGER {"p{crowd_size}-{round}-{index}-".pad_end(64, 'n')} 1", "OK")
+      loop {
+        reply = pager.ask("WAIT\nLADDER db")  // The second line ends a WAIT that blocks.
+        _ = pager.receive()
+        if not reply.starts_with("PAGE ") { return reply == "ERR unavailable" }
+      }
+    })
+
+    if was_refused.has(true) { return }
+  }
+
+  panic("the names never filled memory")
+}
+
 // flo holds page 1, and bo is waiting at tier 2. Whatever the other clients do, they have to stay.
 pub unique type Bystanders { pub flo: Client, bo: Client }
 
