@@ -16,10 +16,14 @@ pub fn may_grow(command: Command) -> Bool {
 
 // Above that, work is refused in this order, all before the runtime stops even an idle task at 94%.
 // A pager can still connect when all else is refused, since its ACKs free memory.
-table Work        | max_percent: Int {
-  request         | 80
-  extra_recipient | 85
-  connection      | 90
+//
+// The runtime also stops tasks that call the engine once 84% is lasting memory, which includes the
+// connections' stacks. So work that adds to that is also refused when lasting memory alone comes
+// within 6% of its row.
+table Work        | max_percent: Int | is_lasting: Bool {
+  request         | 80               | false
+  extra_recipient | 85               | true
+  connection      | 88               | true
 }
 
 // `runtime.reserve` lets all that's in use or reserved come to about this much of the limit.
@@ -30,7 +34,7 @@ fn has_room_for(work: Work, bytes: Size = 0) -> Bool {
   margin = limit / 100 * (reservable_percent - work.max_percent)
 
   // Near the limit, one task may only have an eighth of what's left, besides its own.
-  runtime.reserve(margin + 9 * bytes, is_lasting: false) is not none
+  runtime.reserve(margin + 9 * bytes, is_lasting: work.is_lasting) is not none
 }
 
 // Sets room aside for one request, until the result is dropped.

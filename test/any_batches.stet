@@ -5,7 +5,7 @@ import random
 import settings
 import ./batches { prepare_long_replies, send_together }
 import ./filling { Bystanders, fill_memory, start_afresh }
-import ./real_server { Client, connect_pagers, stop_server }
+import ./real_server { Client, connect_until_busy, stop_server }
 
 const limits: List<Literal> = ["24M", "64M"]
 const rounds = 8
@@ -16,7 +16,7 @@ fn try_batches(port: net.Port, memory: Literal, edit rng: random.Rng) {
   prepare_long_replies(edit bystanders.flo)
   fill_memory(edit bystanders.flo)
 
-  var pagers = connect_pagers(port, 300, tier: 1)
+  var pagers = connect_until_busy(port, tier: 1)
   if pagers.size < 20 { panic("only {pagers.size} pagers fitted") }
   for round in 0..rounds {
     Log.line("trying round {round} in {memory}")

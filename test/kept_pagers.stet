@@ -3,11 +3,11 @@ import net
 import settings
 import tasks
 import ./filling { fill_memory, start_afresh, take_pages_under_new_names }
-import ./real_server { Client, connect_pagers, max_line_size, stop_server }
+import ./real_server { Client, connect_until_busy, max_line_size, stop_server }
 
 fn pause_within_a_line(port: net.Port) {
   server = start_afresh(port, "24M")
-  var pagers = connect_pagers(port, 300, tier: 3)
+  var pagers = connect_until_busy(port, tier: 3)
   fill_memory(edit pagers[0])
   tasks.each(edit pagers, (_, pager) => {
     pager.tell("LADDER s0".pad_end(max_line_size) + "\r")
@@ -37,7 +37,7 @@ fn send_batches_once_recipients_fill_memory(port: net.Port) {
     _ = tasks.sleep(1s)
   }
 
-  var pagers = connect_pagers(port, 300, tier: 3)
+  var pagers = connect_until_busy(port, tier: 3)
   if pagers.size < 30 { panic("only {pagers.size} pagers fitted") }
   repeat_together(edit pagers, "LADDER s0" + " 1h".repeat(32), "ERR unavailable")
   stop_server(server)

@@ -3,7 +3,7 @@
 import settings
 import tasks
 import ./filling { fill_memory, start_afresh }
-import ./real_server { Client, connect_pagers, stop_server }
+import ./real_server { Client, connect_until_busy, stop_server }
 
 // Each pager sends `waits` WAITs and then a STATUS, `rounds` times over.
 fn send_together(edit pagers: [Client], waits: Int, rounds: Int) {
@@ -29,7 +29,7 @@ fn main() {
   page = flo.ask("WAIT 1s")
   if page.words().list() is not ["PAGE", "2", "1", _, "few", "raised", "k1"] { panic("got {page}") }
 
-  var pagers = connect_pagers(port, 200, tier: 9)
+  var pagers = connect_until_busy(port, tier: 9)
   if pagers.size < 30 { panic("only {pagers.size} pagers fitted") }
   send_together(edit pagers, waits: 11_000, rounds: 1)
   send_together(edit pagers, waits: 20_000, rounds: 1)

@@ -4,7 +4,7 @@ import random
 import settings
 import ./batches { prepare_long_replies, send_together }
 import ./filling { fill_memory, start_afresh }
-import ./real_server { Client, connect_pagers, start_server, stop_server }
+import ./real_server { Client, connect_until_busy, start_server, stop_server }
 
 // Each has the number of pagers that have to fit. The first is a third above what the data takes.
 const limits: List<(Literal, Int)> = [
@@ -27,7 +27,7 @@ fn main() {
 
   for (memory, min_pagers) in limits {
     server = start_server(port, memory: memory)
-    var pagers = connect_pagers(port, 40, tier: 3)
+    var pagers = connect_until_busy(port, tier: 3)
     Log.line("{pagers.size} pagers fitted in {memory}")
     if pagers.size < min_pagers { panic("too few pagers fitted") }
     for _ in 0..3 { send_together(edit pagers, edit rng) }

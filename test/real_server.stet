@@ -117,6 +117,19 @@ pub fn connect_pagers(port: net.Port, count: Int, tier: Int) -> List<Client> {
   pagers
 }
 
+// Connects pagers until one is refused.
+pub fn connect_until_busy(port: net.Port, tier: Int) -> List<Client> {
+  var pagers = List<Client>()
+  loop {
+    var client = Client(port)
+    match client.ask("PAGER p{pagers.size} {tier}") {
+      "OK" => pagers.push(client)
+      "ERR busy" => return pagers
+      reply => panic("PAGER got {reply}")
+    }
+  }
+}
+
 // `memory` is a limit such as "64M".
 pub fn start_server(
   port: net.Port,
