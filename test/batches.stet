@@ -64,6 +64,13 @@ pub fn send_together(edit pagers: [Client], edit rng: random.Rng) {
   })
 }
 
+pub fn repeat_together(edit pagers: [Client], request: Str, expected: Str) {
+  batch = "{request}\n".repeat(1_000)
+  tasks.each(edit pagers, (_, pager) => {
+    pager.check_batch(batch, (_, reply) => reply.starts_with(expected))
+  })
+}
+
 // Makes each reply as long as it can be when memory is short, starting with page 2's.
 pub fn prepare_long_replies(edit monitor: Client) {
   for index in 0..500 {

@@ -3,7 +3,7 @@ import exec
 import io
 import net
 import tasks
-import ./real_server { Client, start_server }
+import ./real_server { Client, final_status, start_server }
 
 pub const services = 10
 
@@ -46,6 +46,17 @@ pub fn fill_memory(edit monitor: Client) {
   }
 
   panic("memory never filled")
+}
+
+// Gives the first page in tier 1's queue as many recipients as it remembers, with the longest
+// names.
+pub fn give_most_recipients(port: net.Port, id: Int) {
+  for index in 0..1_000 {
+    var pager = Client(port)
+    pager.check("PAGER {"r{index}-".pad_end(64, 'n')} 1", "OK")
+    _ = final_status(edit pager, "{id}")
+    if not pager.ask("WAIT").starts_with("PAGE {id} ") { panic("page {id} wasn't delivered") }
+  }
 }
 
 // Each new responder that's sent a page takes up memory for as long as the page is open.

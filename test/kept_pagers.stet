@@ -2,6 +2,7 @@
 import net
 import settings
 import tasks
+import ./batches { repeat_together }
 import ./filling { fill_memory, start_afresh, take_pages_under_new_names }
 import ./real_server { Client, connect_until_busy, max_line_size, stop_server }
 
@@ -16,13 +17,6 @@ fn pause_within_a_line(port: net.Port) {
   })
 
   stop_server(server)
-}
-
-fn repeat_together(edit pagers: [Client], request: Str, expected: Str) {
-  batch = "{request}\n".repeat(1_000)
-  tasks.each(edit pagers, (_, pager) => {
-    pager.check_batch(batch, (_, reply) => reply.starts_with(expected))
-  })
 }
 
 fn send_batches_once_recipients_fill_memory(port: net.Port) {
