@@ -3,7 +3,7 @@
 import net
 import random
 import settings
-import ./batches { prepare_long_replies, send_together }
+import ./batches { prepare_large_answers, repeat_each_kind, send_drawn_batch }
 import ./filling { Bystanders, fill_memory, start_afresh }
 import ./real_server { Client, connect_until_busy, stop_server }
 
@@ -13,14 +13,15 @@ const rounds = 8
 fn try_batches(port: net.Port, memory: Literal, edit rng: random.Rng) {
   server = start_afresh(port, memory)
   var bystanders = Bystanders(port)
-  prepare_long_replies(edit bystanders.flo)
+  prepare_large_answers(port, edit bystanders.flo)
   fill_memory(edit bystanders.flo)
 
   var pagers = connect_until_busy(port, tier: 1)
   if pagers.size < 20 { panic("only {pagers.size} pagers fitted") }
+  repeat_each_kind(edit pagers)
   for round in 0..rounds {
     Log.line("trying round {round} in {memory}")
-    send_together(edit pagers, edit rng)
+    send_drawn_batch(edit pagers, edit rng)
   }
 
   bystanders.check_heard()

@@ -2,7 +2,7 @@
 // pagers away, but it has to keep those that it lets in, whatever batches they send.
 import random
 import settings
-import ./batches { prepare_long_replies, send_together }
+import ./batches { prepare_large_answers, repeat_each_kind, send_drawn_batch }
 import ./filling { fill_memory, start_afresh }
 import ./real_server { Client, connect_until_busy, start_server, stop_server }
 
@@ -19,10 +19,11 @@ const limits: List<(Literal, Int)> = [
 fn main() {
   port = settings.port("PORT") else panic("PORT isn't set")
   first = start_afresh(port, "32M")
-  var monitor = Client(port), rng = random.new(2)
-  monitor.check("ALERT s0 down", "OK 1")
-  prepare_long_replies(edit monitor)
-  fill_memory(edit monitor)
+  var ann = Client(port), rng = random.new(2)
+  ann.check("PAGER ann 1", "OK")
+  _ = ann.take_new_page("s0")
+  prepare_large_answers(port, edit ann)
+  fill_memory(edit ann)
   stop_server(first)
 
   for (memory, min_pagers) in limits {
@@ -30,7 +31,8 @@ fn main() {
     var pagers = connect_until_busy(port, tier: 3)
     Log.line("{pagers.size} pagers fitted in {memory}")
     if pagers.size < min_pagers { panic("too few pagers fitted") }
-    for _ in 0..3 { send_together(edit pagers, edit rng) }
+    repeat_each_kind(edit pagers)
+    for _ in 0..3 { send_drawn_batch(edit pagers, edit rng) }
     stop_server(server)
   }
 }
