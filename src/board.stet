@@ -280,7 +280,23 @@ fn Board.has_room_for(self, service: Name) -> Bool {
     and @open.count((_, page) => page.service == service) < max_open_pages_per_service
 }
 
-pub data Delivery { id: PageId, page: Page }
+// What a pager is told of a page. Every connection may hold one at once, so this isn't the Page,
+// whose recipients alone can take more memory than a connection has.
+pub data Delivery {
+  id: PageId,
+  tier: Tier,
+  deadline: Moment,
+  service: Name,
+  trouble: Trouble?,
+  message: Text,
+}
+
+pub spec fn describes(delivery: Delivery, page: Page) -> Bool {
+  (delivery.tier, delivery.deadline) == (page.tier, timeout_ends(page))
+    and delivery.service == page.service
+    and delivery.trouble == page.trouble
+    and delivery.message == page.message
+}
 
 pub fn Board.deliver(edit self, tier: Tier, holder: Holder, now: Moment) -> Delivery {
   // A pager gets a page exactly when its tier has one that's queued and still has time.
@@ -291,35 +307,37 @@ pub fn Board.deliver(edit self, tier: Tier, holder: Holder, now: Moment) -> Deli
     (old @open).get(result.id) is some(was)
       and was.tier == tier
       and was.holder is none
-      and @open.get(result.id) == result.page
-      and result.page.holder == holder
-      and result.page.was_sent
-      and now < timeout_ends(result.page) == timeout_ends(was)
+      and @open.get(result.id) is some(page)
+      and describes(result, page)
+      and page.holder == holder
+      and page.was_sent
+      and now < timeout_ends(page) == timeout_ends(was)
   }
 
   // A page that goes out as cleared is cleared for good. Sending it changes nothing else about its
   // trouble.
   claim if succeeds {
     if (old @open)[result.id].trouble is some(was) {
-      result.page.trouble
+      @open[result.id].trouble
         == Trouble { ..was, state: if was.state is :raised { :raised } else { :cleared_for_good } }
     } else {
-      result.page.trouble is none
+      @open[result.id].trouble is none
     }
   }
 
   // No page is passed over for one that's behind it in the queue.
   claim if succeeds {
     every id, was in old @open {
-      if is_queued_in_time(was, now) { not is_ahead(id, was, result.id, result.page) }
+      if is_queued_in_time(was, now) { not is_ahead(id, was, result.id, @open[result.id]) }
     }
   }
 
   // Its responder may now acknowledge it, and nobody else gains that right.
   claim if succeeds {
-    result.page.recipients.has(holder.responder) and every name in result.page.recipients {
-      name == holder.responder or (old @open)[result.id].recipients.has(name)
-    }
+    @open[result.id].recipients.has(holder.responder)
+      and every name in @open[result.id].recipients {
+        name == holder.responder or (old @open)[result.id].recipients.has(name)
+      }
   }
 
   // An earlier recipient keeps that right, unless this is the 1,000th responder to be sent the page
@@ -327,7 +345,7 @@ pub fn Board.deliver(edit self, tier: Tier, holder: Holder, now: Moment) -> Deli
   claim if succeeds {
     earlier = (old @open)[result.id].recipients
     every at, name in earlier {
-      result.page.recipients.has(name)
+      @open[result.id].recipients.has(name)
         or earlier[at + 1..].count(later => later != holder.responder) >= 999
     }
   }
@@ -335,7 +353,7 @@ pub fn Board.deliver(edit self, tier: Tier, holder: Holder, now: Moment) -> Deli
   // The recipients stay in order, each listed once, and only the earliest makes way.
   claim if succeeds {
     others = (old @open)[result.id].recipients.filter(name => name != holder.responder)
-    result.page.recipients
+    @open[result.id].recipients
       == (if others.size < 1_000 { others[..] } else { others[1..] }) + [holder.responder]
   }
 
@@ -354,8 +372,16 @@ pub fn Board.deliver(edit self, tier: Tier, holder: Holder, now: Moment) -> Deli
   }
 
   @open[id].deliver(holder)
-  @current_pages.update(id, @open[id])
-  Delivery { id, page: @open[id] }
+  page = @open[id]
+  @current_pages.update(id, page)
+  Delivery {
+    id,
+    tier: page.tier,
+    deadline: page.deadline(),
+    service: page.service,
+    trouble: page.trouble,
+    message: page.message,
+  }
 }
 
 // If one name is left out of a list, any other is either the first that's left, or among the rest.
@@ -550,16 +576,21 @@ pub fn Board.set_clock_offset(edit self, offset: Duration) {
   @clock_offset = offset
 }
 
-pub type Status = open(Page) | acknowledged(by: Name) | unknown
+// Like a Delivery, this has no more of a page than its reply needs.
+pub type Status =
+  | open(tier: Tier, deadline: Moment, holder: Holder?)
+  | acknowledged(by: Name)
+  | unknown
 
 pub fn Board.status(self, id: PageId) -> Status {
   claim match result {
-    :open(page) => @open.get(id) == page
+    :open(tier, deadline, holder) => @open.get(id) is some(page)
+      and (tier, deadline, holder) == (page.tier, timeout_ends(page), page.holder)
     :acknowledged(responder) => @acknowledged.get(id) == responder
     :unknown => not @open.has(id) and not @acknowledged.has(id)
   }
 
-  if @open.get(id) is some(page) { return :open(page) }
+  if @open.get(id) is some(page) { return :open(page.tier, page.deadline(), page.holder) }
   :acknowledged(@acknowledged.get(id) else return :unknown)
 }
 

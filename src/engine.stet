@@ -4,8 +4,8 @@ import bytes { Bytes }
 import error
 import server/state_machine
 import ./board {
-  Board, Delivery, Listing, Outlook, Refusal, Status, is_queued_in_time, is_quiet, is_raised,
-  quiet_in, tier_after_timeout, timeout_at, timeout_ends,
+  Board, Delivery, Listing, Outlook, Refusal, Status, describes, is_queued_in_time, is_quiet,
+  is_raised, quiet_in, tier_after_timeout, timeout_at, timeout_ends,
 }
 import ./memory
 import ./page { Holder }
@@ -172,7 +172,7 @@ fn execute(edit board: Board, command: Command) -> Answer {
     }
   }
 
-  claim if succeeds and result is :delivered(delivery) { delivery.page.trouble?.state != :cleared }
+  claim if succeeds and result is :delivered(delivery) { delivery.trouble?.state != :cleared }
   claim every id, was in old board.open {
     if board.open.get(id) is some(page) and was.trouble?.state == :cleared_for_good {
       page.trouble?.state == :cleared_for_good
@@ -197,9 +197,10 @@ fn execute(edit board: Board, command: Command) -> Answer {
         and board.open.get(id) is some(page)
         and (page.service, page.message, page.tier, page.since) == (service, message, 1, now)
       :deliver(tier, holder, _) => result is :delivered(delivery)
-        and board.open.get(delivery.id) == delivery.page
-        and delivery.page.tier == tier
-        and delivery.page.holder == holder
+        and board.open.get(delivery.id) is some(page)
+        and describes(delivery, page)
+        and page.tier == tier
+        and page.holder == holder
       :acknowledge(id, responder, _) => board.acknowledged.get(id) == responder
       :set_clock_offset(offset) => board.clock_offset == offset
       :raise(service, key, message, now) => result is :raised(id)

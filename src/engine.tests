@@ -37,6 +37,18 @@ fn open_and_answer_pages() {
   escalate(now + 5m)
 }
 
+fn deliver_every_message() -> Map<PageId, Text> {
+  later = Clock.now() + 24h
+  escalate(later)  // Every open page is now queued at the top.
+  var messages = Map<PageId, Text>()
+  while outlook(later).ready_tiers.has(2) {
+    delivery = deliver(2, Holder { responder: "cy", session: 3 }, later)
+    messages[delivery.id] = delivery.message
+  }
+
+  messages
+}
+
 test "at every step, whatever fails, each unacknowledged page is on the disk" {
   with Engine = state_machine.new() {
     run("data", () => set_ladder("db", [5m, 5m]) catch Refusal(refusal) { panic("{refusal}") })
@@ -56,9 +68,8 @@ test "at every step, whatever fails, each unacknowledged page is on the disk" {
 
   with Engine = state_machine.new() {
     run("data", () => {
-      for id, message in Promises.all() {
-        expect status(id) is :open(page) and page.message == message
-      }
+      messages = deliver_every_message() catch Refusal(refusal) { panic("{refusal}") }
+      for id, message in Promises.all() { expect messages.get(id) == message }
     })
   }
 }

@@ -1,7 +1,6 @@
 // Reads a client's line as a request, and words the replies. README.md describes the protocol.
 import time
 import ./board { Delivery, Listing, Refusal, Status }
-import ./page { Page }
 import ./terms { Ladder, Name, PageId, Tier, Timeout }
 
 // This doesn't count the LF or CR LF that ends it.
@@ -108,19 +107,18 @@ pub fn troubles_reply(listings: [Listing]) -> Text {
 
 pub fn status_reply(status: Status, now: Moment) -> Text {
   match status {
-    :open(page) => {
-      place = "{page.tier} {seconds_left(page, now)}"
-      holder = page.holder else return "OK queued {place}"
-      "OK delivered {place} {holder.responder}"
+    :open(tier, deadline, holder) => {
+      place = "{tier} {seconds_left(deadline, now)}"
+      responder = holder?.responder else return "OK queued {place}"
+      "OK delivered {place} {responder}"
     }
     :acknowledged(responder) => "OK acknowledged {responder}"
     :unknown => "ERR unknown_page"
   }
 }
 
-pub fn page_reply(delivery: Delivery, now: Moment) -> Text {
-  page = delivery.page
-  var line = "PAGE {delivery.id} {page.tier} {seconds_left(page, now)} {page.service}"
+pub fn page_reply(page: Delivery, now: Moment) -> Text {
+  var line = "PAGE {page.id} {page.tier} {seconds_left(page.deadline, now)} {page.service}"
   if page.trouble is some(trouble) {
     line.add(" {if trouble.state is :raised { "raised" } else { "cleared" }} {trouble.key}")
   }
@@ -130,6 +128,6 @@ pub fn page_reply(delivery: Delivery, now: Moment) -> Text {
 }
 
 // This is rounded up, and is 0 once the deadline has come.
-fn seconds_left(page: Page, now: Moment) -> Int {
-  max(page.deadline() - now, 0s).round_up(1s).seconds()
+fn seconds_left(deadline: Moment, now: Moment) -> Int {
+  max(deadline - now, 0s).round_up(1s).seconds()
 }
