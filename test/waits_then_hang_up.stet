@@ -45,6 +45,24 @@ fn wait_and_hang_up_together(port: net.Port, server: exec.Child) {
   }
 }
 
+// The close is behind more than the server reads ahead.
+fn hang_up_behind_a_long_batch(port: net.Port, server: exec.Child, id: Str) {
+  var pager = Client(port)
+  pager.check("PAGER ann 1", "OK")
+  send_signal(server, :stop)
+  _ = tasks.sleep(50ms)
+  pager.tell("WAIT\n".repeat(6_000) + "ACK {id}\n")
+  pager.stop_sending()
+  send_signal(server, :cont)
+
+  for _ in 0..6_000 {
+    if pager.receive() != "NONE" { panic("a pager that had gone took a page") }
+  }
+
+  if pager.receive() != "OK" { panic("the ACK was lost") }
+  pager.check_closed()
+}
+
 fn main() {
   port = settings.port("PORT") else panic("PORT isn't set")
   server = start_server(port)
@@ -55,5 +73,6 @@ fn main() {
   if not final_status(edit monitor, id).starts_with("OK queued ") { panic("page {id} was lost") }
 
   wait_and_hang_up_together(port, server)
+  hang_up_behind_a_long_batch(port, server, id)
   stop_server(server)
 }
