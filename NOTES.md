@@ -24,7 +24,9 @@
 12. A request that's refused changes nothing.
 13. An alert that reached the server is handled the same, whether or not anyone reads the reply.
 14. When memory is short, the server refuses new work. It doesn't crash, even as it stops, and it
-    doesn't drop a connected pager, even to make room for a new client.
+    doesn't drop a connected pager, even to make room for a new client. However much the pagers send
+    at once, one that reads its replies gets one for each line, in order.
+15. A `WAIT` whose pager had already hung up takes no page, and the lines behind it still count.
 
 ## Other rules
 ### Pages
@@ -73,7 +75,8 @@
 - Part of a line doesn't end a blocked `WAIT`, however long or slow it is. Otherwise a connection that
   takes over a minute to send a line is closed.
 - A pager that closes its sending side has disconnected. A `WAIT` that begins after that gets `NONE`
-  only if there's a line behind it.
+  only if there's a line behind it. A close counts once it reaches the server, and TCP holds it back
+  while more than about 100 KB ahead of it is unread.
 - If a client reads nothing until its replies back up, its later lines wait. After a minute, those
   that have arrived are carried out, and its connection is reset.
 - A server that's stopping has about 3 s for the lines that have arrived, and drops the rest.

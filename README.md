@@ -78,7 +78,7 @@ The rest is only tested.
 - A trouble that keeps coming back gets all the way to the top of its ladder, and a quiet one stays
   quiet for the right time.
 - Requests are parsed and passed to the saved state correctly, and replies say what they should.
-- The server keeps its pagers when it runs short of connections or memory, except as said below.
+- The server keeps its pagers when it runs short of connections or memory, however much they send.
 
 The tests in src/ run the whole server with simulated faults and races, and compare it with a plain
 model. The scripts in test/ run the built program with 10,000 of the longest pages, with clients
@@ -169,11 +169,12 @@ that are under way count too, so some of a burst may be refused sooner.
 |-|-|
 | 70% | Any `ALERT` or `RAISE`, and setting a ladder or a quiet time, with `ERR unavailable` |
 | 80%, less 7 MB | A `TROUBLES` that would list more than 32, with `ERR unavailable` |
-| 85% | A `WAIT` whose page has only been sent to other responders, with `ERR unavailable` |
-| 90% | A new connection, with `ERR busy` |
+| 85%, or 79% in lasting use | A `WAIT` whose page has only been sent to other responders, with `ERR unavailable` |
+| 88%, or 82% in lasting use | A new connection, with `ERR busy` |
 
-There's one known gap. If memory is full, and most connections each send about 100 KB of requests at
-once, the server can drop some of those pagers.
+Lasting use is mostly the saved data. However full memory is, a pager can send any number of lines
+at once, and gets a reply to each, in order, so long as it reads them. In a long batch, each `WAIT`
+takes about a millisecond.
 
 10,000 pages of 4 KB take about 45 MB. An `ACK` frees most of a page, but who acknowledged it is
 kept forever, so **acknowledged pages fill memory in the end.** If you lower the limit, keep it a
@@ -184,4 +185,5 @@ third above what the data takes up, or the server may have no room for its clien
 another left in a crash. If it did crash, start the old build again and stop that. If it logs that
 it `couldn't save a last snapshot`, do that with a higher memory limit. Don't override this with
 `DATA_NEW_RULES=1`, since the new build could replay different deliveries. An older build may not
-read a newer one's data, so copy the folder if you may roll back.
+read a newer one's data, so copy the folder if you may roll back. If a new build gives every client
+`ERR busy`, the data takes up over 82% of its memory, so raise the limit.
