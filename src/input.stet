@@ -17,7 +17,7 @@ pub fn has_line(connection: listener.Connection) -> Bool { connection.buffered()
 
 pub fn read_line(edit connection: listener.Connection, is_pager: Bool) -> List<u8> {
   while needs_more(connection) {
-    if is_pager and connection.buffered_size() > 0 {
+    if is_pager and connection.buffered_size() > 0 and net.read_would_block(connection.socket) {
       read_rest_of_line(edit connection)
     } else {
       read_piece(edit connection)

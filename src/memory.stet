@@ -56,7 +56,7 @@ pub const share_per_connection = 512 << 10
 // The runtime stops a connection that takes more, which no request should.
 pub const limit_per_connection = 1 << 20
 
-// A WAIT stops looking for its pager's close once it holds more input than this. Input comes 4 KB
+// A WAIT stops reading ahead to its pager's close once it holds more than this. Input comes 4 KB
 // at a time, so a connection never holds over 16 KB.
 pub const max_read_ahead = 12 << 10
 
