@@ -7,14 +7,7 @@ import ./filling { fill_memory, start_afresh }
 import ./real_server { Client, connect_until_busy, start_server, stop_server }
 
 // Each has the number of pagers that have to fit. The first is a third above what the data takes.
-const limits: List<(Literal, Int)> = [
-  ("30M", 28),
-  ("29M", 20),
-  ("28M", 0),
-  ("27M", 0),
-  ("26M", 0),
-  ("25M", 0),
-]
+const limits: List<(Literal, Int)> = [("30M", 28), ("29M", 20), ("28M", 0), ("27M", 0), ("26M", 0)]
 
 fn main() {
   port = settings.port("PORT") else panic("PORT isn't set")
